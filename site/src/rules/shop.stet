@@ -51,4 +51,6 @@ pub fn Shelf.sides(self) -> [Segment; 4] {
   [segment(a, b), segment(b, c), segment(c, d), segment(d, a)]
 }
 
+pub fn Shelf.blocks(self, path: Segment) -> Bool { @sides().any(side => path.touches(side)) }
+
 pub data Shop { basilisk: Basilisk, mirrors: List<Mirror> = [], shelves: List<Shelf> = [] }
