@@ -6,7 +6,9 @@
 //             ↑      ▬▬▬▬▬▬▬      ↓
 //   y = 500 2 \  ← ← ← ← ← ← ← ←  / 1
 import ./geometry { point, segment }
+import ./puzzle { Puzzle, Spot }
 import ./shop { Basilisk, Mirror, Shelf, Shop }
+import ./sight { Sight }
 
 pub fn periscope() -> Shop {
   Shop {
@@ -18,4 +20,17 @@ pub fn periscope() -> Shop {
     ],
     shelves: [Shelf { spine: segment(point(280.0, 300.0), point(500.0, 300.0)) }],
   }
+}
+
+// The periscope with a limit of two bounces, six shoppers and one spare blindfold.
+pub fn periscope_puzzle() -> Puzzle {
+  spots = [
+    Spot { x: 450, y: 100 },  // In the direct gaze.
+    Spot { x: 600, y: 440 },  // One bounce away.
+    Spot { x: 300, y: 500 },  // Two bounces away.
+    Spot { x: 100, y: 200 },  // Three bounces away, which is one too many.
+    Spot { x: 480, y: 360 },  // Behind the shelf.
+    Spot { x: 220, y: 60 },   // Behind the basilisk.
+  ]
+  Puzzle.checked(Sight(periscope(), 2), spots, 1) else panic("the sample is borderline")
 }

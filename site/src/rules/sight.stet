@@ -73,6 +73,7 @@ pub fn Sight.new(take shop: Shop, limit: u8) -> Sight {
 
 // The rule of the game: a point is exposed if any route within the limit reaches it.
 pub spec fn Sight.exposes(self, target: Point) -> Bool {
+  opaque
   any route: List<Int> { route.size <= @limit and reaches(@shop, route, target, none) }
 }
 

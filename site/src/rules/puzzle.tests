@@ -1,0 +1,39 @@
+import ./geometry { segment }
+import ./samples { periscope, periscope_puzzle }
+import ./shop { Basilisk, Shelf, Shop }
+
+fn is_accepted(take shop: Shop, x: u16, y: u16) -> Bool {
+  Puzzle.checked(Sight(shop, 1), [Spot { x: 20, y: 20 }, Spot { x, y }], 0) is not none
+}
+
+// The basilisk looks right along y = 300, past a shelf that ends on that line.
+fn half_shaded() -> Shop {
+  Shop {
+    basilisk: Basilisk { eye: point(100.0, 300.0), heading: 0.0 },
+    shelves: [Shelf { spine: segment(point(400.0, 100.0), point(400.0, 300.0)) }],
+  }
+}
+
+test "each shopper gets their answer, and each who's exposed gets a blindfold" {
+  puzzle = periscope_puzzle()
+  expect puzzle.shoppers.map(shopper => shopper.line.map(line => line.bounces()))
+    == [0, 1, 2, none, none, none]
+  expect puzzle.blindfolds == 4
+}
+
+test "a shopper within a tiny shift of a shadow's edge is rejected, on either side of it" {
+  y = each(278..=322)
+  expect is_accepted(half_shaded(), 600, u16(y)) == (y <= 282 or y > 318)
+}
+
+test "a shopper is rejected if a thin beam passes just beside their eyes" {
+  var shop = half_shaded()
+  shop.shelves.push(Shelf { spine: segment(point(400.0, 301.5), point(400.0, 500.0)) })
+  expect Sight(shop, 1).line_to(point(600.0, 308.0)) is none
+  expect not is_accepted(shop, 600, 308)
+  expect is_accepted(shop, 600, 325)
+}
+
+test "an empty shop needs no blindfolds" {
+  expect Puzzle.checked(Sight(periscope(), 2), [], 0)?.blindfolds == 0
+}
