@@ -1,0 +1,26 @@
+import ./geometry { point }
+import ./samples { periscope }
+
+fn rounded(spot: Point) -> Point { point(spot.x.round(), spot.y.round()) }
+
+test "each mirror of the periscope sends on one beam, from the eye's image" {
+  expect beams(periscope(), 3).map(beam => (beam.bounces, rounded(beam.source))) == [
+    (0, point(300.0, 100.0)),
+    (1, point(600.0, -200.0)),
+    (2, point(1300.0, 500.0)),
+    (3, point(100.0, 1700.0)),
+  ]
+}
+
+test "no beam goes past the limit" {
+  limit = each(0..=3)
+  expect beams(periscope(), limit).map(beam => beam.bounces).max() == limit
+}
+
+test "the direct beam leaves shadows" {
+  direct = beams(periscope(), 0)[0]
+  expect direct.covers(point(450.0, 100.0)) and direct.covers(point(780.0, 400.0))
+  expect not direct.covers(point(700.0, 100.0)) and not direct.covers(point(490.0, 340.0))
+  expect direct.has_edge_near(point(790.0, 400.0), 11.0)
+  expect not direct.has_edge_near(point(790.0, 400.0), 9.0)
+}
