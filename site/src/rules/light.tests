@@ -1,5 +1,9 @@
+import random
+import ./fittings { Fitting }
+import ./floor_plan { anywhere }
 import ./geometry { point }
-import ./samples { periscope }
+import ./samples { periscope, random_shop }
+import ./sight { Sight }
 
 fn rounded(spot: Point) -> Point { point(spot.x.round(), spot.y.round()) }
 
@@ -23,4 +27,18 @@ test "the direct beam leaves shadows" {
   expect not direct.covers(point(700.0, 100.0)) and not direct.covers(point(490.0, 340.0))
   expect direct.has_edge_near(point(790.0, 400.0), 11.0)
   expect not direct.has_edge_near(point(790.0, 400.0), 9.0)
+}
+
+test "the light that's drawn covers just the points that are exposed" (
+  seed: u32,
+  fitting: Fitting,
+) {
+  sight = Sight(random_shop(fitting, seed), fitting.limit)
+  light = beams(sight.shop, sight.limit)
+  var rng = random.stream(seed, 1)
+  for _ in 0..50 {
+    spot = anywhere(1.0, edit rng)
+    fewest = light.filter(beam => beam.covers(spot)).map(beam => beam.bounces).min()
+    expect fewest == sight.line_to(spot).map(line => line.bounces())
+  }
 }

@@ -5,6 +5,9 @@
 //   y = 100            B → → → →  \ 0
 //             ↑      ▬▬▬▬▬▬▬      ↓
 //   y = 500 2 \  ← ← ← ← ← ← ← ←  / 1
+import random
+import ./fittings { Fitting }
+import ./floor_plan
 import ./geometry { point, segment }
 import ./puzzle { Puzzle, Spot }
 import ./shop { Basilisk, Mirror, Shelf, Shop }
@@ -33,4 +36,11 @@ pub fn periscope_puzzle() -> Puzzle {
     Spot { x: 220, y: 60 },   // Behind the basilisk.
   ]
   Puzzle.checked(Sight(periscope(), 2), spots, 1) else panic("the sample is borderline")
+}
+
+pub fn random_shop(fitting: Fitting, seed: u32) -> Shop {
+  var rng = random.new(seed)
+  loop {
+    if floor_plan.furnish(fitting, edit rng) is some(shop) { return shop }
+  }
 }
