@@ -1,0 +1,78 @@
+// Explains why a place is safe, by finding one change to the shop that would expose it.
+import ./geometry { Point, Segment, segment }
+import ./shop { Shop, is_on_floor }
+import ./sight { Leg, Sight, SightLine }
+
+pub type Cause = one_bounce_too_many | shelf_in_the_way | mirror_in_the_way | misses_the_glass
+
+// The line that the gaze would have had to take, and the point on it where that goes wrong.
+pub data NearMiss { cause: Cause, line: SightLine, stop: Point }
+
+// A bounce that falls this far past the end of a mirror still counts as near.
+const near_the_glass = 90.0
+
+// A shop, and the versions of it that each have one thing changed.
+pub type WhatIf { real: Sight, extra_bounce: Sight, no_shelves: Sight, wider_mirrors: List<Sight> }
+
+pub fn WhatIf.new(real: Sight) -> WhatIf {
+  (shop, limit) = (real.shop, real.limit)
+  WhatIf {
+    real,
+    extra_bounce: Sight(shop, limit + 1),
+    no_shelves: Sight(Shop { ..shop, shelves: [] }, limit),
+    wider_mirrors: List.filled_by(shop.mirrors.size, i => Sight(with_wider_mirror(shop, i), limit)),
+  }
+}
+
+fn with_wider_mirror(take shop: Shop, index: Int) -> Shop {
+  edit glass = shop.mirrors[index].glass
+  extra = near_the_glass / glass.length()
+  glass = segment(glass.at(-extra), glass.at(1.0 + extra))
+  shop
+}
+
+// Returns none for a place that's exposed, or that the gaze comes nowhere near.
+pub fn WhatIf.near_miss(self, spot: Point) -> NearMiss? {
+  if @real.line_to(spot) is not none { return none }
+  misses = [@behind_shelf(spot), @behind_mirror(spot), @past_the_limit(spot), @past_the_glass(spot)]
+  misses.filter_map(miss => miss).first()
+}
+
+fn WhatIf.past_the_limit(self, spot: Point) -> NearMiss? {
+  line = try @extra_bounce.line_to(spot)
+  NearMiss { cause: :one_bounce_too_many, stop: line.legs[line.bounces()].path.from, line }
+}
+
+fn WhatIf.behind_shelf(self, spot: Point) -> NearMiss? {
+  line = try @no_shelves.line_to(spot)
+  sides = @real.shop.shelves.flat_map(shelf => shelf.sides())
+  stop = try line.legs.filter_map(leg => first_touch(leg.path, sides)).first()
+  NearMiss { cause: :shelf_in_the_way, line, stop }
+}
+
+fn WhatIf.behind_mirror(self, spot: Point) -> NearMiss? {
+  shop = @real.shop
+  if not shop.basilisk.faces(spot) { return none }
+  path = segment(shop.basilisk.eye, spot)
+  stop = try first_touch(path, shop.mirrors.map(mirror => mirror.glass))
+  line = SightLine { legs: [Leg { path, leaves: none, meets: none }] }
+  NearMiss { cause: :mirror_in_the_way, line, stop }
+}
+
+fn WhatIf.past_the_glass(self, spot: Point) -> NearMiss? {
+  for index, wider in @wider_mirrors {
+    line = wider.line_to(spot) else continue
+    glass = @real.shop.mirrors[index].glass
+    wide =
+      line.legs.first_where(leg => leg.meets == index and glass.distance_to(leg.path.to) > 0.01)
+    stop = (wide else continue).path.to
+    if is_on_floor(stop, 0.0) { return NearMiss { cause: :misses_the_glass, line, stop } }
+  }
+
+  none
+}
+
+fn first_touch(path: Segment, edges: [Segment]) -> Point? {
+  fractions = edges.filter(edge => path.touches(edge)).filter_map(edge => path.crossing(edge))
+  path.at(try fractions.min())
+}
