@@ -1,0 +1,124 @@
+// Designs a puzzle for a fitting. It looks for shoppers who'd be easy to misjudge: some at the end
+// of every length of sight line, and some whom the gaze only just misses.
+import random { Rng }
+import ./fittings { Fitting }
+import ./floor_plan { anywhere, basilisk_room, furnish }
+import ./geometry { Point }
+import ./light { Beam, beams }
+import ./near_miss { Cause, WhatIf }
+import ./puzzle { Puzzle, Shopper, Spot, tiny_shift }
+import ./shop { Shop, shelf_thickness }
+import ./sight { Sight }
+
+const elbow_room = 36.0
+const gap_between_shoppers = 88.0
+const places_to_try = 220
+
+// The same seed always gives the same puzzle.
+pub fn design(fitting: Fitting, seed: u32) -> Puzzle {
+  var rng = random.stream(seed, Int(fitting))
+  loop {
+    if attempt(fitting, edit rng) is some(puzzle) { return puzzle }
+  }
+}
+
+type Role = exposed(bounces: Int) | safe(Cause?)
+data Candidate { shopper: Shopper, role: Role }
+
+fn attempt(fitting: Fitting, edit rng: Rng) -> Puzzle? {
+  sight = Sight(try furnish(fitting, edit rng), fitting.limit)
+  candidates = find_candidates(sight, edit rng)
+  exposed = rng.between((fitting.shoppers + 1) / 3, fitting.shoppers * 2 / 3)
+  crowd = try cast(wanted_roles(fitting, exposed, edit rng), candidates)
+  if not crowd.any(shopper => shopper.line?.bounces() == Int(fitting.limit)) { return none }
+
+  // The spares vary, so that the pile doesn't give the answer away, and never cover everyone.
+  spares = rng.below(min(3, fitting.shoppers - exposed))
+  left_to_right = crowd.map(shopper => shopper.spot).sorted_by(spot => spot.x)
+  Puzzle.checked(sight, left_to_right, u8(spares))
+}
+
+fn wanted_roles(fitting: Fitting, exposed: Int, edit rng: Rng) -> List<Role> {
+  var roles: List<Role> = [:exposed(fitting.limit)]
+  while roles.size < exposed {
+    // Direct lines are the easy ones, so one is enough.
+    fewest = if roles.has(:exposed(0)) { 1 } else { 0 }
+    roles.push(:exposed(rng.between(fewest, fitting.limit)))
+  }
+
+  while roles.size < fitting.shoppers { roles.push(:safe(rng.choice(Cause.all))) }
+
+  roles
+}
+
+// If nobody suits a role exactly, anyone with the same answer will do.
+fn cast(roles: [Role], candidates: [Candidate]) -> List<Shopper>? {
+  var crowd = List<Shopper>()
+  for role in roles {
+    free = candidates.filter(it => crowd.all(other => are_apart(it.shopper, other)))
+    stand_in = try free.first_where(it => it.shopper.is_exposed() == (role is :exposed(_)))
+    crowd.push((free.first_where(it => it.role == role) else stand_in).shopper)
+  }
+
+  crowd
+}
+
+// Nobody stands on another's sight line, so the player needn't wonder whether people block it.
+fn are_apart(a: Shopper, b: Shopper) -> Bool {
+  a.spot.point().distance_to(b.spot.point()) > gap_between_shoppers
+    and not is_in_line(a, b)
+    and not is_in_line(b, a)
+}
+
+fn is_in_line(bystander: Shopper, target: Shopper) -> Bool {
+  line = target.line else return false
+  line.legs.any(leg => leg.path.distance_to(bystander.spot.point()) < elbow_room)
+}
+
+fn find_candidates(sight: Sight, edit rng: Rng) -> List<Candidate> {
+  (light, what_if) = (beams(sight.shop, sight.limit), WhatIf(sight))
+  var candidates = List<Candidate>()
+  for _ in 0..places_to_try {
+    spot = random_spot(edit rng)
+    if not has_elbow_room(sight.shop, spot.point()) or not is_clear_cut(light, spot.point()) {
+      continue
+    }
+
+    shopper = Shopper { spot, line: sight.line_to(spot.point()) }
+    if crosses_basilisk(shopper, sight.shop) { continue }
+    candidates.push(Candidate { role: role_of(shopper, what_if), shopper })
+  }
+
+  candidates
+}
+
+fn random_spot(edit rng: Rng) -> Spot {
+  place = anywhere(elbow_room + 8.0, edit rng)
+  Spot { x: u16(place.x.to_int_clamped()), y: u16(place.y.to_int_clamped()) }
+}
+
+fn role_of(shopper: Shopper, what_if: WhatIf) -> Role {
+  if shopper.line is some(line) { return :exposed(line.bounces()) }
+  :safe(what_if.near_miss(shopper.spot.point())?.cause)
+}
+
+fn has_elbow_room(shop: Shop, place: Point) -> Bool {
+  place.distance_to(shop.basilisk.eye) > basilisk_room + elbow_room
+    and shop.mirrors.all(mirror => mirror.glass.distance_to(place) > elbow_room + 10.0)
+    and shop.shelves.all(
+      shelf => shelf.spine.distance_to(place) > elbow_room + shelf_thickness / 2.0
+    )
+}
+
+fn crosses_basilisk(shopper: Shopper, shop: Shop) -> Bool {
+  line = shopper.line else return false
+  line.legs[1..].any(leg => leg.path.distance_to(shop.basilisk.eye) < basilisk_room)
+}
+
+// A head is either wholly inside one beam, or clear of them all. This is much quicker than the
+// puzzle's own check, and also notices a sliver of light that's less than a centimeter wide.
+fn is_clear_cut(light: [Beam], place: Point) -> Bool {
+  head = F64(tiny_shift) + 2.0
+  light.any(beam => beam.covers(place) and not beam.has_edge_near(place, head))
+    or light.all(beam => not beam.has_edge_near(place, head))
+}
