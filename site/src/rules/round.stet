@@ -1,0 +1,124 @@
+// One fitting as it's played: who has a blindfold, the time that's left, and the score.
+import ./puzzle { Puzzle, Shopper }
+
+pub table Fate | points: Int {
+  saved        | 100
+  statue       | -100
+  wasted       | -50
+  left_alone   | 0
+}
+
+table fate_of(is_exposed: Bool, is_blindfolded: Bool) -> Fate {
+  true  | true  => :saved
+  true  | false => :statue
+  false | true  => :wasted
+  false | false => :left_alone
+}
+
+pub const flawless_points = 100
+pub const points_per_second = 10
+
+pub type Refusal = too_late | none_left
+
+// `time_left` is none if there's no clock.
+pub type Round {
+  pub readonly puzzle: Puzzle,
+  pub readonly blindfolded: List<Bool>,
+  pub readonly time_left: Duration?,
+  pub readonly is_over: Bool = false,
+}
+  claim @blindfolded.size == @puzzle.shoppers.size
+  claim @blindfolded.count(it => it) <= @puzzle.blindfolds
+
+pub fn Round.new(take puzzle: Puzzle, time_left: Duration?) -> Round {
+  Round { blindfolded: List.filled(puzzle.shoppers.size, false), puzzle, time_left }
+}
+
+pub fn Round.blindfolds_left(self) -> Int {
+  claim result >= 0
+
+  @puzzle.blindfolds - @blindfolded.count(it => it)
+}
+
+// Hands a shopper a blindfold, or takes theirs back.
+pub fn Round.toggle(edit self, index: Int) {
+  require 0 <= index < @blindfolded.size
+  claim fails == (old @is_over or (not old @blindfolded[index] and old @blindfolds_left() == 0))
+  claim if fails {
+    identical(self, old self)
+  } else {
+    @blindfolded == (old @blindfolded).with_item_at(index, not old @blindfolded[index])
+  }
+
+  // A player who has wasted none is never short of a blindfold for someone who needs it.
+  claim if not old @is_over
+      and wastes_none(@puzzle.shoppers, old @blindfolded)
+      and @puzzle.shoppers[index].is_exposed() {
+    succeeds
+  }
+
+  proof careful_use_leaves_enough(@puzzle.shoppers, @blindfolded)
+  if @is_over { fail Refusal.too_late }
+  if not @blindfolded[index] and @blindfolds_left() == 0 { fail Refusal.none_left }
+  @blindfolded[index] = not @blindfolded[index]
+}
+
+pub spec fn wastes_none(shoppers: [Shopper], blindfolded: [Bool]) -> Bool {
+  shoppers.size == blindfolded.size and every i in 0..shoppers.size {
+    if blindfolded[i] { shoppers[i].is_exposed() }
+  }
+}
+
+proof fn careful_use_leaves_enough(shoppers: [Shopper], blindfolded: [Bool]) {
+  require shoppers.size == blindfolded.size
+
+  spec used = blindfolded.count(it => it)
+  spec needed = shoppers.count(shopper => shopper.is_exposed())
+  claim if wastes_none(shoppers, blindfolded) {
+    used <= needed and every i in 0..shoppers.size {
+      if shoppers[i].is_exposed() and not blindfolded[i] { used < needed }
+    }
+  }
+
+  last = shoppers.size - 1
+  if last >= 0 {
+    careful_use_leaves_enough(shoppers[..last], blindfolded[..last])
+  }
+}
+
+pub fn Round.tick(edit self, elapsed: Duration) {
+  left = @time_left else return
+  if @is_over { return }
+  @time_left = max(left - elapsed, 0s)
+  @is_over = elapsed >= left
+}
+
+pub fn Round.finish(edit self) { @is_over = true }
+
+// This rounds up, so that the clock shows 0 only when the time has run out.
+pub fn Round.seconds_left(self) -> Int? { (try @time_left).ms().ceil_div(1000) }
+
+pub fn Round.fate(self, index: Int) -> Fate {
+  require 0 <= index < @blindfolded.size
+  spec is_exposed = @puzzle.sight.exposes(@puzzle.shoppers[index].spot.point())
+  claim (result == :statue) == (is_exposed and not @blindfolded[index])
+  claim (result == :wasted) == (not is_exposed and @blindfolded[index])
+
+  fate_of(@puzzle.shoppers[index].is_exposed(), @blindfolded[index])
+}
+
+pub fn Round.fates(self) -> List<Fate> { List.filled_by(@blindfolded.size, i => @fate(i)) }
+
+pub fn Round.count(self, fate: Fate) -> Int { @fates().count(it => it == fate) }
+
+pub fn Round.is_flawless(self) -> Bool { @count(:statue) == 0 and @count(:wasted) == 0 }
+
+pub fn Round.bonus(self) -> Int {
+  if @is_flawless() {
+    flawless_points + points_per_second * (@seconds_left() else 0)
+  } else {
+    0
+  }
+}
+
+pub fn Round.score(self) -> Int { @fates().sum(fate => fate.points) + @bonus() }
