@@ -1,0 +1,44 @@
+.stage {
+  position: relative;
+  container-type: inline-size;
+  user-select: none;
+  touch-action: manipulation;
+}
+
+.stage > svg { display: block; width: 100%; border-radius: 1.7cqw; box-shadow: 0 1rem 3rem #0008 }
+
+/* A figure's picture is 72 of the drawing's 828 units wide. */
+.shopper {
+  position: absolute;
+  display: block;
+  width: 8.7cqw;
+  height: 8.7cqw;
+  min-height: 0;
+  padding: 0;
+  border-radius: 50%;
+  background: none;
+  translate: -50% -50%;
+  transition: scale 0.12s;
+  cursor: pointer;
+}
+
+/* This gives a finger more to hit. */
+.shopper::before { content: ""; position: absolute; inset: -1.6cqw; border-radius: 50% }
+
+.shopper:focus-visible { outline: 3px solid #2b7fff }
+
+@media (hover: hover) {
+  .shopper:hover { scale: 1.1 }
+}
+
+.tag {
+  position: absolute;
+  top: 66%;
+  left: 0;
+  width: 1.45em;
+  border-radius: 50%;
+  background: var(--ink);
+  color: var(--cream);
+  font: 700 max(9px, 1.5cqw) / 1.45 var(--font-sans);
+  text-align: center;
+}
