@@ -10,16 +10,21 @@
   --cream: #f6eedb;
   --brass: #e3b858;
   --blindfold: #4527a8;
+  --saved: #6fe3a1;
+  --statue: #ff8a7a;
+  --wasted: #ffcf5c;
 
   --background: var(--ink);
   --foreground: var(--cream);
   --card: #122b29;
   --popover: #122b29;
+  --sidebar: #122b29;
   --muted: #1b3a37;
   --accent: #1b3a37;
   --muted-foreground: #a9c0b7;
   --border: #2a4d48;
   --primary: var(--brass);
+  --primary-text: var(--brass);
   --primary-foreground: var(--ink);
 
   --radius: 10px;
@@ -27,9 +32,23 @@
   --font-heading: "Iowan Old Style", "Palatino Linotype", Palatino, Georgia, serif;
 }
 
-body {
+main {
+  display: grid;
+  grid-template-columns: minmax(0, 1fr);
+  align-content: start;
   min-height: 100dvh;
-  background: radial-gradient(90rem 50rem at 40% 0, #173c36, var(--ink)) no-repeat var(--ink);
+  background: radial-gradient(90rem 50rem at 40% 0, #173c36, var(--ink));
+  outline: none;
+}
+
+h1, h2, h3 { font-family: var(--font-heading); letter-spacing: 0 }
+
+.eyebrow {
+  color: var(--muted-foreground);
+  font-size: 0.75rem;
+  font-weight: 600;
+  letter-spacing: 0.12em;
+  text-transform: uppercase;
 }
 
 @media (prefers-reduced-motion: reduce) {

@@ -1,15 +1,6 @@
-import ./rules/layout
-import ./rules/round { Round }
-import ./stage { Stage }
-
-var current = Round(layout.design(:goggles, 1), none)
+// A game of guessing who can see a basilisk, in a shop that's full of mirrors.
+import ./play { Play }
 
 view Page() {
-  <main class="flow">
-    <Stage
-      round={@current}
-      fitting={:goggles}
-      on.pick={@current.toggle(value) catch :none_left {}}
-    />
-  </main>
+  <main class="dark"><Play/></main>
 }

@@ -15,3 +15,14 @@
 .features { stroke: #174d33; stroke-width: 4 }
 .eye { fill: #f1ff66; stroke: #174d33; stroke-width: 3 }
 .pupil { fill: #10200f }
+
+.portrait { display: block; width: 100%; overflow: visible }
+.portrait .tongue { animation: flick 3.2s infinite }
+.staring .glasses { rotate: -7deg; transition: translate 0.5s, rotate 0.5s }
+.staring .eye { filter: drop-shadow(0 0 9px #f1ff66) }
+
+@keyframes flick {
+  0%, 70%, 100% { translate: 0 -30px }
+  78%, 92% { translate: 0 0 }
+  85% { translate: 0 -10px }
+}

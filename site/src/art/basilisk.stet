@@ -54,3 +54,13 @@ view Head() {
     <ellipse class="pupil" cx={x} rx="3.5" ry="12"/>
   }
 }
+
+// The basilisk's face. Its glasses slide down its snout as `slip` goes from 0 to 1.
+pub view Portrait(pair: Fitting, slip: F64, is_staring: Bool) {
+  <svg class="portrait" class.staring={is_staring} viewBox="-100 -92 200 192" aria-hidden="true">
+    <Head/>
+    <g class="glasses" style.translate="0 {if is_staring { -46.0 } else { slip * 17.0 }}px">
+      <Sunglasses pair={pair}/>
+    </g>
+  </svg>
+}

@@ -28,14 +28,19 @@ data Candidate { shopper: Shopper, role: Role }
 fn attempt(fitting: Fitting, edit rng: Rng) -> Puzzle? {
   sight = Sight(try furnish(fitting, edit rng), fitting.limit)
   candidates = find_candidates(sight, edit rng)
-  exposed = rng.between((fitting.shoppers + 1) / 3, fitting.shoppers * 2 / 3)
+  exposed = rng.between(fitting.shoppers.ceil_div(3), (fitting.shoppers * 2 + 1) / 3)
   crowd = try cast(wanted_roles(fitting, exposed, edit rng), candidates)
-  if not crowd.any(shopper => shopper.line?.bounces() == Int(fitting.limit)) { return none }
+  if not needs_the_mirrors(crowd, fitting.limit) { return none }
 
   // The spares vary, so that the pile doesn't give the answer away, and never cover everyone.
   spares = rng.below(min(3, fitting.shoppers - exposed))
   left_to_right = crowd.map(shopper => shopper.spot).sorted_by(spot => spot.x)
   Puzzle.checked(sight, left_to_right, u8(spares))
+}
+
+fn needs_the_mirrors(crowd: [Shopper], limit: Int) -> Bool {
+  bounces = crowd.filter_map(shopper => shopper.line?.bounces())
+  bounces.has(limit) and bounces.count(it => it == 0) * 2 <= bounces.size
 }
 
 fn wanted_roles(fitting: Fitting, exposed: Int, edit rng: Rng) -> List<Role> {

@@ -1,0 +1,67 @@
+// The game in progress, and everything that the player can do to it.
+import router
+import ./rules/round { Round }
+import ./rules/shift { Shift }
+
+pub type Phase = marking | reviewing
+
+pub var shift = Shift(linked_seed() else u32(Random.below(1_000_000)), true)
+
+// This is true after a blindfold has been asked for from an empty pile.
+pub var is_short = false
+
+pub live phase = if @shift.round.is_over { Phase.reviewing } else { Phase.marking }
+
+// The rounds whose outcome the player has seen.
+pub live results: List<Round> = if @phase == :reviewing {
+  @shift.earlier + [@shift.round]
+} else {
+  @shift.earlier
+}
+
+pub live score = @results.sum(round => round.score())
+
+// A link such as /?shift=42 names the shift to play.
+pub fn linked_seed() -> u32? { u32.of(try (try router.query("shift")).to_int()) }
+
+pub fn pick(index: Int) {
+  @is_short = false
+  @shift.round.toggle(index) catch refusal { @is_short = refusal == :none_left }
+}
+
+// What the main button does.
+pub fn advance() {
+  if settle.running { return }
+  settle()
+  @is_short = false
+  match @phase {
+    :marking => @shift.round.finish()
+    :reviewing => @shift.move_on()
+  }
+}
+
+// The main button changes its meaning under the player's finger. It's deaf for a moment each time,
+// so that a double click, or a click just as the time runs out, doesn't take a second step.
+action settle() {
+  restart if running
+
+  await sleep(450ms)
+}
+
+task run_clock {
+  run while @phase == :marking and @shift.is_timed
+
+  var last_frame = await Window.next_frame()
+  while not @shift.round.is_over {
+    now = await Window.next_frame()
+    @shift.round.tick(time_between(last_frame, now))
+    last_frame = now
+  }
+
+  settle()
+}
+
+// A hidden tab gets no frames, so a long gap counts as a short one.
+fn time_between(earlier_ms: F64, later_ms: F64) -> Duration {
+  Duration.from_ms((later_ms.round() - earlier_ms.round()).to_int_clamped(0, 250))
+}

@@ -1,0 +1,101 @@
+// The screen for a fitting: the shop, and beside it the basilisk, the rule and the blindfolds.
+import ./art/basilisk { Portrait }
+import ./art/sunglasses { Sunglasses }
+import ./game
+import ./rules/fittings { Fitting }
+import ./stage { Stage }
+
+live round = game.shift.round
+live fitting = game.shift.fitting()
+
+live share_of_time_left = match @round.time_left {
+  some(left) => F64(left.ms()) / F64(@fitting.seconds) / 1000.0
+  none => 1.0
+}
+
+pub live next_step: Text = match game.phase {
+  :marking => "Glasses off!"
+  :reviewing => "Next pair"
+}
+
+pub view Play() {
+  <div class="play">
+    <header>
+      <h1>"Who Can See the Basilisk"</h1>
+      <Progress/>
+      <p class="score">"Score " <b>{game.score.with_commas()}</b></p>
+    </header>
+    <Brief/>
+    <div class="shop">
+      <Stage round={@round} fitting={@fitting} on.pick={game.pick(value)}/>
+    </div>
+    <section class="details">
+      <Pile/>
+    </section>
+    <button class="primary advance" autofocus on.click={game.advance()}>{@next_step}</button>
+  </div>
+}
+
+view Progress() {
+  <ol class="progress" aria-label="Fittings">
+    for index, pair in Fitting.all key index {
+      state = match game.results.get(index) {
+        some(played) => if played.is_flawless() { Standing.flawless } else { Standing.flawed }
+        none => if pair == @fitting { Standing.current } else { Standing.waiting }
+      }
+      <li class="pair-{state.name}" aria-label="{pair.title}: {state.name}">
+        <svg viewBox="-75 -36 150 72" aria-hidden="true"><Sunglasses pair={pair}/></svg>
+      </li>
+    }
+  </ol>
+}
+
+type Standing = flawless | flawed | current | waiting
+
+view Brief() {
+  <section class="brief">
+    <div class="face">
+      <Portrait pair={@fitting} slip={1.0 - @share_of_time_left} is_staring={@round.is_over}/>
+    </div>
+    <hgroup>
+      <p class="eyebrow">"Pair {Int(@fitting) + 1} of {Fitting.all.size}"</p>
+      <h2>{@fitting.title}</h2>
+      <p class="limit">
+        "Deadly for up to " <b>{Int(@round.puzzle.sight.limit).with_noun("bounce", "bounces")}</b>
+      </p>
+    </hgroup>
+    if @round.seconds_left() is some(seconds) {
+      <div
+        class="clock"
+        class.urgent={seconds <= 5}
+        class.stopped={game.phase != :marking}
+        role="timer"
+      >
+        <div class="fuse"><div style.width="{@share_of_time_left * 100.0}%"></div></div>
+        <b>"{seconds} s"</b>
+      </div>
+    }
+  </section>
+}
+
+view Pile() {
+  live left = @round.blindfolds_left()
+
+  <div class="pile" class.short={game.is_short}>
+    <h3>"{@left.with_noun("blindfold", "blindfolds")} left"</h3>
+    <div class="folds">
+      for i in 0..@round.puzzle.blindfolds {
+        <svg class.given={i >= @left} viewBox="-21 -12 54 24" aria-hidden="true">
+          <path d="M-19 -6Q0 -9 19 -6V5Q0 3 -19 5zM18 -1l12 -9l1 8l-9 1l9 5l-5 6z"/>
+        </svg>
+      }
+    </div>
+    <p role="status">
+      if game.is_short {
+        "The pile is empty. Tap someone who has a blindfold to take it back."
+      } else {
+        "Tap everyone who could meet its gaze. There are always enough, and there may be spares."
+      }
+    </p>
+  </div>
+}

@@ -1,0 +1,55 @@
+import test_tabs { css, wait }
+import ./player { blindfold, first_round, step, text_of }
+
+with test_tabs
+
+test "a blindfold comes off the pile, and can be taken back" {
+  tab = first_round()
+  expect text_of(tab, ".pile h3") == "3 blindfolds left"
+  blindfold(tab, [2, 4])
+  expect text_of(tab, ".pile h3") == "1 blindfold left" and tab.count(css(".folds .given")) == 2
+  expect text_of(tab, ".shopper[aria-pressed=true]") == "2 | 4"
+  blindfold(tab, [2])
+  expect text_of(tab, ".pile h3") == "2 blindfolds left"
+    and tab.count(css(".stage .blindfold")) == 1
+}
+
+test "an empty pile says so, until a blindfold is taken back" {
+  tab = first_round()
+  blindfold(tab, [1, 2, 3, 4])
+  expect text_of(tab, ".shopper[aria-pressed=true]") == "1 | 2 | 3"
+  expect tab.has_text(css(".pile"), "The pile is empty.")
+  blindfold(tab, [1])
+  expect not tab.has_text(css(".pile"), "The pile is empty.")
+}
+
+test "the glasses come off by themselves when the clock runs out" {
+  tab = first_round()
+  blindfold(tab, [2, 3])
+  expect text_of(tab, ".clock") == "20 s"
+  wait(19_400ms)
+  expect text_of(tab, ".clock") == "1 s" and tab.count(css(".staring")) == 0
+  wait(800ms)
+  expect text_of(tab, ".clock") == "0 s" and tab.count(css(".staring")) == 1
+
+  // This click was meant for "Glasses off!".
+  tab.click(css(".advance"))
+  expect text_of(tab, ".advance") == "Next pair" and text_of(tab, ".score b") == "300"
+}
+
+test "the clock doesn't run while the tab is hidden" {
+  tab = first_round()
+  tab.hide()
+  wait(1m)
+  tab.show()
+  wait(100ms)
+  expect text_of(tab, ".clock") == "20 s"
+}
+
+test "a double click on Next pair doesn't throw that pair away" {
+  tab = first_round()
+  step(tab, "Glasses off!")
+  tab.double_click(css(".advance"))
+  expect text_of(tab, ".brief h2") == "The aviators" and text_of(tab, ".advance") == "Glasses off!"
+  expect text_of(tab, ".clock") == "16 s" and text_of(tab, ".score b") == "-200"
+}

@@ -1,0 +1,26 @@
+// Steps that the page tests share.
+import test_tabs { BrowserTab, css, open_tab, wait }
+
+// In this shift's first shop, Bo is in the direct gaze and Cleo is one bounce away. Ada and Dev are
+// safe, and there are three blindfolds.
+pub const sample_link = "/?shift=7"
+
+pub fn first_round() -> BrowserTab {
+  tab = open_tab(sample_link)
+  tab.set_frame_rate(10)
+  tab
+}
+
+pub fn shopper(number: Int) -> Text { css(".shopper:nth-of-type({number})") }
+
+pub fn blindfold(tab: BrowserTab, numbers: [Int]) {
+  for number in numbers { tab.click(shopper(number)) }
+}
+
+// Presses the main button, and waits until it listens again.
+pub fn step(tab: BrowserTab, label: Str) {
+  tab.click(label)
+  wait(500ms)
+}
+
+pub fn text_of(tab: BrowserTab, selector: Str) -> Text { tab.texts(css(selector)).join(" | ") }
