@@ -43,6 +43,15 @@ main {
 
 h1, h2, h3 { font-family: var(--font-heading); letter-spacing: 0 }
 
+.wave-0 { --wave: #c4f25a }
+.wave-1 { --wave: #ffa53d }
+.wave-2 { --wave: #ff62c0 }
+.wave-3 { --wave: #7fa2ff }
+
+.saved { --fate: var(--saved) }
+.statue { --fate: var(--statue) }
+.wasted { --fate: var(--wasted) }
+
 .eyebrow {
   color: var(--muted-foreground);
   font-size: 0.75rem;

@@ -1,16 +1,29 @@
 // The game in progress, and everything that the player can do to it.
 import router
+import ./rules/reveal { Reveal }
 import ./rules/round { Round }
 import ./rules/shift { Shift }
 
-pub type Phase = marking | reviewing
+pub type Phase = marking | revealing | reviewing
 
 pub var shift = Shift(linked_seed() else u32(Random.below(1_000_000)), true)
 
 // This is true after a blindfold has been asked for from an empty pile.
 pub var is_short = false
 
-pub live phase = if @shift.round.is_over { Phase.reviewing } else { Phase.marking }
+// The reveal starts below zero, which leaves time for the lights to dim and the glasses to lift.
+const before_reveal = Reveal { waves: -0.5 }
+const wave_ms = 1300.0
+
+var unfolded = before_reveal
+
+pub live limit = Int(@shift.round.puzzle.sight.limit)
+pub live shown: Reveal? = if @shift.round.is_over { @unfolded } else { none }
+
+pub live phase: Phase = match @shown {
+  none => :marking
+  some(so_far) => if so_far.has_finished(@limit) { :reviewing } else { :revealing }
+}
 
 // The rounds whose outcome the player has seen.
 pub live results: List<Round> = if @phase == :reviewing {
@@ -36,8 +49,14 @@ pub fn advance() {
   @is_short = false
   match @phase {
     :marking => @shift.round.finish()
-    :reviewing => @shift.move_on()
+    :revealing => @unfolded = Reveal.through(@limit)
+    :reviewing => move_on()
   }
+}
+
+fn move_on() {
+  @shift.move_on()
+  @unfolded = before_reveal
 }
 
 // The main button changes its meaning under the player's finger. It's deaf for a moment each time,
@@ -55,6 +74,19 @@ task run_clock {
   while not @shift.round.is_over {
     now = await Window.next_frame()
     @shift.round.tick(time_between(last_frame, now))
+    last_frame = now
+  }
+
+  settle()
+}
+
+task unfold {
+  run while @phase == :revealing
+
+  var last_frame = await Window.next_frame()
+  while not @unfolded.has_finished(@limit) {
+    now = await Window.next_frame()
+    @unfolded.waves += F64(time_between(last_frame, now).ms()) / wave_ms
     last_frame = now
   }
 

@@ -15,6 +15,7 @@ live share_of_time_left = match @round.time_left {
 
 pub live next_step: Text = match game.phase {
   :marking => "Glasses off!"
+  :revealing => "Skip ahead"
   :reviewing => "Next pair"
 }
 
@@ -27,7 +28,7 @@ pub view Play() {
     </header>
     <Brief/>
     <div class="shop">
-      <Stage round={@round} fitting={@fitting} on.pick={game.pick(value)}/>
+      <Stage round={@round} fitting={@fitting} shown={game.shown} on.pick={game.pick(value)}/>
     </div>
     <section class="details">
       <Pile/>

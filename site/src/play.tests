@@ -34,6 +34,8 @@ test "the glasses come off by themselves when the clock runs out" {
 
   // This click was meant for "Glasses off!".
   tab.click(css(".advance"))
+  expect text_of(tab, ".advance") == "Skip ahead"
+  wait(5s)
   expect text_of(tab, ".advance") == "Next pair" and text_of(tab, ".score b") == "300"
 }
 
@@ -49,6 +51,7 @@ test "the clock doesn't run while the tab is hidden" {
 test "a double click on Next pair doesn't throw that pair away" {
   tab = first_round()
   step(tab, "Glasses off!")
+  step(tab, "Skip ahead")
   tab.double_click(css(".advance"))
   expect text_of(tab, ".brief h2") == "The aviators" and text_of(tab, ".advance") == "Glasses off!"
   expect text_of(tab, ".clock") == "16 s" and text_of(tab, ".score b") == "-200"

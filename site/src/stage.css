@@ -42,3 +42,24 @@
   font: 700 max(9px, 1.5cqw) / 1.45 var(--font-sans);
   text-align: center;
 }
+
+.outcome {
+  position: absolute;
+  bottom: 88%;
+  left: 50%;
+  display: flex;
+  align-items: center;
+  gap: 0.15em;
+  padding: 0 0.55em;
+  border-radius: 1em;
+  background: var(--fate);
+  color: var(--ink);
+  font: 700 max(9px, 1.5cqw) / 1.5 var(--font-sans);
+  white-space: nowrap;
+  translate: -50% 0;
+  animation: rise 0.3s ease-out;
+}
+
+@keyframes rise {
+  from { opacity: 0; transform: translateY(80%) scale(0.6) }
+}

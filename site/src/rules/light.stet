@@ -4,7 +4,8 @@ import ./geometry { Point, Segment, direction, outline, segment }
 import ./shop { Shop, gaze_degrees, walls }
 
 // Light that spreads from the eye, or from an image of it, through a window. After a bounce, the
-// window is the lit part of a mirror. The corners go round the floor that the light covers.
+// window is the lit part of a mirror. The corners go round the floor that the light covers, and the
+// first two are the window's.
 pub data Beam { source: Point, window: Segment, bounces: Int, corners: List<Point> }
 
 pub fn Beam.covers(self, spot: Point) -> Bool {
@@ -17,6 +18,12 @@ pub fn Beam.covers(self, spot: Point) -> Bool {
 
 pub fn Beam.has_edge_near(self, spot: Point, distance: F64) -> Bool {
   outline(@corners).any(side => side.distance_to(spot) <= distance)
+}
+
+// The light's way from the window to a point in the beam.
+pub fn Beam.ray_to(self, spot: Point) -> Segment {
+  ray = segment(@source, spot)
+  segment(ray.at(ray.crossing(@window) else panic("a ray runs along its window")), spot)
 }
 
 // This relies on no two pieces of furniture crossing each other.

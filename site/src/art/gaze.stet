@@ -1,0 +1,29 @@
+// The gaze, in a different color after each bounce.
+import ../rules/light { beams }
+import ../rules/reveal { Reveal }
+import ../rules/sight { Sight, SightLine }
+import ./svg
+
+pub view Beams(sight: Sight, shown: Reveal) {
+  live all = beams(sight.shop, sight.limit).sorted_by(beam => beam.bounces)
+
+  for i, beam in @all key i {
+    if shown.has_begun(beam.bounces) {
+      <polygon class="beam wave-{beam.bounces}" points={svg.points(shown.outline(beam))}/>
+    }
+  }
+}
+
+pub view Line(line: SightLine, shown: Reveal) {
+  <g class="sight-line">
+    for bounces, path in shown.legs(line) key bounces {
+      <g class="wave-{bounces}">
+        <polyline class="halo" points={svg.points([path.from, path.to])}/>
+        <polyline class="leg" points={svg.points([path.from, path.to])}/>
+        if bounces > 0 {
+          <circle class="bounce" r="5" transform={svg.placed(path.from)}/>
+        }
+      </g>
+    }
+  </g>
+}

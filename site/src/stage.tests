@@ -1,0 +1,40 @@
+import test_tabs { css, wait }
+import ./player { blindfold, first_round, step, text_of }
+
+with test_tabs
+
+test "the gaze unfolds bounce by bounce, and the waste shows last" {
+  tab = first_round()
+  blindfold(tab, [1, 2])
+  expect tab.count(css(".beam, .leg, .outcome")) == 0
+  tab.click("Glasses off!")
+
+  wait(1800ms)
+  expect tab.count(css(".beam")) == 1 and tab.count(css(".leg")) == 2
+  expect text_of(tab, ".outcome") == "Saved" and tab.count(css(".stone")) == 0
+
+  wait(1300ms)
+  expect tab.count(css(".beam.wave-1")) > 0 and tab.count(css(".leg")) == 3
+  expect text_of(tab, ".outcome") == "Saved | Statue" and text_of(tab, ".score b") == "0"
+  expect text_of(tab, ".shopper:has(.stone) .tag") == "3"
+
+  wait(500ms)
+  expect text_of(tab, ".outcome") == "Wasted | Saved | Statue" and text_of(tab, ".score b") == "-50"
+}
+
+test "it's too late for a blindfold once the glasses are off" {
+  tab = first_round()
+  tab.click("Glasses off!")
+  blindfold(tab, [3])
+  wait(5s)
+  expect text_of(tab, ".outcome") == "Statue | Statue"
+}
+
+test "the statues are gone by the next pair" {
+  tab = first_round()
+  step(tab, "Glasses off!")
+  step(tab, "Skip ahead")
+  expect tab.count(css(".stage .stone")) == 2
+  step(tab, "Next pair")
+  expect tab.count(css(".shopper")) == 5 and tab.count(css(".stone, .beam, .leg, .outcome")) == 0
+}
