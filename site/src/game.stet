@@ -16,13 +16,17 @@ const before_reveal = Reveal { waves: -0.5 }
 const wave_ms = 1300.0
 
 var unfolded = before_reveal
+var wound_back: Reveal? = none
 
 pub live limit = Int(@shift.round.puzzle.sight.limit)
-pub live shown: Reveal? = if @shift.round.is_over { @unfolded } else { none }
+pub live shown: Reveal? = if @shift.round.is_over { @wound_back else @unfolded } else { none }
 
-pub live phase: Phase = match @shown {
-  none => :marking
-  some(so_far) => if so_far.has_finished(@limit) { :reviewing } else { :revealing }
+pub live phase: Phase = if not @shift.round.is_over {
+  :marking
+} else if not @unfolded.has_finished(@limit) {
+  :revealing
+} else {
+  :reviewing
 }
 
 // The rounds whose outcome the player has seen.
@@ -57,7 +61,10 @@ pub fn advance() {
 fn move_on() {
   @shift.move_on()
   @unfolded = before_reveal
+  @wound_back = none
 }
+
+pub fn wind_to(bounces: Int) { @wound_back = Reveal.through(bounces) }
 
 // The main button changes its meaning under the player's finger. It's deaf for a moment each time,
 // so that a double click, or a click just as the time runs out, doesn't take a second step.

@@ -2,8 +2,10 @@
 import ./art/basilisk { Portrait }
 import ./art/sunglasses { Sunglasses }
 import ./game
+import ./review { Review, Waves }
 import ./rules/fittings { Fitting }
 import ./stage { Stage }
+import ./words
 
 live round = game.shift.round
 live fitting = game.shift.fitting()
@@ -24,14 +26,15 @@ pub view Play() {
     <header>
       <h1>"Who Can See the Basilisk"</h1>
       <Progress/>
-      <p class="score">"Score " <b>{game.score.with_commas()}</b></p>
+      <p class="score">"Score " <b>{words.points(game.score)}</b></p>
     </header>
     <Brief/>
     <div class="shop">
       <Stage round={@round} fitting={@fitting} shown={game.shown} on.pick={game.pick(value)}/>
     </div>
     <section class="details">
-      <Pile/>
+      if game.phase == :marking { <Pile/> } else { <Waves/> }
+      if game.phase == :reviewing { <Review/> }
     </section>
     <button class="primary advance" autofocus on.click={game.advance()}>{@next_step}</button>
   </div>
@@ -62,7 +65,7 @@ view Brief() {
       <p class="eyebrow">"Pair {Int(@fitting) + 1} of {Fitting.all.size}"</p>
       <h2>{@fitting.title}</h2>
       <p class="limit">
-        "Deadly for up to " <b>{Int(@round.puzzle.sight.limit).with_noun("bounce", "bounces")}</b>
+        "Deadly for up to " <b>{words.bounces(game.limit)}</b>
       </p>
     </hgroup>
     if @round.seconds_left() is some(seconds) {

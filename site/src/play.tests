@@ -54,5 +54,5 @@ test "a double click on Next pair doesn't throw that pair away" {
   step(tab, "Skip ahead")
   tab.double_click(css(".advance"))
   expect text_of(tab, ".brief h2") == "The aviators" and text_of(tab, ".advance") == "Glasses off!"
-  expect text_of(tab, ".clock") == "16 s" and text_of(tab, ".score b") == "-200"
+  expect text_of(tab, ".clock") == "16 s" and text_of(tab, ".score b") == "−200"
 }

@@ -19,7 +19,7 @@ test "the gaze unfolds bounce by bounce, and the waste shows last" {
   expect text_of(tab, ".shopper:has(.stone) .tag") == "3"
 
   wait(500ms)
-  expect text_of(tab, ".outcome") == "Wasted | Saved | Statue" and text_of(tab, ".score b") == "-50"
+  expect text_of(tab, ".outcome") == "Wasted | Saved | Statue" and text_of(tab, ".score b") == "−50"
 }
 
 test "it's too late for a blindfold once the glasses are off" {

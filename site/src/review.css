@@ -1,0 +1,32 @@
+.review { display: grid; gap: 0.5rem; margin-top: 0.8rem; animation: appear 0.3s }
+h3 { margin: 0; font-size: 1.3rem }
+
+.ledger { display: grid; gap: 0.1rem; margin: 0; font-size: 0.92rem }
+.ledger div { display: flex; justify-content: space-between }
+.ledger dt { color: var(--muted-foreground); font: inherit }
+.ledger dd { margin: 0; color: var(--saved); font-variant-numeric: tabular-nums }
+.ledger .loss { color: var(--statue) }
+.ledger div:last-child { margin-top: 0.2rem; padding-top: 0.25rem; border-top: 1px solid var(--border); font-weight: 700 }
+
+.waves { display: flex; gap: 0.3rem }
+
+.waves button {
+  flex: 1;
+  display: block;
+  padding: 0.55rem 0;
+  border-top: 4px solid var(--wave);
+  border-radius: 3px 3px 8px 8px;
+  background: color-mix(in srgb, var(--wave) 14%, transparent);
+  color: var(--wave);
+  font-size: 0.82rem;
+  font-weight: 600;
+  text-align: center;
+  opacity: 0.4;
+  transition: opacity 0.3s;
+}
+
+.waves button[aria-pressed="true"] { opacity: 1 }
+
+@keyframes appear {
+  from { opacity: 0 }
+}

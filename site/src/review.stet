@@ -1,0 +1,54 @@
+// How a round went, and the controls for finding out why.
+import ./game
+import ./rules/round { Fate, Round, flawless_points, points_per_second }
+import ./words
+
+pub view Review() {
+  <div class="review">
+    <h3 role="status">{words.headline(game.shift.round)}</h3>
+    <Ledger round={game.shift.round}/>
+  </div>
+}
+
+view Ledger(round: Round) {
+  <dl class="ledger">
+    <Tally round={round} fate={:saved} label="Saved"/>
+    <Tally round={round} fate={:statue} label="Turned to stone"/>
+    <Tally round={round} fate={:wasted} label="Wasted blindfolds"/>
+    if round.is_flawless() {
+      <Entry label="No mistakes" points={flawless_points}/>
+      if round.seconds_left() is some(seconds) and seconds > 0 {
+        <Entry label="Seconds to spare × {seconds}" points={seconds * points_per_second}/>
+      }
+    }
+    <Entry label="This pair" points={round.score()}/>
+  </dl>
+}
+
+view Tally(round: Round, fate: Fate, label: Str) {
+  live count = round.count(fate)
+
+  if @count > 0 {
+    <Entry label="{label} × {@count}" points={@count * fate.points}/>
+  }
+}
+
+view Entry(label: Str, points: Int) {
+  <div><dt>{label}</dt><dd class.loss={points < 0}>{words.change(points)}</dd></div>
+}
+
+// This is the key to the colors. Once the reveal is over, it also winds the gaze back and forth.
+pub view Waves() {
+  <div class="waves" role="group" aria-label="Show the gaze as far as">
+    for wave in 0..=game.limit {
+      <button
+        class="plain wave-{wave}"
+        aria-pressed={game.shown?.has_begun(wave) == true}
+        disabled={game.phase != :reviewing}
+        on.click={game.wind_to(wave)}
+      >
+        {words.wave_name(wave)}
+      </button>
+    }
+  </div>
+}
