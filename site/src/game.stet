@@ -1,10 +1,14 @@
 // The game in progress, and everything that the player can do to it.
 import router
+import ./rules/geometry { Point }
 import ./rules/reveal { Reveal }
 import ./rules/round { Round }
 import ./rules/shift { Shift }
 
 pub type Phase = marking | revealing | reviewing
+
+// What the player has asked to have explained, in a review.
+pub type Subject = shopper(Int) | floor(Point)
 
 pub var shift = Shift(linked_seed() else u32(Random.below(1_000_000)), true)
 
@@ -17,6 +21,7 @@ const wave_ms = 1300.0
 
 var unfolded = before_reveal
 var wound_back: Reveal? = none
+pub var subject: Subject? = none
 
 pub live limit = Int(@shift.round.puzzle.sight.limit)
 pub live shown: Reveal? = if @shift.round.is_over { @wound_back else @unfolded } else { none }
@@ -28,6 +33,11 @@ pub live phase: Phase = if not @shift.round.is_over {
 } else {
   :reviewing
 }
+
+pub live examined: Point? = @subject.map(it => match it {
+  :shopper(index) => @shift.round.puzzle.shoppers[index].spot.point()
+  :floor(place) => place
+})
 
 // The rounds whose outcome the player has seen.
 pub live results: List<Round> = if @phase == :reviewing {
@@ -42,6 +52,14 @@ pub live score = @results.sum(round => round.score())
 pub fn linked_seed() -> u32? { u32.of(try (try router.query("shift")).to_int()) }
 
 pub fn pick(index: Int) {
+  match @phase {
+    :marking => toggle_blindfold(index)
+    :revealing => {}
+    :reviewing => examine(if @subject == :shopper(index) { none } else { :shopper(index) })
+  }
+}
+
+fn toggle_blindfold(index: Int) {
   @is_short = false
   @shift.round.toggle(index) catch refusal { @is_short = refusal == :none_left }
 }
@@ -62,9 +80,19 @@ fn move_on() {
   @shift.move_on()
   @unfolded = before_reveal
   @wound_back = none
+  @subject = none
 }
 
-pub fn wind_to(bounces: Int) { @wound_back = Reveal.through(bounces) }
+pub fn examine(asked_about: Subject?) {
+  if @phase != :reviewing { return }
+  @subject = asked_about
+  @wound_back = none
+}
+
+pub fn wind_to(bounces: Int) {
+  @wound_back = Reveal.through(bounces)
+  @subject = none
+}
 
 // The main button changes its meaning under the player's finger. It's deaf for a moment each time,
 // so that a double click, or a click just as the time runs out, doesn't take a second step.

@@ -30,7 +30,14 @@ pub view Play() {
     </header>
     <Brief/>
     <div class="shop">
-      <Stage round={@round} fitting={@fitting} shown={game.shown} on.pick={game.pick(value)}/>
+      <Stage
+        round={@round}
+        fitting={@fitting}
+        shown={game.shown}
+        examined={game.examined}
+        on.pick={game.pick(value)}
+        on.probe={game.examine(:floor(value))}
+      />
     </div>
     <section class="details">
       if game.phase == :marking { <Pile/> } else { <Waves/> }

@@ -8,6 +8,17 @@ h3 { margin: 0; font-size: 1.3rem }
 .ledger .loss { color: var(--statue) }
 .ledger div:last-child { margin-top: 0.2rem; padding-top: 0.25rem; border-top: 1px solid var(--border); font-weight: 700 }
 
+.explanation {
+  margin: 0.2rem 0 0;
+  padding: 0.65rem 0.8rem;
+  border: 1px dashed var(--border);
+  border-radius: var(--radius);
+  color: var(--muted-foreground);
+  font-size: 0.95rem;
+}
+
+.explanation.asked { border-color: transparent; background: var(--cream); color: var(--ink) }
+
 .waves { display: flex; gap: 0.3rem }
 
 .waves button {

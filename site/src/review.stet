@@ -1,5 +1,7 @@
 // How a round went, and the controls for finding out why.
+import ./art/people { person_at }
 import ./game
+import ./rules/near_miss { WhatIf }
 import ./rules/round { Fate, Round, flawless_points, points_per_second }
 import ./words
 
@@ -7,7 +9,24 @@ pub view Review() {
   <div class="review">
     <h3 role="status">{words.headline(game.shift.round)}</h3>
     <Ledger round={game.shift.round}/>
+    <Explanation/>
   </div>
+}
+
+view Explanation() {
+  live what_if = WhatIf(game.shift.round.puzzle.sight)
+  live who: Text = match game.subject {
+    some(:shopper(index)) => person_at(game.shift.fitting(), index).title
+    some(:floor(_)) | none => "Someone standing here"
+  }
+
+  <p class="explanation" class.asked={game.subject is not none} role="status">
+    if game.examined is some(place) {
+      {words.explanation(@who, @what_if.verdict(place))}
+    } else {
+      "Surprised? Tap a shopper to see why, or drag across the floor to try any spot."
+    }
+  </p>
 }
 
 view Ledger(round: Round) {

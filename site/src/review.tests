@@ -44,3 +44,47 @@ test "the gaze can be wound back, which changes neither the score nor the next r
   for label in ["Next pair", "Glasses off!", "Skip ahead"] { step(tab, label) }
   expect text_of(tab, ".waves [aria-pressed=true]") == "Direct | 1 bounce"
 }
+
+test "tapping a shopper explains them alone, and tapping again brings back the rest" {
+  tab = after_blindfolding([])
+  tab.click("3, Cleo")
+  expect text_of(tab, ".explanation") == "Cleo can see the basilisk after 1 bounce."
+  expect tab.count(css(".leg")) == 2 and text_of(tab, ".outcome") == "Statue | Statue"
+  tab.click("2, Bo")
+  expect text_of(tab, ".explanation") == "Bo can see the basilisk directly."
+  tab.click("1, Ada")
+  expect text_of(tab, ".explanation") == "Ada is safe. A mirror is in the way."
+  expect tab.count(css(".leg")) == 0 and tab.count(css(".missed")) == 1
+  tab.click("1, Ada")
+  expect tab.count(css(".leg")) == 3 and tab.count(css(".missed, .probe")) == 0
+}
+
+test "the next pair doesn't open with an explanation" {
+  tab = after_blindfolding([])
+  tab.click("3, Cleo")
+  step(tab, "Next pair")
+  expect tab.count(css(".evidence, .probe")) == 0
+}
+
+fn point_at_floor(tab: BrowserTab, x: F64, y: F64) {
+  scale = tab.bounding_box(css(".stage")).width / 828.0
+  tab.point_at(css(".stage > svg"), (x + 14.0) * scale, (y + 14.0) * scale)
+}
+
+test "dragging across the floor explains each spot, until it's let go" {
+  tab = after_blindfolding([])
+  point_at_floor(tab, 400.0, 220.0)
+  tab.pointer_down()
+  expect text_of(tab, ".explanation") == "Someone standing here can see the basilisk directly."
+  point_at_floor(tab, 40.0, 100.0)
+  tab.pointer_up()
+  point_at_floor(tab, 400.0, 220.0)
+  expect text_of(tab, ".explanation") == "Someone standing here is safe. A shelf is in the way."
+}
+
+test "pressing the floor gives nothing away while the clock runs" {
+  tab = first_round()
+  point_at_floor(tab, 400.0, 220.0)
+  tab.pointer_down()
+  expect tab.count(css(".evidence, .probe")) == 0
+}

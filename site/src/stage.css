@@ -2,10 +2,12 @@
   position: relative;
   container-type: inline-size;
   user-select: none;
-  touch-action: manipulation;
+  touch-action: pan-y pinch-zoom;
 }
 
 .stage > svg { display: block; width: 100%; border-radius: 1.7cqw; box-shadow: 0 1rem 3rem #0008 }
+
+.probe { fill: #fff2; stroke: var(--cream); stroke-width: 2 }
 
 /* A figure's picture is 72 of the drawing's 828 units wide. */
 .shopper {
@@ -18,13 +20,14 @@
   border-radius: 50%;
   background: none;
   translate: -50% -50%;
-  transition: scale 0.12s;
+  transition: scale 0.12s, opacity 0.2s;
   cursor: pointer;
 }
 
 /* This gives a finger more to hit. */
 .shopper::before { content: ""; position: absolute; inset: -1.6cqw; border-radius: 50% }
 
+.shopper.faded { opacity: 0.45 }
 .shopper:focus-visible { outline: 3px solid #2b7fff }
 
 @media (hover: hover) {

@@ -4,17 +4,29 @@ import ./art/basilisk
 import ./art/gaze
 import ./art/people { Figure, Person, Pose, person_at }
 import ./art/room { wall }
+import ./art/svg
 import ./rules/fittings { Fitting }
 import ./rules/geometry { Point }
+import ./rules/near_miss { WhatIf }
 import ./rules/reveal { Reveal }
 import ./rules/round { Fate, Round }
 import ./rules/shop
+import ./rules/sight { Sight }
 
 const full_width = shop.width + 2.0 * wall
 const full_depth = shop.depth + 2.0 * wall
 
 // `shown` is none until the glasses come off, and until then nothing on the page tells the answer.
-pub view Stage(round: Round, fitting: Fitting, shown: Reveal?, on.pick: Int) {
+// `examined` is a place to explain, and `on.probe` hears of presses and drags on the floor.
+pub view Stage(
+  round: Round,
+  fitting: Fitting,
+  shown: Reveal?,
+  examined: Point? = none,
+  on.pick: Int,
+  on.probe: Point,
+) {
+  var is_dragging = false
   live sight = round.puzzle.sight
   live shoppers = round.puzzle.shoppers
 
@@ -23,12 +35,21 @@ pub view Stage(round: Round, fitting: Fitting, shown: Reveal?, on.pick: Int) {
       viewBox="{-wall} {-wall} {full_width} {full_depth}"
       role="img"
       aria-label="The shop from above"
+      on.pointerdown={
+        @is_dragging = event.button == 0
+        if @is_dragging { on.probe(place_under(event)) }
+      }
+      on.pointermove={if @is_dragging { on.probe(place_under(event)) }}
+      on.pointerup={@is_dragging = false}
+      on.pointercancel={@is_dragging = false}
     >
       <room.Floor is_dark={shown is not none}/>
       if shown is some(so_far) { <gaze.Beams sight={@sight} shown={so_far}/> }
       <room.Furniture shop={@sight.shop}/>
-      for index, shopper in @shoppers key index {
-        if shown is some(so_far) and shopper.line is some(line) {
+      if examined is some(place) {
+        <Examination sight={@sight} place={place}/>
+      } else if shown is some(so_far) {
+        for index, line in @shoppers.filter_map(shopper => shopper.line) key index {
           <gaze.Line line={line} shown={so_far}/>
         }
       }
@@ -46,10 +67,26 @@ pub view Stage(round: Round, fitting: Fitting, shown: Reveal?, on.pick: Int) {
         place={shopper.spot.point()}
         is_blindfolded={round.blindfolded[index]}
         fate={if is_known { some(round.fate(index)) } else { none }}
+        is_faded={examined is some(place) and place != shopper.spot.point()}
         on.pick={on.pick(index)}
       />
     }
   </div>
+}
+
+fn place_under(pointer: PointerEvent) -> Point {
+  scale = full_width / pointer.width
+  Point {
+    x: (pointer.x * scale - wall).clamp(0.0, shop.width),
+    y: (pointer.y * scale - wall).clamp(0.0, shop.depth),
+  }
+}
+
+view Examination(sight: Sight, place: Point) {
+  live what_if = WhatIf(sight)
+
+  <gaze.Evidence verdict={@what_if.verdict(place)}/>
+  <g class="probe" transform={svg.placed(place)}><circle r="34"/><circle r="4"/></g>
 }
 
 view ShopperButton(
@@ -58,10 +95,12 @@ view ShopperButton(
   place: Point,
   is_blindfolded: Bool,
   fate: Fate?,
+  is_faded: Bool,
   on.pick,
 ) {
   <button
     class="plain shopper"
+    class.faded={is_faded}
     style.left="{(place.x + wall) / full_width * 100.0}%"
     style.top="{(place.y + wall) / full_depth * 100.0}%"
     aria-label="{number}, {person.title}"

@@ -1,4 +1,5 @@
 // What the page says about a round.
+import ./rules/near_miss { Cause, Verdict }
 import ./rules/round { Round }
 
 pub fn bounces(count: Int) -> Text { count.with_noun("bounce", "bounces") }
@@ -20,4 +21,20 @@ pub fn headline(round: Round) -> Text {
     (1, _) => "One statue. It wears off."
     (statues, _) => "{statues} statues. It wears off."
   }
+}
+
+pub fn explanation(who: Str, verdict: Verdict) -> Text {
+  match verdict {
+    :exposed(line) if line.bounces() == 0 => "{who} can see the basilisk directly."
+    :exposed(line) => "{who} can see the basilisk after {bounces(line.bounces())}."
+    :safe(some(miss)) => "{who} is safe. {reason(miss.cause)}"
+    :safe(none) => "{who} is safe. Neither the gaze nor its reflections come this way."
+  }
+}
+
+table reason(cause: Cause) -> Str {
+  :one_bounce_too_many => "The gaze would need one more bounce."
+  :shelf_in_the_way    => "A shelf is in the way."
+  :mirror_in_the_way   => "A mirror is in the way."
+  :misses_the_glass    => "From this angle, the reflection falls off the end of the mirror."
 }

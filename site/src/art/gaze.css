@@ -5,6 +5,11 @@
 .leg { stroke-width: 3 }
 .bounce { fill: white; stroke: var(--wave); stroke-width: 3; animation: spark 0.5s ease-out }
 
+.missed { fill: none; stroke: var(--cream); stroke-width: 2.5; stroke-dasharray: 3 7; stroke-linecap: round }
+.missing-glass { stroke: #7fd6ff; stroke-width: 5; stroke-dasharray: 5; opacity: 0.6 }
+.stop circle { fill: var(--cream) }
+.stop path { stroke: var(--ink); stroke-width: 3; stroke-linecap: round }
+
 @keyframes spark {
   from { stroke-width: 36; stroke-opacity: 0.2 }
 }

@@ -1,5 +1,6 @@
 // The gaze, in a different color after each bounce.
 import ../rules/light { beams }
+import ../rules/near_miss { NearMiss, Verdict }
 import ../rules/reveal { Reveal }
 import ../rules/sight { Sight, SightLine }
 import ./svg
@@ -25,5 +26,28 @@ pub view Line(line: SightLine, shown: Reveal) {
         }
       </g>
     }
+  </g>
+}
+
+pub view Evidence(verdict: Verdict) {
+  <g class="evidence">
+    match verdict {
+      :exposed(line) => <Line line={line} shown={Reveal.through(line.bounces())}/>
+      :safe(some(miss)) => <MissedLine miss={miss}/>
+      :safe(none) => {}
+    }
+  </g>
+}
+
+view MissedLine(miss: NearMiss) {
+  if miss.missing_glass is some(gap) {
+    <polyline class="missing-glass" points={svg.points([gap.from, gap.to])}/>
+  }
+  for i, leg in miss.line.legs key i {
+    <polyline class="missed" points={svg.points([leg.path.from, leg.path.to])}/>
+  }
+  <g class="stop" transform={svg.placed(miss.stop)}>
+    <circle r="11"/>
+    <path d="M-4.5 -4.5l9 9m0 -9l-9 9"/>
   </g>
 }

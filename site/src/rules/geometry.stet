@@ -63,11 +63,13 @@ fn Segment.ends_short_of(self, other: Segment) -> Bool {
   max(a, b) < 0.0 or min(a, b) > @step().dot(@step())
 }
 
-pub fn Segment.distance_to(self, spot: Point) -> F64 {
-  if @from == @to { return spot.distance_to(@from) }
+pub fn Segment.nearest_to(self, spot: Point) -> Point {
+  if @from == @to { return @from }
   fraction = @step().dot(spot - @from) / @step().dot(@step())
-  spot.distance_to(@at(fraction.clamp(0.0, 1.0)))
+  @at(fraction.clamp(0.0, 1.0))
 }
+
+pub fn Segment.distance_to(self, spot: Point) -> F64 { spot.distance_to(@nearest_to(spot)) }
 
 pub fn Segment.gap_to(self, other: Segment) -> F64 {
   if @touches(other) { return 0.0 }

@@ -103,8 +103,10 @@ fn random_spot(edit rng: Rng) -> Spot {
 }
 
 fn role_of(shopper: Shopper, what_if: WhatIf) -> Role {
-  if shopper.line is some(line) { return :exposed(line.bounces()) }
-  :safe(what_if.near_miss(shopper.spot.point())?.cause)
+  match what_if.verdict(shopper.spot.point()) {
+    :exposed(line) => :exposed(line.bounces())
+    :safe(miss) => :safe(miss?.cause)
+  }
 }
 
 fn has_elbow_room(shop: Shop, place: Point) -> Bool {

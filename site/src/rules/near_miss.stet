@@ -6,7 +6,10 @@ import ./sight { Leg, Sight, SightLine }
 pub type Cause = one_bounce_too_many | shelf_in_the_way | mirror_in_the_way | misses_the_glass
 
 // The line that the gaze would have had to take, and the point on it where that goes wrong.
-pub data NearMiss { cause: Cause, line: SightLine, stop: Point }
+pub data NearMiss { cause: Cause, line: SightLine, stop: Point, missing_glass: Segment? = none }
+
+// A safe place has no near miss if the gaze comes nowhere near it.
+pub type Verdict = exposed(SightLine) | safe(NearMiss?)
 
 // A bounce that falls this far past the end of a mirror still counts as near.
 const near_the_glass = 90.0
@@ -31,11 +34,10 @@ fn with_wider_mirror(take shop: Shop, index: Int) -> Shop {
   shop
 }
 
-// Returns none for a place that's exposed, or that the gaze comes nowhere near.
-pub fn WhatIf.near_miss(self, spot: Point) -> NearMiss? {
-  if @real.line_to(spot) is not none { return none }
+pub fn WhatIf.verdict(self, spot: Point) -> Verdict {
+  if @real.line_to(spot) is some(line) { return :exposed(line) }
   misses = [@behind_shelf(spot), @behind_mirror(spot), @past_the_limit(spot), @past_the_glass(spot)]
-  misses.filter_map(miss => miss).first()
+  :safe(misses.filter_map(miss => miss).first())
 }
 
 fn WhatIf.past_the_limit(self, spot: Point) -> NearMiss? {
@@ -66,7 +68,9 @@ fn WhatIf.past_the_glass(self, spot: Point) -> NearMiss? {
     wide =
       line.legs.first_where(leg => leg.meets == index and glass.distance_to(leg.path.to) > 0.01)
     stop = (wide else continue).path.to
-    if is_on_floor(stop, 0.0) { return NearMiss { cause: :misses_the_glass, line, stop } }
+    if not is_on_floor(stop, 0.0) { continue }
+    missing_glass = segment(glass.nearest_to(stop), stop)
+    return NearMiss { cause: :misses_the_glass, line, stop, missing_glass }
   }
 
   none

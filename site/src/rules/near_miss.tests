@@ -2,7 +2,7 @@ import ./geometry { point }
 import ./samples { periscope }
 
 fn miss_at(x: F64, y: F64) -> (Cause, Point)? {
-  miss = try WhatIf(Sight(periscope(), 2)).near_miss(point(x, y))
+  :safe(some(miss)) = WhatIf(Sight(periscope(), 2)).verdict(point(x, y)) else return none
   (miss.cause, point(miss.stop.x.round(), miss.stop.y.round()))
 }
 
