@@ -20,6 +20,7 @@
   --popover: #122b29;
   --sidebar: #122b29;
   --muted: #1b3a37;
+  --secondary: #24473f;
   --accent: #1b3a37;
   --muted-foreground: #a9c0b7;
   --border: #2a4d48;

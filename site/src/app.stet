@@ -1,6 +1,13 @@
 // A game of guessing who can see a basilisk, in a shop that's full of mirrors.
+import ./game
 import ./play { Play }
+import ./welcome { Welcome }
 
 view Page() {
-  <main class="dark"><Play/></main>
+  <main class="dark">
+    match game.screen {
+      :welcome => <Welcome/>
+      :shop => <Play/>
+    }
+  </main>
 }

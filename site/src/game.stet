@@ -1,25 +1,25 @@
 // The game in progress, and everything that the player can do to it.
-import router
+import ./frames { Frames }
 import ./rules/geometry { Point }
 import ./rules/reveal { Reveal }
 import ./rules/round { Round }
 import ./rules/shift { Shift }
 
+pub type Screen = welcome | shop
 pub type Phase = marking | revealing | reviewing
 
 // What the player has asked to have explained, in a review.
 pub type Subject = shopper(Int) | floor(Point)
 
-pub var shift = Shift(linked_seed() else u32(Random.below(1_000_000)), true)
+pub var screen = Screen.welcome
+
+// This first shift is never shown, since `start` replaces it.
+pub var shift = Shift(0, false)
 
 // This is true after a blindfold has been asked for from an empty pile.
 pub var is_short = false
 
-// The reveal starts below zero, which leaves time for the lights to dim and the glasses to lift.
-const before_reveal = Reveal { waves: -0.5 }
-const wave_ms = 1300.0
-
-var unfolded = before_reveal
+var unfolded = Reveal.start()
 var wound_back: Reveal? = none
 pub var subject: Subject? = none
 
@@ -48,8 +48,18 @@ pub live results: List<Round> = if @phase == :reviewing {
 
 pub live score = @results.sum(round => round.score())
 
-// A link such as /?shift=42 names the shift to play.
-pub fn linked_seed() -> u32? { u32.of(try (try router.query("shift")).to_int()) }
+pub fn start(seed: u32, is_timed: Bool) {
+  @shift = Shift(seed, is_timed)
+  @screen = :shop
+  begin_round()
+}
+
+fn begin_round() {
+  @unfolded = Reveal.start()
+  @wound_back = none
+  @subject = none
+  @is_short = false
+}
 
 pub fn pick(index: Int) {
   match @phase {
@@ -68,7 +78,6 @@ fn toggle_blindfold(index: Int) {
 pub fn advance() {
   if settle.running { return }
   settle()
-  @is_short = false
   match @phase {
     :marking => @shift.round.finish()
     :revealing => @unfolded = Reveal.through(@limit)
@@ -78,9 +87,7 @@ pub fn advance() {
 
 fn move_on() {
   @shift.move_on()
-  @unfolded = before_reveal
-  @wound_back = none
-  @subject = none
+  begin_round()
 }
 
 pub fn examine(asked_about: Subject?) {
@@ -105,11 +112,10 @@ action settle() {
 task run_clock {
   run while @phase == :marking and @shift.is_timed
 
-  var last_frame = await Window.next_frame()
+  var frames = Frames()
   while not @shift.round.is_over {
-    now = await Window.next_frame()
-    @shift.round.tick(time_between(last_frame, now))
-    last_frame = now
+    elapsed = await frames.next()
+    @shift.round.tick(elapsed)
   }
 
   settle()
@@ -118,17 +124,11 @@ task run_clock {
 task unfold {
   run while @phase == :revealing
 
-  var last_frame = await Window.next_frame()
+  var frames = Frames()
   while not @unfolded.has_finished(@limit) {
-    now = await Window.next_frame()
-    @unfolded.waves += F64(time_between(last_frame, now).ms()) / wave_ms
-    last_frame = now
+    elapsed = await frames.next()
+    @unfolded.advance(elapsed)
   }
 
   settle()
-}
-
-// A hidden tab gets no frames, so a long gap counts as a short one.
-fn time_between(earlier_ms: F64, later_ms: F64) -> Duration {
-  Duration.from_ms((later_ms.round() - earlier_ms.round()).to_int_clamped(0, 250))
 }

@@ -8,6 +8,7 @@ pub const sample_link = "/?shift=7"
 pub fn first_round() -> BrowserTab {
   tab = open_tab(sample_link)
   tab.set_frame_rate(10)
+  tab.click("Open the shop")
   tab
 }
 

@@ -7,6 +7,13 @@ import ./sight { SightLine }
 // At 0.5 the direct gaze is on its way, and at 2.0 the first bounce has gone as far as it will.
 pub data Reveal { waves: F64 }
 
+const wave_ms = 1300.0
+
+// Starting below zero leaves time for the lights to dim and the glasses to lift.
+pub fn Reveal.start() -> Reveal { Reveal { waves: -0.5 } }
+
+pub fn Reveal.advance(edit self, elapsed: Duration) { @waves += F64(elapsed.ms()) / wave_ms }
+
 pub fn Reveal.through(bounces: Int) -> Reveal { Reveal { waves: F64(bounces + 1) } }
 
 pub fn Reveal.has_begun(self, bounces: Int) -> Bool { @waves > F64(bounces) }

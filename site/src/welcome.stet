@@ -1,0 +1,100 @@
+// The first screen, where a round plays itself beside the ways to start.
+import ./art/basilisk { Portrait }
+import ./frames { Frames }
+import ./game
+import ./rules/fittings { Fitting }
+import ./rules/layout
+import ./rules/reveal { Reveal }
+import ./rules/round { Round }
+import ./seeds
+import ./stage { Stage }
+
+pub view Welcome() {
+  var is_timed = true
+
+  <div class="welcome">
+    <div class="pitch">
+      <div class="mascot"><Portrait pair={:hearts} slip={0.0} is_staring={false}/></div>
+      <h1>"Who Can See the " <em>"Basilisk"</em></h1>
+      <p class="story">
+        "A basilisk is shopping for sunglasses, and it’s about to take a pair off. "
+        "You have seconds to blindfold everyone who could meet its gaze, "
+        "directly or in the mirrors."
+      </p>
+    </div>
+    <div class="choices">
+      if seeds.linked() is some(seed) {
+        <p class="invitation">
+          "This link is for shift {seed}, which has the same eight shops for everyone."
+        </p>
+      }
+      <div class="row">
+        <button
+          class="primary"
+          autofocus
+          on.click={game.start(seeds.linked() else seeds.fresh(), @is_timed)}
+        >
+          "Open the shop"
+        </button>
+        <button on.click={game.start(seeds.today(), @is_timed)}>"Today’s shift"</button>
+      </div>
+      <label>
+        <input type="checkbox" role="switch" checked={edit @is_timed}/>"Against the clock"
+      </label>
+    </div>
+    <Demo/>
+  </div>
+}
+
+// These were picked for their looks.
+const demo_seeds: List<u32> = [1, 9, 4, 7]
+const demo_fitting = Fitting.stars
+
+view Demo() {
+  var round = Round(layout.design(demo_fitting, demo_seeds[0]), none)
+  var shown: Reveal? = none
+
+  // The first shopper who's exposed is overlooked, to show what happens.
+  fn hand_out_blindfolds() {
+    var exposed = 0
+    for index, shopper in copy @round.puzzle.shoppers {
+      if not shopper.is_exposed() { continue }
+      exposed += 1
+      if exposed > 1 {
+        @round.toggle(index) catch _ { panic("there are always enough") }
+      }
+
+      await sleep(300ms)
+    }
+  }
+
+  fn unfold() {
+    var so_far = Reveal.start(), frames = Frames()
+    while not so_far.has_finished(demo_fitting.limit) {
+      elapsed = await frames.next()
+      so_far.advance(elapsed)
+      @shown = so_far
+    }
+  }
+
+  task perform {
+    if Window.matches_media("(prefers-reduced-motion: reduce)") {
+      @shown = Reveal.through(demo_fitting.limit)
+      return
+    }
+
+    var turn = 0
+    loop {
+      await hand_out_blindfolds()
+      await unfold()
+      await sleep(5s)
+      turn = (turn + 1) % demo_seeds.size
+      @shown = none
+      @round = Round(layout.design(demo_fitting, demo_seeds[turn]), none)
+    }
+  }
+
+  <div class="demo" inert>
+    <Stage round={@round} fitting={demo_fitting} shown={@shown}/>
+  </div>
+}

@@ -1,0 +1,55 @@
+import test_tabs { BrowserTab, css, open_blank_tab, open_tab, wait }
+import ./player { text_of }
+
+with test_tabs
+
+test "the first screen plays a round by itself" {
+  tab = open_tab("/")
+  tab.set_frame_rate(4)
+  wait(8s)
+  expect tab.count(css(".demo .stone")) == 1 and tab.count(css(".demo .blindfold")) == 2
+  tab.click("Open the shop")
+  expect text_of(tab, ".clock") == "20 s" and tab.count(css(".stone")) == 0
+}
+
+test "the first screen is still for someone who asks for less motion" {
+  tab = open_blank_tab()
+  tab.set_reduced_motion(true)
+  tab.visit("/")
+  expect tab.count(css(".demo .stone")) == 3
+}
+
+test "with the clock switched off, the basilisk waits" {
+  tab = open_tab("/")
+  tab.click("Against the clock")
+  tab.click("Open the shop")
+  wait(5m)
+  expect text_of(tab, ".advance") == "Glasses off!" and tab.count(css(".clock")) == 0
+}
+
+fn first_shop(tab: BrowserTab, address: Str, button: Str) -> Text? {
+  tab.visit(address)
+  tab.click(button)
+  tab.attribute(css(".stage .basilisk"), "transform")
+}
+
+test "a link repeats its shops, and so does a day" {
+  tab = open_blank_tab()
+  linked = first_shop(tab, "/?shift=42", "Open the shop")
+  expect linked == first_shop(tab, "/?shift=42", "Open the shop")
+  expect linked != first_shop(tab, "/?shift=43", "Open the shop")
+
+  today = first_shop(tab, "/", "Today’s shift")
+  expect today == first_shop(tab, "/?shift=42", "Today’s shift")
+  wait(24h)
+  expect today != first_shop(tab, "/", "Today’s shift")
+}
+
+test "a link that names no shift is ignored" {
+  (shift, invitations) =
+    each(("42", 1), ("4294967295", 1), ("4294967296", 0), ("-1", 0), ("x", 0), ("", 0))
+  tab = open_tab("/?shift={shift}")
+  expect tab.count(css(".invitation")) == invitations
+  tab.click("Open the shop")
+  expect text_of(tab, ".brief h2") == "The little round ones"
+}
