@@ -6,12 +6,16 @@ import ./rules/round { Round }
 import ./rules/shift { Shift }
 
 pub type Screen = welcome | shop
+pub type Notice = opening | stronger_gaze | paused
 pub type Phase = marking | revealing | reviewing
 
 // What the player has asked to have explained, in a review.
 pub type Subject = shopper(Int) | floor(Point)
 
 pub var screen = Screen.welcome
+pub var notice: Notice? = none
+
+live is_watching = @screen == :shop and @notice is none
 
 // This first shift is never shown, since `start` replaces it.
 pub var shift = Shift(0, false)
@@ -51,7 +55,20 @@ pub live score = @results.sum(round => round.score())
 pub fn start(seed: u32, is_timed: Bool) {
   @shift = Shift(seed, is_timed)
   @screen = :shop
+  @notice = :opening
   begin_round()
+}
+
+pub fn leave() {
+  @screen = :welcome
+  @notice = none
+}
+
+pub fn pause() { @notice = :paused }
+
+pub fn dismiss_notice() {
+  @notice = none
+  settle()
 }
 
 fn begin_round() {
@@ -86,7 +103,9 @@ pub fn advance() {
 }
 
 fn move_on() {
+  old_limit = @limit
   @shift.move_on()
+  if @limit > old_limit { @notice = :stronger_gaze }
   begin_round()
 }
 
@@ -110,7 +129,7 @@ action settle() {
 }
 
 task run_clock {
-  run while @phase == :marking and @shift.is_timed
+  run while @is_watching and @phase == :marking and @shift.is_timed
 
   var frames = Frames()
   while not @shift.round.is_over {
@@ -122,7 +141,7 @@ task run_clock {
 }
 
 task unfold {
-  run while @phase == :revealing
+  run while @is_watching and @phase == :revealing
 
   var frames = Frames()
   while not @unfolded.has_finished(@limit) {

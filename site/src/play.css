@@ -17,6 +17,8 @@ h1 { margin: 0; font-size: 1.3rem; color: var(--brass); white-space: nowrap }
 .score { margin: 0 0 0 auto; color: var(--muted-foreground); white-space: nowrap }
 .score b { color: var(--cream); font-size: 1.25rem; font-variant-numeric: tabular-nums }
 
+.tools { display: flex }
+
 .progress { display: flex; gap: 0.4rem; flex: 0 1 23rem; margin: 0; padding: 0; list-style: none }
 .progress li { flex: 1; margin: 0; padding-block: 5px 3px; border-bottom: 3px solid transparent }
 .progress svg { display: block; width: 100% }
@@ -25,7 +27,13 @@ h1 { margin: 0; font-size: 1.3rem; color: var(--brass); white-space: nowrap }
 .progress .pair-flawless { border-color: var(--saved) }
 .progress .pair-flawed { border-bottom: 3px dotted var(--statue) }
 
-.shop { grid-area: shop; position: relative; align-self: start }
+.shop { grid-area: shop; align-self: start }
+
+.shutter {
+  aspect-ratio: 828 / 628;
+  border-radius: 14px;
+  background: repeating-linear-gradient(#35564f 0, #29453f 26px, #152926 28px, #152926 30px);
+}
 
 .brief {
   grid-area: brief;

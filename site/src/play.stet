@@ -1,6 +1,8 @@
 // The screen for a fitting: the shop, and beside it the basilisk, the rule and the blindfolds.
+import icons { Icon }
 import ./art/basilisk { Portrait }
 import ./art/sunglasses { Sunglasses }
+import ./briefing { Briefing }
 import ./game
 import ./review { Review, Waves }
 import ./rules/fittings { Fitting }
@@ -27,24 +29,37 @@ pub view Play() {
       <h1>"Who Can See the Basilisk"</h1>
       <Progress/>
       <p class="score">"Score " <b>{words.points(game.score)}</b></p>
+      <div class="tools">
+        <button class="ghost icon" aria-label="Pause and see the rules" on.click={game.pause()}>
+          <Icon name={icons.pause}/>
+        </button>
+      </div>
     </header>
     <Brief/>
-    <div class="shop">
-      <Stage
-        round={@round}
-        fitting={@fitting}
-        shown={game.shown}
-        examined={game.examined}
-        on.pick={game.pick(value)}
-        on.probe={game.examine(:floor(value))}
-      />
-    </div>
+    <div class="shop"><Shop/></div>
     <section class="details">
       if game.phase == :marking { <Pile/> } else { <Waves/> }
       if game.phase == :reviewing { <Review/> }
     </section>
     <button class="primary advance" autofocus on.click={game.advance()}>{@next_step}</button>
   </div>
+  if game.notice is some(notice) { <Briefing notice={notice}/> }
+}
+
+// The shutter is down during a pause, so that it can't be used to study the mirrors.
+view Shop() {
+  if game.notice is not none and game.phase == :marking {
+    <div class="shutter"></div>
+  } else {
+    <Stage
+      round={@round}
+      fitting={@fitting}
+      shown={game.shown}
+      examined={game.examined}
+      on.pick={game.pick(value)}
+      on.probe={game.examine(:floor(value))}
+    />
+  }
 }
 
 view Progress() {

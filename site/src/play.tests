@@ -27,7 +27,7 @@ test "the glasses come off by themselves when the clock runs out" {
   tab = first_round()
   blindfold(tab, [2, 3])
   expect text_of(tab, ".clock") == "20 s"
-  wait(19_400ms)
+  wait(18_900ms)
   expect text_of(tab, ".clock") == "1 s" and tab.count(css(".staring")) == 0
   wait(800ms)
   expect text_of(tab, ".clock") == "0 s" and tab.count(css(".staring")) == 1

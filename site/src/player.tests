@@ -5,10 +5,12 @@ import test_tabs { BrowserTab, css, open_tab, wait }
 // safe, and there are three blindfolds.
 pub const sample_link = "/?shift=7"
 
+// The clock has run for half a second by the time that this returns.
 pub fn first_round() -> BrowserTab {
   tab = open_tab(sample_link)
   tab.set_frame_rate(10)
   tab.click("Open the shop")
+  step(tab, "I’m ready")
   tab
 }
 

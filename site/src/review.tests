@@ -6,7 +6,7 @@ with test_tabs
 fn after_blindfolding(numbers: [Int]) -> BrowserTab {
   tab = first_round()
   blindfold(tab, numbers)
-  wait(4500ms)
+  wait(4s)
   step(tab, "Glasses off!")
   step(tab, "Skip ahead")
   tab

@@ -9,6 +9,7 @@ test "the first screen plays a round by itself" {
   wait(8s)
   expect tab.count(css(".demo .stone")) == 1 and tab.count(css(".demo .blindfold")) == 2
   tab.click("Open the shop")
+  tab.click("I’m ready")
   expect text_of(tab, ".clock") == "20 s" and tab.count(css(".stone")) == 0
 }
 
@@ -23,6 +24,7 @@ test "with the clock switched off, the basilisk waits" {
   tab = open_tab("/")
   tab.click("Against the clock")
   tab.click("Open the shop")
+  tab.click("I’m ready")
   wait(5m)
   expect text_of(tab, ".advance") == "Glasses off!" and tab.count(css(".clock")) == 0
 }
@@ -30,6 +32,7 @@ test "with the clock switched off, the basilisk waits" {
 fn first_shop(tab: BrowserTab, address: Str, button: Str) -> Text? {
   tab.visit(address)
   tab.click(button)
+  tab.click("I’m ready")
   tab.attribute(css(".stage .basilisk"), "transform")
 }
 

@@ -1,8 +1,9 @@
 // The gaze, in a different color after each bounce.
+import ../rules/geometry { Point }
 import ../rules/light { beams }
 import ../rules/near_miss { NearMiss, Verdict }
 import ../rules/reveal { Reveal }
-import ../rules/sight { Sight, SightLine }
+import ../rules/sight { Leg, Sight, SightLine }
 import ./svg
 
 pub view Beams(sight: Sight, shown: Reveal) {
@@ -43,10 +44,14 @@ view MissedLine(miss: NearMiss) {
   if miss.missing_glass is some(gap) {
     <polyline class="missing-glass" points={svg.points([gap.from, gap.to])}/>
   }
-  for i, leg in miss.line.legs key i {
+  <DeadEnd legs={miss.line.legs} stop={miss.stop}/>
+}
+
+pub view DeadEnd(legs: [Leg], stop: Point) {
+  for i, leg in legs key i {
     <polyline class="missed" points={svg.points([leg.path.from, leg.path.to])}/>
   }
-  <g class="stop" transform={svg.placed(miss.stop)}>
+  <g class="stop" transform={svg.placed(stop)}>
     <circle r="11"/>
     <path d="M-4.5 -4.5l9 9m0 -9l-9 9"/>
   </g>
