@@ -1,6 +1,7 @@
 // A game of guessing who can see a basilisk, in a shop that's full of mirrors.
 import ./game
 import ./play { Play }
+import ./receipt { Closing }
 import ./welcome { Welcome }
 
 view Page() {
@@ -8,6 +9,7 @@ view Page() {
     match game.screen {
       :welcome => <Welcome/>
       :shop => <Play/>
+      :closing => <Closing/>
     }
   </main>
 }

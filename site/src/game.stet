@@ -1,11 +1,12 @@
 // The game in progress, and everything that the player can do to it.
+import storage
 import ./frames { Frames }
 import ./rules/geometry { Point }
 import ./rules/reveal { Reveal }
 import ./rules/round { Round }
 import ./rules/shift { Shift }
 
-pub type Screen = welcome | shop
+pub type Screen = welcome | shop | closing
 pub type Notice = opening | stronger_gaze | paused
 pub type Phase = marking | revealing | reviewing
 
@@ -51,6 +52,9 @@ pub live results: List<Round> = if @phase == :reviewing {
 }
 
 pub live score = @results.sum(round => round.score())
+
+live saved_best = storage.slot<Int?>("best-score", none)
+pub live best_score = @saved_best.value
 
 pub fn start(seed: u32, is_timed: Bool) {
   @shift = Shift(seed, is_timed)
@@ -98,7 +102,7 @@ pub fn advance() {
   match @phase {
     :marking => @shift.round.finish()
     :revealing => @unfolded = Reveal.through(@limit)
-    :reviewing => move_on()
+    :reviewing => if @shift.next_fitting() is none { close_up() } else { move_on() }
   }
 }
 
@@ -107,6 +111,11 @@ fn move_on() {
   @shift.move_on()
   if @limit > old_limit { @notice = :stronger_gaze }
   begin_round()
+}
+
+fn close_up() {
+  @screen = :closing
+  if @shift.is_timed { @saved_best.set(max(@score, @best_score else @score)) }
 }
 
 pub fn examine(asked_about: Subject?) {
@@ -127,6 +136,8 @@ action settle() {
 
   await sleep(450ms)
 }
+
+pub live is_settling = settle.running
 
 task run_clock {
   run while @is_watching and @phase == :marking and @shift.is_timed

@@ -20,7 +20,7 @@ live share_of_time_left = match @round.time_left {
 pub live next_step: Text = match game.phase {
   :marking => "Glasses off!"
   :revealing => "Skip ahead"
-  :reviewing => "Next pair"
+  :reviewing => if game.shift.next_fitting() is none { "Close up" } else { "Next pair" }
 }
 
 pub view Play() {

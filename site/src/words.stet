@@ -38,3 +38,14 @@ table reason(cause: Cause) -> Str {
   :mirror_in_the_way   => "A mirror is in the way."
   :misses_the_glass    => "From this angle, the reflection falls off the end of the mirror."
 }
+
+// A result to send to a friend, which gives no answers away.
+pub fn boast(rounds: [Round], is_timed: Bool) -> Text {
+  score = points(rounds.sum(round => round.score()))
+  clock = if is_timed { "" } else { " (no clock)" }
+  "Who Can See the Basilisk: {score} points{clock}\n{rounds.map(emblem).join("")}"
+}
+
+fn emblem(round: Round) -> Text {
+  if round.is_flawless() { "😎" } else if round.count(:statue) > 0 { "🗿" } else { "🙈" }
+}

@@ -1,0 +1,58 @@
+import test_tabs { BrowserTab, css, open_tab, wait }
+import ./player { blindfold, first_round, sample_link, step, text_of }
+
+with test_tabs
+
+// Blindfolds the same shoppers in every shop.
+fn play_shift(tab: BrowserTab, numbers: [Int]) {
+  for pair in 1..=8 {
+    if tab.is_visible("I’m ready") { step(tab, "I’m ready") }
+    blindfold(tab, numbers)
+    step(tab, "Glasses off!")
+    step(tab, "Skip ahead")
+    step(tab, if pair == 8 { "Close up" } else { "Next pair" })
+  }
+}
+
+// These answers were counted from pictures of the eight shops.
+test "the receipt adds up the shift" {
+  tab = first_round()
+  play_shift(tab, [1, 2])
+  expect text_of(tab, ".receipt h1") == "Curator of Sculpture"
+  expect text_of(tab, ".receipt dd") == "8 | 19 | 8 | 0 | 0 | −1,500"
+  expect text_of(tab, "figcaption b") == "−50 | −50 | −50 | −500 | −350 | +100 | −100 | −500"
+  expect text_of(tab, ".eye-test b") == "3 of 7 | 2 of 11 | 2 of 6 | 1 of 3"
+  expect (tab.count(css(".pips .lit")), tab.count(css(".shops .stone"))) == (8, 19)
+}
+
+test "a challenge has the score and a link to the same shift" {
+  tab = first_round()
+  play_shift(tab, [2, 3])
+  tab.click("Challenge a friend")
+  [score, emblems, link] = (tab.copied() else "").lines() else panic("it isn't three lines")
+  expect score == "Who Can See the Basilisk: {text_of(tab, ".total dd")} points"
+  expect emblems == "😎🗿🗿🗿🗿🗿🗿🗿" and link.ends_with(sample_link)
+}
+
+test "only a better score replaces the best, and another shift starts from nothing" {
+  set_time_limit(120s)
+  (before, after) = each(("900", "900"), ("-2000", "-1500"), ("junk", "-1500"))
+  tab = first_round()
+  tab.store(:local, "best-score", before)
+  play_shift(tab, [1, 2])
+  expect tab.stored(:local, "best-score") == after
+  expect text_of(tab, ".best")
+    == if after == "900" { "Your best: 900" } else { "Your best: −1,500" }
+
+  tab.click("Another shift")
+  expect text_of(tab, ".score b") == "0" and text_of(tab, ".brief h2") == "The little round ones"
+}
+
+test "a shift with no clock sets no record" {
+  tab = open_tab(sample_link)
+  tab.set_frame_rate(4)
+  tab.click("Against the clock")
+  tab.click("Open the shop")
+  play_shift(tab, [])
+  expect tab.is_visible("Shift 7, no clock") and tab.stored(:local, "best-score") is none
+}
