@@ -4,6 +4,7 @@ import ./art/basilisk { Portrait }
 import ./art/sunglasses { Sunglasses }
 import ./briefing { Briefing }
 import ./game
+import ./keys
 import ./review { Review, Waves }
 import ./rules/fittings { Fitting }
 import ./stage { Stage }
@@ -29,7 +30,7 @@ pub view Play() {
       <h1>"Who Can See the Basilisk"</h1>
       <Progress/>
       <p class="score">"Score " <b>{words.points(game.score)}</b></p>
-      <div class="tools">
+      <div class="tools" on.keydown={keys.keep_enter(event)}>
         <button class="ghost icon" aria-label="Pause and see the rules" on.click={game.pause()}>
           <Icon name={icons.pause}/>
         </button>
@@ -38,10 +39,17 @@ pub view Play() {
     <Brief/>
     <div class="shop"><Shop/></div>
     <section class="details">
-      if game.phase == :marking { <Pile/> } else { <Waves/> }
+      if game.phase == :marking {
+        <Pile/>
+        <keys.Hints/>
+      } else {
+        <Waves/>
+      }
       if game.phase == :reviewing { <Review/> }
     </section>
-    <button class="primary advance" autofocus on.click={game.advance()}>{@next_step}</button>
+    <button class="primary advance" autofocus={game.notice is none} on.click={game.advance()}>
+      {@next_step}
+    </button>
   </div>
   if game.notice is some(notice) { <Briefing notice={notice}/> }
 }

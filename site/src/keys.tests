@@ -1,0 +1,52 @@
+import test_tabs { css, wait }
+import ./player { blindfold, first_round, step, text_of }
+
+with test_tabs
+
+test "a round can be played by keys alone" {
+  tab = first_round()
+  for key in ["1", "2", "3", "1", "9", "enter"] { tab.press(key) }
+  wait(5s)
+  tab.press("2")
+  expect text_of(tab, ".review h3") == "Flawless!"
+  expect text_of(tab, ".explanation") == "Bo can see the basilisk directly."
+  tab.press("enter")
+  expect text_of(tab, ".brief h2") == "The aviators"
+}
+
+test "Enter doesn't take back the blindfold that was just clicked on" {
+  tab = first_round()
+  blindfold(tab, [2])
+  tab.press("enter")
+  expect text_of(tab, ".shopper[aria-pressed=true]") == "2" and tab.is_visible("Skip ahead")
+}
+
+test "Enter still presses the other buttons" {
+  tab = first_round()
+  step(tab, "Glasses off!")
+  step(tab, "Skip ahead")
+  tab.press_in("Direct", "enter")
+  expect tab.count(css(".beam")) == 1
+  tab.press_in("Pause and see the rules", "enter")
+  expect tab.is_visible("Paused")
+  step(tab, "Carry on")
+  expect tab.is_focused("Next pair")
+}
+
+test "a held key counts once" {
+  tab = first_round()
+  for key in ["2", "enter"] {
+    tab.key_down(key)
+    wait(600ms)
+    tab.key_repeat(key)
+    tab.key_up(key)
+  }
+
+  expect text_of(tab, ".shopper[aria-pressed=true]") == "2" and tab.is_visible("Skip ahead")
+}
+
+test "nobody gets a blindfold during a pause" {
+  tab = first_round()
+  for key in ["p", "2", "enter", "3"] { tab.press(key) }
+  expect text_of(tab, ".shopper[aria-pressed=true]") == "3"
+}
