@@ -5,6 +5,7 @@ import ./rules/geometry { Point }
 import ./rules/reveal { Reveal }
 import ./rules/round { Round }
 import ./rules/shift { Shift }
+import ./sound
 
 pub type Screen = welcome | shop | closing
 pub type Notice = opening | stronger_gaze | paused
@@ -61,6 +62,7 @@ pub fn start(seed: u32, is_timed: Bool) {
   @screen = :shop
   @notice = :opening
   begin_round()
+  sound.play(:door_bell)
 }
 
 pub fn leave() {
@@ -92,7 +94,13 @@ pub fn pick(index: Int) {
 
 fn toggle_blindfold(index: Int) {
   @is_short = false
-  @shift.round.toggle(index) catch refusal { @is_short = refusal == :none_left }
+  @shift.round.toggle(index) catch refusal {
+    @is_short = refusal == :none_left
+    sound.play(:refusal)
+    return
+  }
+
+  sound.play(if @shift.round.blindfolded[index] { :tie } else { :untie })
 }
 
 // What the main button does.

@@ -7,6 +7,7 @@ import ./game
 import ./keys
 import ./review { Review, Waves }
 import ./rules/fittings { Fitting }
+import ./soundtrack { Soundtrack }
 import ./stage { Stage }
 import ./words
 
@@ -31,6 +32,7 @@ pub view Play() {
       <Progress/>
       <p class="score">"Score " <b>{words.points(game.score)}</b></p>
       <div class="tools" on.keydown={keys.keep_enter(event)}>
+        <Soundtrack/>
         <button class="ghost icon" aria-label="Pause and see the rules" on.click={game.pause()}>
           <Icon name={icons.pause}/>
         </button>

@@ -2,6 +2,7 @@
 import ./geometry { Point, Segment, segment }
 import ./light { Beam }
 import ./puzzle { Shopper }
+import ./round { Round }
 import ./sight { SightLine }
 
 // At 0.5 the direct gaze is on its way, and at 2.0 the first bounce has gone as far as it will.
@@ -19,6 +20,8 @@ pub fn Reveal.through(bounces: Int) -> Reveal { Reveal { waves: F64(bounces + 1)
 pub fn Reveal.has_begun(self, bounces: Int) -> Bool { @waves > F64(bounces) }
 
 pub fn Reveal.has_finished(self, bounces: Int) -> Bool { @waves >= F64(bounces + 1) }
+
+pub fn Reveal.newest_wave(self) -> Int? { (@waves.ceil() - 1.0).to_int(low: 0) }
 
 // No straight line is longer than the shop's diagonal.
 const longest_line = 1000.0
@@ -63,4 +66,15 @@ pub fn Reveal.outline(self, beam: Beam) -> List<Point> {
 pub fn Reveal.shows_fate_of(self, shopper: Shopper, limit: Int) -> Bool {
   line = shopper.line else return @has_finished(limit)
   @reach(line.bounces()) >= line.legs[line.bounces()].path.length()
+}
+
+pub fn Reveal.statues_in(self, round: Round) -> Int {
+  var count = 0
+  for index, shopper in round.puzzle.shoppers {
+    if round.fate(index) == :statue and @shows_fate_of(shopper, round.puzzle.sight.limit) {
+      count += 1
+    }
+  }
+
+  count
 }

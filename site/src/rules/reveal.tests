@@ -8,6 +8,11 @@ fn fates_shown(waves: F64) -> Int {
 
 expect [-1.0, 0.1, 1.0, 1.1, 2.0, 2.9, 3.0].map(fates_shown) == [0, 0, 1, 1, 2, 3, 6]
 
+expect [-0.5, 0.0, 0.1, 1.0, 1.1].map(waves => Reveal { waves }.newest_wave())
+  == [none, none, 0, 0, 1]
+
+expect Reveal.through(1).statues_in(Round(periscope_puzzle(), none)) == 2
+
 test "a line grows one leg at a time" {
   line = periscope_puzzle().shoppers[2].line else panic("there's no line")
   expect Reveal { waves: 0.0 }.legs(line).is_empty()
