@@ -59,7 +59,7 @@ h2 { font-size: 1.3rem }
 .fuse { flex: 1; border-radius: 4px; background: var(--ink); overflow: hidden }
 .fuse div { height: 8px; background: currentColor }
 
-.details { grid-area: details; contain: size; min-height: 8rem; overflow-y: auto }
+.details { grid-area: details; contain: size; min-height: 4rem; overflow-y: auto }
 .advance { grid-area: advance; height: 3.25rem; font-size: 1.15rem; font-weight: 700 }
 
 .pile { padding: 0.5rem 0.9rem }

@@ -3,8 +3,9 @@ import ./player { blindfold, first_round, sample_link, step, text_of }
 
 with test_tabs
 
-// Blindfolds the same shoppers in every shop.
+// Blindfolds the same shoppers in every shop. Sound is off, since it makes a long test slow.
 fn play_shift(tab: BrowserTab, numbers: [Int]) {
+  tab.store(:local, "is-muted", "true")
   for pair in 1..=8 {
     if tab.is_visible("I’m ready") { step(tab, "I’m ready") }
     blindfold(tab, numbers)

@@ -1,7 +1,8 @@
 import ./fittings { Fitting }
-import ./geometry { direction, point }
+import ./geometry { point }
+import ./rays { fire_ray }
 import ./samples { periscope, random_shop }
-import ./shop { Mirror, Shelf, walls }
+import ./shop { Mirror, Shelf }
 
 fn bounces_to(take shop: Shop, limit: u8, x: F64, y: F64) -> Int? {
   Sight(shop, limit).line_to(point(x, y)).map(line => line.bounces())
@@ -59,39 +60,6 @@ test "the gaze can use one mirror twice" {
 
   line = Sight(corridor, 3).line_to(point(600.0, 100.0)) else panic("there's no line")
   expect line.legs.filter_map(leg => leg.meets) == [0, 1, 0]
-}
-
-// A plain model, which uses no images. It fires a ray from the eye, turns it by the angle of each
-// mirror that it meets, and returns the stretches that it travels.
-fn fire_ray(shop: Shop, degrees: F64, limit: Int) -> List<Segment> {
-  var stretches = List<Segment>(), start = shop.basilisk.eye, heading = degrees
-  while stretches.size <= limit {
-    var stretch = segment(start + direction(heading) * 1e-6, start + direction(heading) * 1000.0)
-    var glass: Segment? = none
-    for wall in walls { _ = cut_short(edit stretch, wall) }
-    for shelf in shop.shelves {
-      for side in shelf.sides() { _ = cut_short(edit stretch, side) }
-    }
-
-    for mirror in shop.mirrors {
-      if cut_short(edit stretch, mirror.glass) { glass = mirror.glass }
-    }
-
-    stretches.push(stretch)
-    slope = (glass else break).step().degrees()
-    if (heading - slope).floor_mod(360.0) < 180.0 { break }  // It hit the mirror's back.
-    heading = 2.0 * slope - heading
-    start = stretch.to
-  }
-
-  stretches
-}
-
-fn cut_short(edit stretch: Segment, edge: Segment) -> Bool {
-  (some(along), some(across)) = (stretch.crossing(edge), edge.crossing(stretch)) else return false
-  if not (0.0 <= along <= 1.0 and 0.0 <= across <= 1.0) { return false }
-  stretch.to = stretch.at(along)
-  true
 }
 
 type Thousandths = Int where 1 <= it <= 999

@@ -1,0 +1,111 @@
+// Plays whole shifts as a careful person would: from the picture alone, with a ruler.
+import test_tabs { BrowserTab, css, open_tab }
+import ./player { blindfold, first_round, shopper, step, text_of }
+import ./rules/geometry { Point, Segment, direction, point, segment }
+import ./rules/rays { fire_ray }
+import ./rules/shop { Basilisk, Mirror, Shelf, Shop }
+
+with test_tabs
+
+fn numbers_in(tab: BrowserTab, target: Str, attribute: Str) -> List<F64> {
+  var text = tab.attribute(target, attribute) else panic("{target} has no {attribute}")
+  for mark in ["(", ")", ",", "%", ":"] { text = text.replace(mark, " ") }
+  text.words().list().filter_map(word => word.to_float())
+}
+
+fn drawn_piece(tab: BrowserTab, kind: Str, index: Int, part: Str) -> Segment {
+  group = ":nth-child({index + 1} of {kind})"
+  [x, y, degrees] = numbers_in(tab, css(group), "transform") else panic("it isn't placed")
+  length = numbers_in(tab, css("{group} {part}"), "width")[0]
+  segment(point(x, y), point(x, y) + direction(degrees) * length)
+}
+
+fn drawn_shop(tab: BrowserTab) -> Shop {
+  [x, y, heading] = numbers_in(tab, css(".basilisk"), "transform") else panic("it isn't placed")
+  Shop {
+    basilisk: Basilisk { eye: point(x, y), heading },
+    mirrors: List.filled_by(tab.count(css(".mirror")), i => Mirror {
+      glass: drawn_piece(tab, ".mirror", i, ".glass"),
+    }),
+    shelves: List.filled_by(tab.count(css(".shelf")), i => Shelf {
+      spine: drawn_piece(tab, ".shelf", i, ".wood"),
+    }),
+  }
+}
+
+fn drawn_shoppers(tab: BrowserTab) -> List<Point> {
+  [left, top, width, height] = numbers_in(tab, css(".stage > svg"), "viewBox") else panic("no box")
+  List.filled_by(tab.count(css(".shopper")), i => {
+    [x, y] = numbers_in(tab, shopper(i + 1), "style") else panic("they aren't placed")
+    point(left + width * x / 100.0, top + height * y / 100.0)
+  })
+}
+
+// Fires rays across the gaze's wedge, for as many bounces as the page states.
+fn numbers_in_danger(tab: BrowserTab, shop: Shop, places: [Point]) -> List<Int> {
+  limit = text_of(tab, ".limit b").cut(' ').0.to_int() else panic("no limit is stated")
+  var stretches = List<Segment>()
+  for turn in -274..=274 {
+    stretches.append(fire_ray(shop, shop.basilisk.heading + F64(turn) / 5.0, limit))
+  }
+
+  List
+    .filled_by(places.size, i => i + 1)
+    .filter(number => stretches.any(ray => ray.distance_to(places[number - 1]) < 8.0))
+}
+
+// Each line that's drawn follows a real ray, from the basilisk's eye to its shopper.
+fn check_lines(tab: BrowserTab, shop: Shop, targets: [Point]) {
+  expect tab.count(css(".sight-line")) == targets.size
+  for i, target in targets {
+    line = ":nth-child({i + 1} of .sight-line)"
+    legs = List.filled_by(tab.count(css("{line} .leg")), wave => {
+      [a, b, c, d] = numbers_in(tab, css("{line} .wave-{wave} .leg"), "points") else panic("no leg")
+      segment(point(a, b), point(c, d))
+    })
+
+    ray = fire_ray(shop, legs[0].step().degrees(), legs.size - 1)
+    for wave, leg in legs {
+      expect leg.from.distance_to(ray[wave].from) < 2.0 and ray[wave].distance_to(leg.to) < 2.0
+    }
+
+    expect legs[legs.size - 1].to.distance_to(target) < 0.1
+  }
+}
+
+test "what's drawn is enough to play a flawless shift, and the sight lines agree with it" {
+  set_time_limit(120s)
+  tab = open_tab("/?shift={each(12, 20270108)}")
+  tab.set_frame_rate(4)
+  tab.store(:local, "is-muted", "true")
+  tab.click("Open the shop")
+  for pair in 1..=8 {
+    if tab.is_visible("I’m ready") { step(tab, "I’m ready") }
+    (shop, places) = (drawn_shop(tab), drawn_shoppers(tab))
+    numbers = numbers_in_danger(tab, shop, places)
+    blindfold(tab, numbers)
+    step(tab, "Glasses off!")
+    step(tab, "Skip ahead")
+    expect text_of(tab, ".review h3") == "Flawless!"
+    check_lines(tab, shop, numbers.map(number => places[number - 1]))
+    step(tab, if pair == 8 { "Close up" } else { "Next pair" })
+  }
+
+  expect text_of(tab, ".receipt h1") == "Perseus of Retail"
+}
+
+test "the shop, the clock and the main button fit on the screen together" {
+  (width, height) = each((360, 640), (844, 390), (820, 1180), (1280, 640))
+  tab = first_round()
+  tab.resize(width, height)
+  expect not tab.overflows_horizontally(css("html"))
+  for part in [".stage", ".clock", ".advance"] {
+    box = tab.bounding_box(css(part))
+    expect 0.0 <= box.y and box.y + box.height <= F64(height)
+  }
+}
+
+test "random clicks and keys break nothing" {
+  set_time_limit(120s)
+  first_round().run_random_steps(80)
+}
