@@ -14,11 +14,16 @@
   --statue: #ff8a7a;
   --wasted: #ffcf5c;
 
+  --radius: 10px;
+  --font-size: 1rem;
+  --font-heading: "Iowan Old Style", "Palatino Linotype", Palatino, Georgia, serif;
+}
+
+main.dark {
   --background: var(--ink);
   --foreground: var(--cream);
   --card: #122b29;
   --popover: #122b29;
-  --sidebar: #122b29;
   --muted: #1b3a37;
   --secondary: #24473f;
   --accent: #1b3a37;
@@ -27,10 +32,6 @@
   --primary: var(--brass);
   --primary-text: var(--brass);
   --primary-foreground: var(--ink);
-
-  --radius: 10px;
-  --font-size: 1rem;
-  --font-heading: "Iowan Old Style", "Palatino Linotype", Palatino, Georgia, serif;
 }
 
 main {

@@ -8,6 +8,6 @@ figure > :global(svg) { display: block; width: 100%; border-radius: var(--radius
 figcaption { margin-top: 0.4rem; color: var(--muted-foreground); font-size: 0.92rem; line-height: 1.4 }
 figcaption b { color: var(--cream) }
 
-footer { display: flex; justify-content: space-between }
+footer { display: flex; flex-wrap: nowrap }
 footer button { height: 2.9rem }
 footer .primary { flex: 0 1 14rem; margin-left: auto; font-size: 1.05rem; font-weight: 700 }

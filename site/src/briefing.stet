@@ -18,7 +18,7 @@ pub view Briefing(notice: Notice) {
         <figure>
           <Example lesson={lessons.shadows}/>
           <figcaption>
-            <b>"The gaze fills its wedge."</b>
+            <b>"The gaze fills its wedge, however far."</b>
             " Shelves and the backs of mirrors stop it. Bodies don’t."
           </figcaption>
         </figure>

@@ -40,7 +40,6 @@ figcaption { display: flex; justify-content: space-between; margin-top: 0.25rem;
 /* A snapshot is too small for words, so an outcome is just a colored ring. */
 .shops figure :global(.outcome) { inset: -12%; border: 2px solid var(--fate); border-radius: 50%; background: none; font-size: 0; translate: none }
 .shops figure :global(.tag) { display: none }
-.shops figure :global(svg) { box-shadow: none }
 
 .eye-test h2 { margin: 0 0 0.5rem; font-size: 1.15rem }
 .eye-test p { display: flex; flex-wrap: wrap; justify-content: space-between; margin: 0 0 0.55rem; color: var(--wave); font-size: 0.88rem }

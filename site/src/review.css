@@ -9,8 +9,10 @@ h3 { margin: 0; font-size: 1.3rem }
 .ledger div:last-child { margin-top: 0.2rem; padding-top: 0.25rem; border-top: 1px solid var(--border); font-weight: 700 }
 
 .explanation {
-  margin: 0.2rem 0 0;
-  padding: 0.65rem 0.8rem;
+  align-content: center;
+  min-height: 4rem;
+  margin: 0;
+  padding: 0.45rem 0.8rem;
   border: 1px dashed var(--border);
   border-radius: var(--radius);
   color: var(--muted-foreground);

@@ -9,8 +9,8 @@ import ./words
 pub view Review() {
   <div class="review">
     <h3 role="status">{words.headline(game.shift.round)}</h3>
-    <Ledger round={game.shift.round}/>
     <Explanation/>
+    <Ledger round={game.shift.round}/>
   </div>
 }
 

@@ -5,7 +5,7 @@
   touch-action: pan-y pinch-zoom;
 }
 
-.stage > svg { display: block; width: 100%; border-radius: 1.7cqw; box-shadow: 0 1rem 3rem #0008 }
+.stage > svg { display: block; width: 100% }
 
 .probe { fill: #fff2; stroke: var(--cream); stroke-width: 2 }
 
@@ -59,6 +59,7 @@
   color: var(--ink);
   font: 700 max(9px, 1.5cqw) / 1.5 var(--font-sans);
   white-space: nowrap;
+  pointer-events: none;
   translate: -50% 0;
   animation: rise 0.3s ease-out;
 }

@@ -9,9 +9,9 @@ import ./rules/round { Round }
 import ./seeds
 import ./stage { Stage }
 
-pub view Welcome() {
-  var is_timed = true
+var is_timed = true
 
+pub view Welcome() {
   <div class="welcome">
     <div class="pitch">
       <div class="mascot"><Portrait pair={:hearts} slip={0.0} is_staring={false}/></div>
