@@ -11,7 +11,7 @@ pub data Spot { x: u16, y: u16 }
 
 pub fn Spot.point(self) -> Point { @shifted(0, 0) }
 
-pub fn Spot.shifted(self, dx: Int, dy: Int) -> Point { point(F64(Int(@x) + dx), F64(Int(@y) + dy)) }
+pub fn Spot.shifted(self, dx: Int, dy: Int) -> Point { point(F64(@x) + F64(dx), F64(@y) + F64(dy)) }
 
 // A shopper who has no sight line is safe.
 pub data Shopper { spot: Spot, line: SightLine? }
@@ -36,7 +36,8 @@ pub spec fn keeps_answer(sight: Sight, spot: Spot, dx: Int, dy: Int) -> Bool {
 pub spec fn has_right_answer(sight: Sight, shopper: Shopper) -> Bool {
   shopper.is_exposed() == sight.exposes(shopper.spot.point())
     and if shopper.line is some(line) {
-      is_unobstructed(sight.shop, line, shopper.spot.point()) and line.bounces() <= sight.limit
+      is_unobstructed(sight.shop, line, shopper.spot.point(), none)
+        and line.bounces() <= sight.limit
     }
 }
 

@@ -44,13 +44,14 @@ pub spec fn reaches(shop: Shop, route: [Int], target: Point, meets: Int?) -> Boo
 }
 
 // The line starts in the gaze, ends at the target, has no gaps, and nothing is in its way.
-pub spec fn is_unobstructed(shop: Shop, line: SightLine, target: Point) -> Bool {
+pub spec fn is_unobstructed(shop: Shop, line: SightLine, target: Point, meets: Int?) -> Bool {
   legs = line.legs
   legs.size > 0
     and identical(legs[0].path.from, shop.basilisk.eye)
     and shop.basilisk.faces(legs[0].path.to)
     and legs[0].leaves is none
     and identical(legs[legs.size - 1].path.to, target)
+    and legs[legs.size - 1].meets == meets
     and (every i in 1..legs.size { are_joined(legs[i - 1], legs[i]) })
     and every leg in legs { is_clear(shop, leg) }
 }
@@ -81,9 +82,11 @@ pub spec fn Sight.exposes(self, target: Point) -> Bool {
 pub fn Sight.line_to(self, target: Point) -> SightLine? {
   claim (result is not none) == @exposes(target)
   claim if result is some(line) {
-    is_unobstructed(@shop, line, target) and line.bounces() <= @limit and every route: List<Int> {
-      if reaches(@shop, route, target, none) { line.bounces() <= route.size }
-    }
+    is_unobstructed(@shop, line, target, none)
+      and line.bounces() <= @limit
+      and every route: List<Int> {
+        if reaches(@shop, route, target, none) { line.bounces() <= route.size }
+      }
   }
 
   var best: SightLine? = none
@@ -93,7 +96,7 @@ pub fn Sight.line_to(self, target: Point) -> SightLine? {
     }
 
     invariant if best is some(line) {
-      @exposes(target) and is_unobstructed(@shop, line, target) and line.bounces() <= @limit
+      @exposes(target) and is_unobstructed(@shop, line, target, none) and line.bounces() <= @limit
     }
 
     if best is some(line) and line.bounces() <= route.size { continue }
@@ -160,9 +163,7 @@ fn find_image(shop: Shop, route: [Int]) -> Point? {
 fn follow(shop: Shop, route: [Int], target: Point, meets: Int?) -> SightLine? {
   claim (result is not none) == reaches(shop, route, target, meets)
   claim if result is some(line) {
-    is_unobstructed(shop, line, target)
-      and line.bounces() == route.size
-      and line.legs[route.size].meets == meets
+    is_unobstructed(shop, line, target, meets) and line.bounces() == route.size
   }
 
   last = route.last() else {
