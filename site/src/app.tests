@@ -9,7 +9,7 @@ with test_tabs
 
 fn numbers_in(tab: BrowserTab, target: Str, attribute: Str) -> List<F64> {
   var text = tab.attribute(target, attribute) else panic("{target} has no {attribute}")
-  for mark in ["(", ")", ",", "%", ":"] { text = text.replace(mark, " ") }
+  for mark in ["(", ")", ",", "%", ":", "M", "L"] { text = text.replace(mark, " ") }
   text.words().list().filter_map(word => word.to_float())
 }
 
@@ -41,12 +41,15 @@ fn drawn_shoppers(tab: BrowserTab) -> List<Point> {
   })
 }
 
-// Fires rays across the gaze's wedge, for as many bounces as the page states.
+// Fires rays across the wedge that's drawn, for as many bounces as the page states.
 fn numbers_in_danger(tab: BrowserTab, shop: Shop, places: [Point]) -> List<Int> {
   limit = text_of(tab, ".limit b").cut(' ').0.to_int() else panic("no limit is stated")
+  [x, y, ..] = numbers_in(tab, css(".wedge-edges"), "d") else panic("there's no wedge")
   var stretches = List<Segment>()
   for turn in -274..=274 {
-    stretches.append(fire_ray(shop, shop.basilisk.heading + F64(turn) / 5.0, limit))
+    stretches.append(
+      fire_ray(shop, shop.basilisk.heading + point(x, y).degrees() * F64(turn) / 275.0, limit)
+    )
   }
 
   List
