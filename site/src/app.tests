@@ -1,7 +1,8 @@
 // Plays whole shifts as a careful person would: from the picture alone, with a ruler.
-import test_tabs { BrowserTab, css, open_tab }
+import test_tabs { BrowserTab, css, open_tab, wait }
 import ./player { blindfold, first_round, shopper, step, text_of }
 import ./rules/geometry { Point, Segment, direction, point, segment }
+import ./rules/light { Beam }
 import ./rules/rays { fire_ray }
 import ./rules/shop { Basilisk, Mirror, Shelf, Shop }
 
@@ -76,6 +77,19 @@ fn check_lines(tab: BrowserTab, shop: Shop, targets: [Point]) {
   }
 }
 
+fn drawn_beams(tab: BrowserTab) -> List<Beam> {
+  List.filled_by(tab.count(css(".beam")), i => {
+    numbers = numbers_in(tab, css(":nth-child({i + 1} of .beam)"), "points")
+    corners = List.filled_by(numbers.size / 2, at => point(numbers[2 * at], numbers[2 * at + 1]))
+    Beam { source: corners[0], window: segment(corners[1], corners[0]), bounces: 0, corners }
+  })
+}
+
+fn lit_places(tab: BrowserTab, places: [Point]) -> List<Point> {
+  beams = drawn_beams(tab)
+  places.filter(place => beams.any(beam => beam.covers(place)))
+}
+
 test "what's drawn is enough to play a flawless shift, and the sight lines agree with it" {
   set_time_limit(120s)
   tab = open_tab("/?shift={each(12, 20270108)}")
@@ -90,11 +104,31 @@ test "what's drawn is enough to play a flawless shift, and the sight lines agree
     step(tab, "Glasses off!")
     step(tab, "Skip ahead")
     expect text_of(tab, ".review h3") == "Flawless!"
-    check_lines(tab, shop, numbers.map(number => places[number - 1]))
+    targets = numbers.map(number => places[number - 1])
+    check_lines(tab, shop, targets)
+    expect lit_places(tab, places) == targets
     step(tab, if pair == 8 { "Close up" } else { "Next pair" })
   }
 
   expect text_of(tab, ".receipt h1") == "Perseus of Retail"
+}
+
+test "the light spreads out from the eye, and a shopper is stone only once it's on them" {
+  tab = first_round()
+  places = drawn_shoppers(tab)
+  tab.click("Glasses off!")
+  wait(1s)
+  expect tab.count(css(".beam")) == 1
+  expect lit_places(tab, places).is_empty() and tab.count(css(".stone")) == 0
+  wait(700ms)
+  expect lit_places(tab, places) == [places[1]] and tab.count(css(".stone")) == 1
+}
+
+test "the cross is drawn on the mirror that's in the way" {
+  tab = first_round()
+  for label in ["Glasses off!", "Skip ahead", "1, Ada"] { step(tab, label) }
+  [x, y, _] = numbers_in(tab, css(".stop"), "transform") else panic("it isn't placed")
+  expect drawn_shop(tab).mirrors.any(mirror => mirror.glass.distance_to(point(x, y)) < 0.5)
 }
 
 test "the shop, the clock and the main button fit on the screen together" {
