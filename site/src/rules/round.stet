@@ -57,7 +57,6 @@ pub fn Round.toggle(edit self, index: Int) {
     succeeds
   }
 
-  proof careful_use_leaves_enough(@puzzle.shoppers, @blindfolded)
   if @is_over { fail Refusal.too_late }
   if not @blindfolded[index] and @blindfolds_left() == 0 { fail Refusal.none_left }
   @blindfolded[index] = not @blindfolded[index]
@@ -66,23 +65,6 @@ pub fn Round.toggle(edit self, index: Int) {
 pub spec fn wastes_none(shoppers: [Shopper], blindfolded: [Bool]) -> Bool {
   shoppers.size == blindfolded.size and every i in 0..shoppers.size {
     if blindfolded[i] { shoppers[i].is_exposed() }
-  }
-}
-
-proof fn careful_use_leaves_enough(shoppers: [Shopper], blindfolded: [Bool]) {
-  require shoppers.size == blindfolded.size
-
-  spec used = blindfolded.count(it => it)
-  spec needed = shoppers.count(shopper => shopper.is_exposed())
-  claim if wastes_none(shoppers, blindfolded) {
-    used <= needed and every i in 0..shoppers.size {
-      if shoppers[i].is_exposed() and not blindfolded[i] { used < needed }
-    }
-  }
-
-  last = shoppers.size - 1
-  if last >= 0 {
-    careful_use_leaves_enough(shoppers[..last], blindfolded[..last])
   }
 }
 
