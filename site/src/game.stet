@@ -137,8 +137,9 @@ pub fn wind_to(bounces: Int) {
   @subject = none
 }
 
-// The main button changes its meaning under the player's finger. It's deaf for a moment each time,
-// so that a double click, or a click just as the time runs out, doesn't take a second step.
+// The main button changes its meaning under the player's finger. It ignores presses for a moment
+// each time, so that a double click, or a click just as the time runs out, doesn't take a second
+// step.
 action settle() {
   restart if running
 

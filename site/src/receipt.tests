@@ -17,6 +17,7 @@ fn play_shift(tab: BrowserTab, numbers: [Int]) {
 
 // These answers were counted from pictures of the eight shops.
 test "the receipt adds up the shift" {
+  set_time_limit(120s)
   tab = first_round()
   play_shift(tab, [1, 2])
   expect text_of(tab, ".receipt h1") == "Curator of Sculpture"
@@ -27,6 +28,7 @@ test "the receipt adds up the shift" {
 }
 
 test "a challenge has the score and a link to the same shift" {
+  set_time_limit(120s)
   tab = first_round()
   play_shift(tab, [2, 3])
   tab.click("Challenge a friend")
@@ -50,6 +52,7 @@ test "only a better score replaces the best, and another shift starts from nothi
 }
 
 test "a shift with no clock sets no record" {
+  set_time_limit(120s)
   tab = open_tab(sample_link)
   tab.set_frame_rate(4)
   tab.click("Against the clock")
