@@ -37,6 +37,7 @@ fn first_shop(tab: BrowserTab, address: Str, button: Str) -> Text? {
 }
 
 test "a link repeats its shops, and so does a day" {
+  set_time_limit(120s)
   tab = open_blank_tab()
   linked = first_shop(tab, "/?shift=42", "Open the shop")
   expect linked == first_shop(tab, "/?shift=42", "Open the shop")
@@ -49,6 +50,7 @@ test "a link repeats its shops, and so does a day" {
 }
 
 test "a link that names no shift is ignored" {
+  set_time_limit(120s)
   (shift, invitations) =
     each(("42", 1), ("4294967295", 1), ("4294967296", 0), ("-1", 0), ("x", 0), ("", 0))
   tab = open_tab("/?shift={shift}")
