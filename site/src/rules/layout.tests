@@ -1,3 +1,4 @@
+import crc
 import ./geometry { direction }
 
 test "a puzzle has a mix of answers, and needs every bounce" (fitting: Fitting, seed: u32) {
@@ -41,4 +42,35 @@ test "the size of the pile doesn't give away how many are exposed" {
   puzzles = List.filled_by(30, seed => design(:hearts, u32(seed))).filter(it => it.blindfolds == 4)
   counts = puzzles.map(puzzle => puzzle.shoppers.count(shopper => shopper.is_exposed()))
   expect Set.of(counts).size == 3
+}
+
+fn describe(puzzle: Puzzle) -> Text {
+  shop = puzzle.sight.shop
+  furniture = shop.mirrors.map(mirror => mirror.glass) + shop.shelves.map(shelf => shelf.spine)
+  var text = "{puzzle.blindfolds} {shop.basilisk.heading.to_fixed(0)}"
+  for place in furniture.flat_map(piece => [piece.from, piece.to]) + [shop.basilisk.eye] {
+    text.add(" {place.x.to_fixed(0)},{place.y.to_fixed(0)}")
+  }
+
+  for shopper in puzzle.shoppers {
+    text.add(" {shopper.spot.x},{shopper.spot.y},{shopper.is_exposed()}")
+  }
+
+  text
+}
+
+fn checksum_of_shifts(count: u32) -> u32 {
+  var checksum: u32 = 0
+  for seed in 0..count {
+    for fitting in Fitting.all {
+      checksum = crc.crc32(checksum, describe(design(fitting, seed)))
+    }
+  }
+
+  checksum
+}
+
+// The designer chooses safe shoppers by their near misses, so a change to those can change a deal.
+test "links that have been sent still deal the same shops, shoppers and answers" {
+  expect checksum_of_shifts(10) == 2778482701
 }
