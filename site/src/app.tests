@@ -1,6 +1,6 @@
 // Plays whole shifts as a careful person would: from the picture alone, with a ruler.
 import test_tabs { BrowserTab, css, open_tab, wait }
-import ./player { blindfold, first_round, shopper, step, text_of }
+import ./player { blindfold, first_round, point_at_floor, shopper, step, text_of }
 import ./rules/geometry { Point, Segment, direction, point, segment }
 import ./rules/light { Beam }
 import ./rules/rays { fire_ray }
@@ -129,6 +129,60 @@ test "the cross is drawn on the mirror that's in the way" {
   for label in ["Glasses off!", "Skip ahead", "1, Ada"] { step(tab, label) }
   [x, y, _] = numbers_in(tab, css(".stop"), "transform") else panic("it isn't placed")
   expect drawn_shop(tab).mirrors.any(mirror => mirror.glass.distance_to(point(x, y)) < 0.5)
+}
+
+fn first_review(shift: Int) -> BrowserTab {
+  tab = first_round(link: "/?shift={shift}")
+  for label in ["Glasses off!", "Skip ahead"] { step(tab, label) }
+  tab
+}
+
+// The two ends of each leg, in whole centimeters.
+fn dashed_legs(tab: BrowserTab) -> List<List<F64>> {
+  List.filled_by(tab.count(css(".missed")), i => {
+    numbers_in(tab, css(":nth-child({i + 1} of .missed)"), "points").map(number => number.round())
+  })
+}
+
+fn drawn_cross(tab: BrowserTab) -> Point {
+  [x, y, _] = numbers_in(tab, css(".stop"), "transform") else panic("it isn't placed")
+  point(x.round(), y.round())
+}
+
+test "a reflection that a mirror stops is drawn, for a shopper or a spot on the floor" {
+  tab = first_review(40)
+  tab.click("3, Cleo")
+  expect text_of(tab, ".explanation") == "Cleo is safe. A mirror is in the way."
+  expect dashed_legs(tab) == [[533.0, 418.0, 700.0, 209.0], [700.0, 209.0, 322.0, 247.0]]
+  expect drawn_cross(tab) == point(465.0, 233.0)
+
+  point_at_floor(tab, 200.0, 280.0)
+  tab.pointer_down()
+  expect text_of(tab, ".explanation") == "Someone standing here is safe. A mirror is in the way."
+  expect dashed_legs(tab) == [[533.0, 418.0, 704.0, 216.0], [704.0, 216.0, 200.0, 280.0]]
+  expect drawn_cross(tab) == point(463.0, 247.0)
+}
+
+test "a safe place that has no reason gets just the limit, and no line" {
+  tab = first_review(7)
+  tab.click("1, Ada")
+  expect tab.count(css(".missed")) == 1 and drawn_cross(tab) == point(336.0, 205.0)
+  tab.click("4, Dev")
+  expect text_of(tab, ".explanation") == "Dev is safe. No sight line gets here within 1 bounce."
+  expect tab.count(css(".missed, .stop, .leg")) == 0
+}
+
+test "the limit in an explanation is that pair's" {
+  set_time_limit(120s)
+  tab = first_review(0)
+  for _ in 2..=4 {
+    step(tab, "Next pair")
+    if tab.is_visible("I’m ready") { step(tab, "I’m ready") }
+    for label in ["Glasses off!", "Skip ahead"] { step(tab, label) }
+  }
+
+  tab.click("1, Juno")
+  expect text_of(tab, ".explanation") == "Juno is safe. No sight line gets here within 2 bounces."
 }
 
 test "the shop, the clock and the main button fit on the screen together" {

@@ -6,8 +6,8 @@ import test_tabs { BrowserTab, css, open_tab, wait }
 pub const sample_link = "/?shift=7"
 
 // The clock has run for half a second by the time that this returns.
-pub fn first_round() -> BrowserTab {
-  tab = open_tab(sample_link)
+pub fn first_round(link: Str = sample_link) -> BrowserTab {
+  tab = open_tab(link)
   tab.set_frame_rate(10)
   tab.click("Open the shop")
   step(tab, "I’m ready")
@@ -24,6 +24,11 @@ pub fn blindfold(tab: BrowserTab, numbers: [Int]) {
 pub fn step(tab: BrowserTab, label: Str) {
   tab.click(label)
   wait(500ms)
+}
+
+pub fn point_at_floor(tab: BrowserTab, x: F64, y: F64) {
+  scale = tab.bounding_box(css(".stage")).width / 828.0
+  tab.point_at(css(".stage > svg"), (x + 14.0) * scale, (y + 14.0) * scale)
 }
 
 pub fn text_of(tab: BrowserTab, selector: Str) -> Text { tab.texts(css(selector)).join(" | ") }

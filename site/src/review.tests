@@ -1,5 +1,5 @@
 import test_tabs { BrowserTab, css, wait }
-import ./player { blindfold, first_round, step, text_of }
+import ./player { blindfold, first_round, point_at_floor, step, text_of }
 
 with test_tabs
 
@@ -64,11 +64,6 @@ test "the next pair doesn't open with an explanation" {
   tab.click("3, Cleo")
   step(tab, "Next pair")
   expect tab.count(css(".evidence, .probe")) == 0
-}
-
-fn point_at_floor(tab: BrowserTab, x: F64, y: F64) {
-  scale = tab.bounding_box(css(".stage")).width / 828.0
-  tab.point_at(css(".stage > svg"), (x + 14.0) * scale, (y + 14.0) * scale)
 }
 
 test "dragging across the floor explains each spot, until it's let go" {

@@ -1,4 +1,6 @@
+import ./fittings { Fitting }
 import ./geometry { point }
+import ./layout { design }
 import ./samples { periscope }
 
 fn miss_at(x: F64, y: F64) -> (Cause, Point)? {
@@ -26,4 +28,39 @@ test "the gaze would have to bounce just past the end of a mirror" {
 test "there's no near miss for someone who's exposed, or far from every beam" {
   expect miss_at(300.0, 500.0) is none
   expect miss_at(220.0, 60.0) is none
+}
+
+fn rounded(place: Point) -> Text { "({place.x.to_fixed(0)}, {place.y.to_fixed(0)})" }
+
+// The cause, the line and the cross. Pairs and shoppers count from 1, as they do on the page.
+fn dealt_miss(shift: u32, pair: Int, shopper: Int) -> (Cause, Text, Text)? {
+  puzzle = design(Fitting.all[pair - 1], shift)
+  spot = puzzle.shoppers[shopper - 1].spot.point()
+  :safe(some(miss)) = WhatIf(puzzle.sight).verdict(spot) else return none
+  corners = [miss.line.legs[0].path.from] + miss.line.legs.map(leg => leg.path.to)
+  (miss.cause, corners.map(rounded).join(" "), rounded(miss.stop))
+}
+
+test "a mirror stops a reflection" {
+  expect dealt_miss(40, 1, 3)
+    == (:mirror_in_the_way, "(533, 418) (700, 209) (322, 247)", "(465, 233)")
+}
+
+test "a mirror's back stops a reflection" {
+  expect dealt_miss(5, 8, 9)
+    == (:mirror_in_the_way, "(371, 187) (342, 325) (755, 53)", "(493, 226)")
+}
+
+test "a mirror stops a line before its bounce" {
+  expect dealt_miss(36, 4, 3)
+    == (:mirror_in_the_way, "(364, 416) (655, 153) (182, 299)", "(531, 265)")
+}
+
+test "a mirror stops a line after three bounces" {
+  expect dealt_miss(15, 7, 3)
+    == (:mirror_in_the_way, "(643, 389) (539, 545) (343, 295) (544, 191) (171, 81)", "(303, 120)")
+}
+
+test "a bounce too many comes before a reflection that a mirror stops" {
+  expect dealt_miss(15, 3, 2) is some((:one_bounce_too_many, _, "(539, 439)"))
 }
