@@ -1,7 +1,7 @@
 // Explains why a place is safe, by finding one change to the shop that would expose it.
 import ./geometry { Point, Segment, segment }
 import ./shop { Shop, is_on_floor }
-import ./sight { Leg, Sight, SightLine }
+import ./sight { Leg, Sight, SightLine, reaches }
 
 pub type Cause = one_bounce_too_many | shelf_in_the_way | mirror_in_the_way | misses_the_glass
 
@@ -34,7 +34,25 @@ fn with_wider_mirror(take shop: Shop, index: Int) -> Shop {
   shop
 }
 
+fn without_mirror(take shop: Shop, index: Int) -> Shop {
+  shop.mirrors.remove(index)
+  shop
+}
+
+spec fn would_expose(shop: Shop, limit: u8, spot: Point) -> Bool {
+  any route: List<Int> { route.size <= limit and reaches(shop, route, spot, none) }
+}
+
 pub fn WhatIf.verdict(self, spot: Point) -> Verdict {
+  claim (result is :exposed(_)) == @real.exposes(spot)
+
+  // A place that one mirror alone keeps safe is never left with no reason.
+  claim if result is :safe(none) {
+    every index in 0..@real.shop.mirrors.size {
+      not would_expose(without_mirror(@real.shop, index), @real.limit, spot)
+    }
+  }
+
   if @real.line_to(spot) is some(line) { return :exposed(line) }
   misses = [@behind_shelf(spot), @behind_mirror(spot), @past_the_limit(spot), @past_the_glass(spot)]
   :safe(misses.filter_map(miss => miss).first())

@@ -1,7 +1,11 @@
+import random
 import ./fittings { Fitting }
+import ./floor_plan { anywhere }
 import ./geometry { point }
 import ./layout { design }
-import ./samples { periscope }
+import ./rays { fire_ray }
+import ./samples { periscope, random_shop }
+import ./shop { Mirror }
 
 fn miss_at(x: F64, y: F64) -> (Cause, Point)? {
   :safe(some(miss)) = WhatIf(Sight(periscope(), 2)).verdict(point(x, y)) else return none
@@ -63,4 +67,105 @@ test "a mirror stops a line after three bounces" {
 
 test "a bounce too many comes before a reflection that a mirror stops" {
   expect dealt_miss(15, 3, 2) is some((:one_bounce_too_many, _, "(539, 439)"))
+}
+
+fn is_on(edge: Segment, place: Point) -> Bool { edge.distance_to(place) < 0.001 }
+
+fn degrees_apart(a: F64, b: F64) -> F64 { ((a - b + 180.0).floor_mod(360.0) - 180.0).abs() }
+
+// This takes the glass to be endless.
+fn reflects(mirror: Mirror, before: Segment, after: Segment) -> Bool {
+  glass = mirror.glass
+  turned = 2.0 * glass.step().degrees() - before.step().degrees()
+  glass.side_of(before.to).abs() < 0.001
+    and glass.side_of(before.from) > 0.0
+    and degrees_apart(after.step().degrees(), turned) < 0.001
+}
+
+// The cross is on one of the edges, and the line touches none of them sooner.
+fn is_first_touch(paths: [Segment], edges: [Segment], cross: Point) -> Bool {
+  at = paths.find_where(path => is_on(path, cross)) else return false
+  sooner = paths[..at] + [segment(paths[at].from, segment(paths[at].from, cross).at(0.9999))]
+  edges.any(edge => is_on(edge, cross))
+    and sooner.all(path => not edges.any(edge => path.touches(edge)))
+}
+
+// This goes only by what's drawn, and by the real shop.
+fn check_reason(sight: Sight, place: Point, miss: NearMiss) {
+  (shop, paths) = (sight.shop, miss.line.legs.map(leg => leg.path))
+  bounces = paths.size - 1
+  expect paths[0].from == shop.basilisk.eye and paths[bounces].to == place
+  expect degrees_apart(paths[0].step().degrees(), shop.basilisk.heading) <= 55.0
+  expect bounces <= sight.limit or miss.cause == :one_bounce_too_many
+
+  overhang = if miss.cause == :misses_the_glass { 90.0 } else { 0.0 }
+  for i in 1..paths.size {
+    expect paths[i - 1].to == paths[i].from
+    expect shop.mirrors.any(mirror => {
+      reflects(mirror, paths[i - 1], paths[i])
+        and mirror.glass.distance_to(paths[i].from) < overhang + 0.001
+    })
+  }
+
+  match miss.cause {
+    :shelf_in_the_way =>
+      expect is_first_touch(paths, shop.shelves.flat_map(shelf => shelf.sides()), miss.stop)
+    :mirror_in_the_way =>
+      expect shop.mirrors.any(mirror => is_first_touch(paths, [mirror.glass], miss.stop))
+    :one_bounce_too_many => expect bounces == sight.limit + 1 and miss.stop == paths[bounces].from
+    :misses_the_glass => {
+      expect paths[1..].any(path => path.from == miss.stop) and miss.missing_glass?.to == miss.stop
+      expect not shop.mirrors.any(mirror => is_on(mirror.glass, miss.stop))
+    }
+  }
+}
+
+test "every reason is true of its line, anywhere on the floor" (fitting: Fitting, seed: u32) {
+  sight = Sight(random_shop(fitting, seed), fitting.limit)
+  what_if = WhatIf(sight)
+  var rng = random.stream(seed, 1)
+  for _ in 0..100 {
+    place = anywhere(0.0, edit rng)
+    if what_if.verdict(place) is :safe(some(miss)) { check_reason(sight, place, miss) }
+  }
+}
+
+// A place on each stretch of a fan of rays, with the number of bounces that led there.
+fn places_on_rays(shop: Shop, limit: Int, seed: u32) -> List<(Point, Int)> {
+  var rng = random.stream(seed, 1), places = List<(Point, Int)>()
+  for turn in -54..=54 by 3 {
+    for bounces, stretch in fire_ray(shop, shop.basilisk.heading + F64(turn), limit) {
+      places.push((stretch.at(0.001 + 0.998 * rng.float()), bounces))
+    }
+  }
+
+  places
+}
+
+test "a place that one mirror alone keeps safe has a true reason" (fitting: Fitting, seed: u32) {
+  sight = Sight(random_shop(fitting, seed), fitting.limit)
+  what_if = WhatIf(sight)
+  for gone in sight.shop.mirrors {
+    opened = Shop { ..sight.shop, mirrors: sight.shop.mirrors.filter(mirror => mirror != gone) }
+    for (place, bounces) in places_on_rays(opened, sight.limit, seed) {
+      :safe(reason) = what_if.verdict(place) else continue
+      miss = reason else panic("{rounded(place)} has no reason")
+      check_reason(sight, place, miss)
+      if miss.cause == :mirror_in_the_way { expect miss.line.bounces() <= bounces }
+    }
+  }
+}
+
+test "a place that one shelf alone keeps safe has a true reason" (fitting: Fitting, seed: u32) {
+  sight = Sight(random_shop(fitting, seed), fitting.limit)
+  what_if = WhatIf(sight)
+  for gone in sight.shop.shelves {
+    opened = Shop { ..sight.shop, shelves: sight.shop.shelves.filter(shelf => shelf != gone) }
+    for (place, _) in places_on_rays(opened, sight.limit, seed) {
+      :safe(reason) = what_if.verdict(place) else continue
+      miss = reason else panic("{rounded(place)} has no reason")
+      check_reason(sight, place, miss)
+      expect miss.cause == :shelf_in_the_way
+    }
+  }
 }
