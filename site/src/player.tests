@@ -27,8 +27,7 @@ pub fn step(tab: BrowserTab, label: Str) {
 }
 
 pub fn point_at_floor(tab: BrowserTab, x: F64, y: F64) {
-  scale = tab.bounding_box(css(".stage")).width / 828.0
-  tab.point_at(css(".stage > svg"), (x + 14.0) * scale, (y + 14.0) * scale)
+  tab.point_at(css(".stage > svg"), x, y)
 }
 
 pub fn text_of(tab: BrowserTab, selector: Str) -> Text { tab.texts(css(selector)).join(" | ") }
