@@ -19,6 +19,20 @@ It's written in Stet, and drawn in HTML and SVG. Stet's pages are experimental, 
 
 The browser keeps your best score against the clock, and whether the sound is off. A reload ends the shift that you're in.
 
+## Why a place is safe
+
+A safe shopper, or spot on the floor, gets the first of these reasons that applies. The whole line that the gaze would have taken is dashed, with a cross where it goes wrong.
+
+| | The reason | When it applies | Where the cross is |
+|-|-|-|-|
+| 1 | A shelf is in the way. | With no shelves, the place would be exposed within the limit | Where the line first touches a shelf |
+| 2 | A mirror is in the way. | The place is in the wedge, and a mirror is across the direct line to it | Where the line first touches a mirror |
+| 3 | The gaze would need one more bounce. | A limit that's one higher would expose it | On the last bounce |
+| 4 | From this angle, the reflection falls off the end of the mirror. | One mirror, if it were 90 cm longer at each end, would expose it by a bounce that's inside the shop | On that bounce, past the mirror's end |
+| 5 | A mirror is in the way. | Taking one mirror out would expose it within the limit. That mirror may be across any leg, with its glass or its back | Where the line first touches that mirror |
+
+If the fifth has several lines, one with the fewest bounces is drawn. Where none of the five applies, the page says only "No sight line gets here within 1 bounce.", with that pair's limit, and draws no line.
+
 ## The rules that it keeps
 
 The gaze is a wedge of 110 degrees. A mirror's glass reflects it, shelves and the backs of mirrors stop it, and bodies don't. Shoppers may look in any direction, from the middle of their heads.
@@ -30,13 +44,15 @@ The gaze is a wedge of 110 degrees. A mirror's glass reflects it, shelves and th
 - **No tiny shift changes an answer.** A shopper has the same answer at every point of the centimeter grid within 18 cm of them, which is the size of their head. A layout that fails this check is rejected.
 - **There are always enough blindfolds.** Until the round is over, a player who has wasted none is never refused one for someone who's exposed. No more can be handed out than the pile holds.
 - A shopper's fate is a statue exactly when they're exposed and have no blindfold, and a blindfold is wasted exactly when they're safe.
+- **A place that one mirror alone keeps safe is never left with no reason,** and a place is called safe only if no sight line reaches it within the limit. That the line touches the mirror which was taken out is checked on every call.
 
 **These are only tested:**
 
 - **The geometry under those proofs:** what's in the wedge, where an image and a bounce fall, and whether a path touches a shelf or a mirror. It's in floating point, and the claims use the same functions as the code. So sight lines are compared, in random shops, with a plain model that fires rays, and with the beams that are drawn.
 - Shifts that fall between the grid's points.
-- That the designer always finds a layout, and that it needs every bounce that's allowed.
-- The clock, the score, the explanations and all that's drawn. One test plays whole shifts from the picture alone: it reads the furniture, the wedge and the stated limit off the page, fires its own rays, and has to be flawless.
+- That the designer always finds a layout, that it needs every bounce that's allowed, and that old links deal the same shops. It chooses safe shoppers by the first four reasons alone.
+- That every reason is true of its line: the line starts in the wedge, bounces at equal angles and ends at the place, and the cross is on what's blamed. That a place which one shelf alone keeps safe always has a reason. Both are tried in random shops.
+- The clock, the score, which reason and line are chosen, the wording and all that's drawn. One test plays whole shifts from the picture alone: it reads the furniture, the wedge and the stated limit off the page, fires its own rays, and has to be flawless.
 
 The tests run the code for the sounds, but nobody has listened to them.
 

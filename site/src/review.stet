@@ -23,7 +23,7 @@ view Explanation() {
 
   <p class="explanation" class.asked={game.subject is not none} role="status">
     if game.examined is some(place) {
-      {words.explanation(@who, @what_if.verdict(place))}
+      {words.explanation(@who, @what_if.verdict(place), game.limit)}
     } else {
       "Surprised? Tap a shopper to see why, or drag across the floor to try any spot."
     }

@@ -23,12 +23,12 @@ pub fn headline(round: Round) -> Text {
   }
 }
 
-pub fn explanation(who: Str, verdict: Verdict) -> Text {
+pub fn explanation(who: Str, verdict: Verdict, limit: Int) -> Text {
   match verdict {
     :exposed(line) if line.bounces() == 0 => "{who} can see the basilisk directly."
     :exposed(line) => "{who} can see the basilisk after {bounces(line.bounces())}."
     :safe(some(miss)) => "{who} is safe. {reason(miss.cause)}"
-    :safe(none) => "{who} is safe. Neither the gaze nor its reflections come this way."
+    :safe(none) => "{who} is safe. No sight line gets here within {bounces(limit)}."
   }
 }
 

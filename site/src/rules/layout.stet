@@ -103,9 +103,9 @@ fn random_spot(edit rng: Rng) -> Spot {
 }
 
 fn role_of(shopper: Shopper, what_if: WhatIf) -> Role {
-  match what_if.verdict(shopper.spot.point()) {
-    :exposed(line) => :exposed(line.bounces())
-    :safe(miss) => :safe(miss?.cause)
+  match shopper.line {
+    some(line) => :exposed(line.bounces())
+    none => :safe(what_if.simple_miss(shopper.spot.point())?.cause)
   }
 }
 

@@ -5,10 +5,11 @@ import ./sight { Leg, Sight, SightLine, reaches }
 
 pub type Cause = one_bounce_too_many | shelf_in_the_way | mirror_in_the_way | misses_the_glass
 
-// The line that the gaze would have had to take, and the point on it where that goes wrong.
+// The line that the gaze would have had to take, and the point on it where that goes wrong. The
+// legs number the mirrors as the changed shop does.
 pub data NearMiss { cause: Cause, line: SightLine, stop: Point, missing_glass: Segment? = none }
 
-// A safe place has no near miss if the gaze comes nowhere near it.
+// A safe place may have no near miss, as when it would take two changes to expose it.
 pub type Verdict = exposed(SightLine) | safe(NearMiss?)
 
 // A bounce that falls this far past the end of a mirror still counts as near.
@@ -34,9 +35,8 @@ fn with_wider_mirror(take shop: Shop, index: Int) -> Shop {
   shop
 }
 
-fn without_mirror(take shop: Shop, index: Int) -> Shop {
-  shop.mirrors.remove(index)
-  shop
+fn without_mirror(shop: Shop, index: Int) -> Shop {
+  Shop { ..shop, mirrors: shop.mirrors[..index] + shop.mirrors[index + 1..] }
 }
 
 spec fn would_expose(shop: Shop, limit: u8, spot: Point) -> Bool {
@@ -54,8 +54,14 @@ pub fn WhatIf.verdict(self, spot: Point) -> Verdict {
   }
 
   if @real.line_to(spot) is some(line) { return :exposed(line) }
+  if @simple_miss(spot) is some(miss) { return :safe(miss) }
+  :safe(@stopped_by_one_mirror(spot))
+}
+
+// The designer chooses its safe shoppers by these, so a change here changes what a shift deals.
+pub fn WhatIf.simple_miss(self, spot: Point) -> NearMiss? {
   misses = [@behind_shelf(spot), @behind_mirror(spot), @past_the_limit(spot), @past_the_glass(spot)]
-  :safe(misses.filter_map(miss => miss).first())
+  misses.filter_map(miss => miss).first()
 }
 
 fn WhatIf.past_the_limit(self, spot: Point) -> NearMiss? {
@@ -92,6 +98,30 @@ fn WhatIf.past_the_glass(self, spot: Point) -> NearMiss? {
   }
 
   none
+}
+
+// These shops are made on demand, since the designer makes many WhatIfs and never needs them.
+fn WhatIf.stopped_by_one_mirror(self, spot: Point) -> NearMiss? {
+  var misses = List<NearMiss>()
+  for index, mirror in @real.shop.mirrors {
+    invariant if misses.is_empty() {
+      every tried in 0..index {
+        not would_expose(without_mirror(@real.shop, tried), @real.limit, spot)
+      }
+    }
+
+    line = Sight(without_mirror(@real.shop, index), @real.limit).line_to(spot) else continue
+    misses.push(NearMiss { cause: :mirror_in_the_way, stop: stop_at(mirror.glass, line), line })
+  }
+
+  misses.min_by(miss => miss.line.bounces())
+}
+
+fn stop_at(glass: Segment, line: SightLine) -> Point {
+  leg = line.legs.first_where(it => it.path.touches(glass)) else panic("nothing stops this line")
+
+  // A path that meets the mirror edge-on never crosses it, and stops at its nearer end.
+  first_touch(leg.path, [glass]) else glass.nearest_to(leg.path.from)
 }
 
 fn first_touch(path: Segment, edges: [Segment]) -> Point? {

@@ -5,7 +5,7 @@ import ./geometry { point }
 import ./layout { design }
 import ./rays { fire_ray }
 import ./samples { periscope, random_shop }
-import ./shop { Mirror }
+import ./shop { Mirror, Shelf }
 
 fn miss_at(x: F64, y: F64) -> (Cause, Point)? {
   :safe(some(miss)) = WhatIf(Sight(periscope(), 2)).verdict(point(x, y)) else return none
@@ -22,6 +22,15 @@ test "the gaze stops at the nearer side of a shelf" {
 
 test "the gaze stops at a mirror that someone's behind" {
   expect miss_at(700.0, 100.0) == (:mirror_in_the_way, point(600.0, 100.0))
+}
+
+test "the gaze stops at the nearer end of a mirror or a shelf that it only grazes" {
+  (basilisk, edge) = (periscope().basilisk, segment(point(500.0, 100.0), point(400.0, 100.0)))
+  shelf = Shelf { spine: segment(point(500.0, 118.0), point(400.0, 118.0)) }
+  shop =
+    each(Shop { basilisk, mirrors: [Mirror { glass: edge }] }, Shop { basilisk, shelves: [shelf] })
+  verdict = WhatIf(Sight(shop, 1)).verdict(point(700.0, 100.0))
+  expect verdict is :safe(some(miss)) and miss.stop == point(400.0, 100.0)
 }
 
 // The eye's image in the second mirror is at (1300, 500), and that mirror ends at (560, 540).
