@@ -74,6 +74,15 @@ test "a mirror stops a line after three bounces" {
     == (:mirror_in_the_way, "(643, 389) (539, 545) (343, 295) (544, 191) (171, 81)", "(303, 120)")
 }
 
+// Each of these shoppers has one line of one bounce and one of three, found in opposite orders.
+test "of the lines that mirrors stop, the one with the fewest bounces is shown" {
+  (puzzle, index) = each((design(:goggles, 15), 6), (design(:cinema, 45), 1))
+  verdict = WhatIf(puzzle.sight).verdict(puzzle.shoppers[index].spot.point())
+  expect verdict is :safe(some(miss))
+    and miss.cause == :mirror_in_the_way
+    and miss.line.bounces() == 1
+}
+
 test "a bounce too many comes before a reflection that a mirror stops" {
   expect dealt_miss(15, 3, 2) is some((:one_bounce_too_many, _, "(539, 439)"))
 }
