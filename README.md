@@ -44,13 +44,13 @@ The gaze is a wedge of 110 degrees. A mirror's glass reflects it, shelves and th
 - **No tiny shift changes an answer.** A shopper has the same answer at every point of the centimeter grid within 18 cm of them, which is the size of their head. A layout that fails this check is rejected.
 - **There are always enough blindfolds.** Until the round is over, a player who has wasted none is never refused one for someone who's exposed. No more can be handed out than the pile holds.
 - A shopper's fate is a statue exactly when they're exposed and have no blindfold, and a blindfold is wasted exactly when they're safe.
-- **A place that one mirror alone keeps safe is never left with no reason,** and a place is called safe only if no sight line reaches it within the limit. That the line touches the mirror which was taken out is checked on every call.
+- **A place that one mirror alone keeps safe is never left with no reason,** and a place is called safe only if no sight line reaches it within the limit. That the line touches the mirror which was taken out is checked on every call. Making the shop without that mirror, which the claim shares with the code, is only tested.
 
 **These are only tested:**
 
 - **The geometry under those proofs:** what's in the wedge, where an image and a bounce fall, and whether a path touches a shelf or a mirror. It's in floating point, and the claims use the same functions as the code. So sight lines are compared, in random shops, with a plain model that fires rays, and with the beams that are drawn.
 - Shifts that fall between the grid's points.
-- That the designer always finds a layout, that it needs every bounce that's allowed, and that old links deal the same shops. It chooses safe shoppers by the first four reasons alone.
+- That the designer always finds a layout, that it needs every bounce that's allowed, and that shifts 0 to 9 deal what they always have. It chooses safe shoppers by the first four reasons alone.
 - That every reason is true of its line: the line starts in the wedge, bounces at equal angles and ends at the place, and the cross is on what's blamed. That a place which one shelf alone keeps safe always has a reason. Both are tried in random shops.
 - The clock, the score, which reason and line are chosen, the wording and all that's drawn. One test plays whole shifts from the picture alone: it reads the furniture, the wedge and the stated limit off the page, fires its own rays, and has to be flawless.
 
@@ -60,7 +60,7 @@ The tests run the code for the sounds, but nobody has listened to them.
 
 | In site/src | What it has |
 |-|-|
-| rules/ | No vars or views. sight.stet decides who's exposed, puzzle.stet accepts or rejects a layout, and round.stet plays it. floor_plan.stet and layout.stet propose the layouts |
+| rules/ | No vars or views. sight.stet decides who's exposed, puzzle.stet accepts or rejects a layout, round.stet plays it, and near_miss.stet says why a place is safe. floor_plan.stet and layout.stet propose the layouts |
 | game.stet | The state of the game, and what the player can do to it |
 | welcome.stet, play.stet, receipt.stet | The three screens, with their parts in the files beside them |
 | art/ | The SVG drawings |
