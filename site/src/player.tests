@@ -26,8 +26,6 @@ pub fn step(tab: BrowserTab, label: Str) {
   wait(500ms)
 }
 
-pub fn point_at_floor(tab: BrowserTab, x: F64, y: F64) {
-  tab.point_at(css(".stage > svg"), x, y)
-}
+pub fn point_at_floor(tab: BrowserTab, x: F64, y: F64) { tab.point_at(css(".stage > svg"), x, y) }
 
 pub fn text_of(tab: BrowserTab, selector: Str) -> Text { tab.texts(css(selector)).join(" | ") }
