@@ -53,6 +53,11 @@ pub type Puzzle {
 // Returns none if a tiny shift of any shopper would change their answer.
 pub fn Puzzle.checked(take sight: Sight, spots: [Spot], spare_blindfolds: u8) -> Puzzle? {
   claim (result is not none) == every spot in spots { is_steady(sight, spot) }
+  claim if result is some(puzzle) {
+    identical(puzzle.sight, sight)
+      and puzzle.shoppers.map(shopper => shopper.spot) == spots
+      and puzzle.blindfolds == puzzle.shoppers.count(it => it.is_exposed()) + spare_blindfolds
+  }
 
   var shoppers = List<Shopper>()
   for spot in spots {

@@ -35,9 +35,19 @@ pub fn Mirror.image_of(self, spot: Point) -> Point? {
 // The place on the glass in which a viewer sees an image. It's none if they're behind the mirror,
 // or too far to one side.
 pub fn Mirror.shows_at(self, image: Point, viewer: Point) -> Point? {
-  if @glass.side_of(viewer) <= 0.0 { return none }
+  claim if result is some(place) { @sends_out(segment(place, viewer)) }
+
+  if not (@glass.side_of(viewer) > 0.0) { return none }
   fraction = try @glass.crossing(segment(image, viewer))
   if 0.0 <= fraction <= 1.0 { @glass.at(fraction) } else { none }
+}
+
+// The path starts between the two ends of the glass, and ends on its silvered side.
+pub spec fn Mirror.sends_out(self, path: Segment) -> Bool {
+  opaque
+  @glass.side_of(path.to) > 0.0 and any fraction: F64 {
+    0.0 <= fraction <= 1.0 and identical(path.from, @glass.at(fraction))
+  }
 }
 
 pub const shelf_thickness = 36.0

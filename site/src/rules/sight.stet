@@ -12,6 +12,14 @@ pub data SightLine { legs: List<Leg> }
 
 pub fn SightLine.bounces(self) -> Int { @legs.size - 1 }
 
+// The mirrors that the line says it bounces off. A turn that names none gets a number that no
+// mirror has.
+pub spec fn SightLine.route(self) -> [Int] {
+  require @legs.size > 0
+
+  @legs[1..].map(leg => leg.leaves else -1)
+}
+
 // Where the basilisk's eye seems to be in the last mirror of a route. It's none if the route meets
 // a mirror from behind.
 pub spec fn image_after(shop: Shop, route: [Int]) -> Point? {
@@ -43,7 +51,8 @@ pub spec fn reaches(shop: Shop, route: [Int], target: Point, meets: Int?) -> Boo
     and reaches(shop, route[..route.size - 1], bounce, last)
 }
 
-// The line starts in the gaze, ends at the target, has no gaps, and nothing is in its way.
+// The line starts in the gaze, ends at the target, has no gaps, and nothing is in its way. Its
+// route reaches the target, and it turns just where that route's mirrors reflect the gaze.
 pub spec fn is_unobstructed(shop: Shop, line: SightLine, target: Point, meets: Int?) -> Bool {
   legs = line.legs
   legs.size > 0
@@ -53,7 +62,16 @@ pub spec fn is_unobstructed(shop: Shop, line: SightLine, target: Point, meets: I
     and identical(legs[legs.size - 1].path.to, target)
     and legs[legs.size - 1].meets == meets
     and (every i in 1..legs.size { are_joined(legs[i - 1], legs[i]) })
-    and every leg in legs { is_clear(shop, leg) }
+    and (every leg in legs { is_clear(shop, leg) })
+    and reaches(shop, line.route(), target, meets)
+    and every i in 1..legs.size { is_reflection(shop, line.route()[..i], legs[i].path) }
+}
+
+// The path starts on the glass of the route's last mirror, where its far end sees the eye's image.
+pub spec fn is_reflection(shop: Shop, route: [Int], path: Segment) -> Bool {
+  last = route.last() else return false
+  image = image_after(shop, route) else return false
+  identical(shop.mirrors[last].shows_at(image, path.to), some(path.from))
 }
 
 pub spec fn are_joined(before: Leg, after: Leg) -> Bool {
@@ -69,6 +87,8 @@ pub type Sight { pub readonly shop: Shop, pub readonly limit: u8, routes: List<L
   }
 
 pub fn Sight.new(take shop: Shop, limit: u8) -> Sight {
+  claim identical(result.shop, shop) and result.limit == limit
+
   Sight { routes: routes_within(shop, limit), shop, limit }
 }
 
@@ -163,7 +183,7 @@ fn find_image(shop: Shop, route: [Int]) -> Point? {
 fn follow(shop: Shop, route: [Int], target: Point, meets: Int?) -> SightLine? {
   claim (result is not none) == reaches(shop, route, target, meets)
   claim if result is some(line) {
-    is_unobstructed(shop, line, target, meets) and line.bounces() == route.size
+    is_unobstructed(shop, line, target, meets) and line.route() == route
   }
 
   last = route.last() else {
@@ -188,4 +208,16 @@ fn is_blocked(shop: Shop, leg: Leg) -> Bool {
   }
 
   shop.shelves.any(shelf => shelf.blocks(leg.path))
+}
+
+// A line can't pass for unobstructed if it turns in mid-air, or goes on through the glass.
+pub proof fn turns_only_on_mirrors(shop: Shop, line: SightLine, target: Point, i: Int) {
+  require is_unobstructed(shop, line, target, none), 1 <= i < line.legs.size
+
+  spec leg = line.legs[i]
+  claim leg.leaves is some(index)
+    and shop.mirrors.get(index) is some(mirror)
+    and mirror.sends_out(leg.path)
+
+  prove is_reflection(shop, line.route()[..i], leg.path)
 }
