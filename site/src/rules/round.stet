@@ -30,12 +30,19 @@ pub type Round {
   claim @blindfolded.size == @puzzle.shoppers.size
   claim @blindfolded.count(it => it) <= @puzzle.blindfolds
 
+  // Nobody plays on once their time has run out.
+  claim if @time_left is some(left) { left > 0s or (left == 0s and @is_over) }
+
 pub fn Round.new(take puzzle: Puzzle, time_left: Duration?) -> Round {
+  require time_left is not some(time) or time > 0s
+  claim identical(result.puzzle, puzzle) and result.time_left == time_left
+  claim not result.is_over and not result.blindfolded.has(true)
+
   Round { blindfolded: List.filled(puzzle.shoppers.size, false), puzzle, time_left }
 }
 
 pub fn Round.blindfolds_left(self) -> Int {
-  claim result >= 0
+  claim result >= 0 and result + @blindfolded.count(it => it) == @puzzle.blindfolds
 
   @puzzle.blindfolds - @blindfolded.count(it => it)
 }
@@ -49,6 +56,10 @@ pub fn Round.toggle(edit self, index: Int) {
   } else {
     @blindfolded == (old @blindfolded).with_item_at(index, not old @blindfolded[index])
   }
+
+  claim identical(@puzzle, old @puzzle)
+    and @time_left == old @time_left
+    and @is_over == old @is_over
 
   // A player who has wasted none is never short of a blindfold for someone who needs it.
   claim if not old @is_over
@@ -69,33 +80,69 @@ pub spec fn wastes_none(shoppers: [Shopper], blindfolded: [Bool]) -> Bool {
 }
 
 pub fn Round.tick(edit self, elapsed: Duration) {
+  require elapsed >= 0s
+  claim identical(@puzzle, old @puzzle) and @blindfolded == old @blindfolded
+  claim if not old @is_over and old @time_left is some(before) {
+    @time_left == some(if elapsed < before { before - elapsed } else { 0s })
+      and @is_over == (@time_left == some(0s))
+  } else {
+    identical(self, old self)
+  }
+
   left = @time_left else return
   if @is_over { return }
   @time_left = max(left - elapsed, 0s)
   @is_over = elapsed >= left
 }
 
-pub fn Round.finish(edit self) { @is_over = true }
+pub fn Round.finish(edit self) {
+  claim identical(self, Round { ..old self, is_over: true })
+
+  @is_over = true
+}
 
 // This rounds up, so that the clock shows 0 only when the time has run out.
-pub fn Round.seconds_left(self) -> Int? { (try @time_left).ms().ceil_div(1000) }
+pub fn Round.seconds_left(self) -> Int? {
+  claim (result is none) == (@time_left is none)
+  claim if (result, @time_left) is (some(seconds), some(left)) {
+    (seconds - 1) * 1_000_000 < left.micros() <= seconds * 1_000_000
+  }
+
+  (try @time_left).micros().ceil_div(1_000_000)
+}
 
 pub fn Round.fate(self, index: Int) -> Fate {
   require 0 <= index < @blindfolded.size
   spec is_exposed = @puzzle.sight.exposes(@puzzle.shoppers[index].spot.point())
+  claim (result == :saved) == (is_exposed and @blindfolded[index])
   claim (result == :statue) == (is_exposed and not @blindfolded[index])
   claim (result == :wasted) == (not is_exposed and @blindfolded[index])
+  claim (result == :left_alone) == (not is_exposed and not @blindfolded[index])
 
   fate_of(@puzzle.shoppers[index].is_exposed(), @blindfolded[index])
 }
 
-pub fn Round.fates(self) -> List<Fate> { List.filled_by(@blindfolded.size, i => @fate(i)) }
+pub fn Round.fates(self) -> List<Fate> {
+  claim result.size == @puzzle.shoppers.size and every i, fate in result { fate == @fate(i) }
 
-pub fn Round.count(self, fate: Fate) -> Int { @fates().count(it => it == fate) }
+  List.filled_by(@blindfolded.size, i => @fate(i))
+}
 
-pub fn Round.is_flawless(self) -> Bool { @count(:statue) == 0 and @count(:wasted) == 0 }
+pub fn Round.count(self, fate: Fate) -> Int {
+  claim result == range_list(0, @puzzle.shoppers.size).count(i => @fate(i) == fate)
+
+  @fates().count(it => it == fate)
+}
+
+pub fn Round.is_flawless(self) -> Bool {
+  claim result == every i, shopper in @puzzle.shoppers { @blindfolded[i] == shopper.is_exposed() }
+
+  @count(:statue) == 0 and @count(:wasted) == 0
+}
 
 pub fn Round.bonus(self) -> Int {
+  claim result == if @is_flawless() { 100 + 10 * (@seconds_left() else 0) } else { 0 }
+
   if @is_flawless() {
     flawless_points + points_per_second * (@seconds_left() else 0)
   } else {
@@ -103,4 +150,12 @@ pub fn Round.bonus(self) -> Int {
   }
 }
 
-pub fn Round.score(self) -> Int { @fates().sum(fate => fate.points) + @bonus() }
+pub fn Round.score(self) -> Int {
+  claim result == 100 * @count(:saved) - 100 * @count(:statue) - 50 * @count(:wasted) + @bonus()
+
+  // No mistake pays, however much time it saves: every flawless play of a puzzle beats every other.
+  spec par = 100 * @puzzle.shoppers.count(shopper => shopper.is_exposed())
+  claim if @is_flawless() { result > par } else { result < par }
+
+  @fates().sum(fate => fate.points) + @bonus()
+}

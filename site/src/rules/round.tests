@@ -52,3 +52,9 @@ test "a round with no clock waits" {
   round.tick(1h)
   expect not round.is_over
 }
+
+test "the clock doesn't show 0 while there's any time left" {
+  var round = played([])
+  round.tick(10s - 1us)
+  expect not round.is_over and round.seconds_left() == 1
+}
