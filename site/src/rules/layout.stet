@@ -14,18 +14,39 @@ const elbow_room = 36.0
 const gap_between_shoppers = 88.0
 const places_to_try = 220
 
+// About one attempt in 36 succeeds for the hardest fitting. At that rate, the chance that any of
+// the 2^32 shifts needs this many is under one in 10^14.
+const most_attempts = 2000
+
 // The same seed always gives the same puzzle.
 pub fn design(fitting: Fitting, seed: u32) -> Puzzle {
+  claim terminates
+  claim suits(result, fitting)
+
+  search(fitting, seed, most_attempts) else panic("no layout suits shift {seed}, {fitting.name}")
+}
+
+pub spec fn suits(puzzle: Puzzle, fitting: Fitting) -> Bool {
+  puzzle.sight.limit == fitting.limit and puzzle.shoppers.size == fitting.shoppers
+}
+
+fn search(fitting: Fitting, seed: u32, attempts: Int) -> Puzzle? {
+  claim if result is some(puzzle) { suits(puzzle, fitting) }
+
   var rng = random.stream(seed, Int(fitting))
-  loop {
+  for _ in 0..attempts {
     if attempt(fitting, edit rng) is some(puzzle) { return puzzle }
   }
+
+  none
 }
 
 type Role = exposed(bounces: Int) | safe(Cause?)
 data Candidate { shopper: Shopper, role: Role }
 
 fn attempt(fitting: Fitting, edit rng: Rng) -> Puzzle? {
+  claim if result is some(puzzle) { suits(puzzle, fitting) }
+
   sight = Sight(try furnish(fitting, edit rng), fitting.limit)
   candidates = find_candidates(sight, edit rng)
   exposed = rng.between(fitting.shoppers.ceil_div(3), (fitting.shoppers * 2 + 1) / 3)
@@ -44,6 +65,9 @@ fn needs_the_mirrors(crowd: [Shopper], limit: Int) -> Bool {
 }
 
 fn wanted_roles(fitting: Fitting, exposed: Int, edit rng: Rng) -> List<Role> {
+  require exposed <= fitting.shoppers
+  claim result.size == fitting.shoppers
+
   var roles: List<Role> = [:exposed(fitting.limit)]
   while roles.size < exposed {
     // Direct lines are the easy ones, so one is enough.
@@ -58,6 +82,8 @@ fn wanted_roles(fitting: Fitting, exposed: Int, edit rng: Rng) -> List<Role> {
 
 // If nobody suits a role exactly, anyone with the same answer will do.
 fn cast(roles: [Role], candidates: [Candidate]) -> List<Shopper>? {
+  claim if result is some(crowd) { crowd.size == roles.size }
+
   var crowd = List<Shopper>()
   for role in roles {
     free = candidates.filter(it => crowd.all(other => are_apart(it.shopper, other)))

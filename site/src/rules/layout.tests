@@ -9,6 +9,16 @@ test "a puzzle has a mix of answers, and needs every bounce" (fitting: Fitting, 
   expect bounces.size <= puzzle.blindfolds < fitting.shoppers
 }
 
+// The limit on attempts is far enough only while they succeed about as often as they do now.
+test "half of all shifts find even the hardest layout within 30 attempts" {
+  set_time_limit(120s)
+  fitting = each(Fitting.all)
+  expect List.filled_by(40, seed => u32(seed)).count(seed => search(fitting, seed, 30) is not none)
+    >= 20
+}
+
+test "the search gives up when its attempts run out" { expect search(:goggles, 0, 1) is none }
+
 test "a tiny shift changes no answer, even by a fraction of a centimeter" (
   fitting: Fitting,
   seed: u32,
