@@ -94,7 +94,7 @@ pub fn pick(index: Int) {
 
 fn toggle_blindfold(index: Int) {
   @is_short = false
-  @shift.round.toggle(index) catch refusal {
+  @shift.toggle(index) catch refusal {
     @is_short = refusal == :none_left
     sound.play(:refusal)
     return
@@ -108,7 +108,7 @@ pub fn advance() {
   if settle.running { return }
   settle()
   match @phase {
-    :marking => @shift.round.finish()
+    :marking => @shift.finish_round()
     :revealing => @unfolded = Reveal.through(@limit)
     :reviewing => if @shift.next_fitting() is none { close_up() } else { move_on() }
   }
@@ -154,7 +154,7 @@ task run_clock {
   var frames = Frames()
   while not @shift.round.is_over {
     elapsed = await frames.next()
-    @shift.round.tick(elapsed)
+    @shift.tick(elapsed)
   }
 
   settle()

@@ -1,20 +1,48 @@
 // A whole game: one round for each fitting, all from one seed.
 import ./fittings { Fitting }
-import ./layout
+import ./layout { suits }
 import ./round { Round }
 
+// Other files can't write a round, so they can change one only by the functions here.
 pub type Shift {
   pub readonly seed: u32,
   pub readonly is_timed: Bool,
   pub readonly earlier: List<Round> = [],
-  pub round: Round,
+  pub readonly round: Round,
+}
+  claim @earlier.size < Fitting.all.size
+  claim is_for(@round, Fitting.all[@earlier.size], @is_timed)
+  claim every i, round in @earlier { round.is_over and is_for(round, Fitting.all[i], @is_timed) }
+
+spec fn is_for(round: Round, fitting: Fitting, is_timed: Bool) -> Bool {
+  suits(round.puzzle, fitting) and (round.time_left is not none) == is_timed
+}
+
+// It's the same shift, and each round that was over is still in its place, just as it was.
+pub spec fn Shift.continues(self, before: Shift) -> Bool {
+  (rounds, old_rounds) = (@earlier + [@round], before.earlier + [before.round])
+  @seed == before.seed and @is_timed == before.is_timed and every i, round in old_rounds {
+    if round.is_over { i < rounds.size and identical(rounds[i], round) }
+  }
 }
 
 pub fn Shift.new(seed: u32, is_timed: Bool) -> Shift {
+  claim result.seed == seed and result.is_timed == is_timed and result.earlier.is_empty()
+  claim is_fresh(result.round, result.fitting())
+
   Shift { seed, is_timed, round: deal(Fitting.all[0], seed, is_timed) }
 }
 
+// Nobody has a blindfold yet, and a clock has all of the fitting's time on it.
+pub spec fn is_fresh(round: Round, fitting: Fitting) -> Bool {
+  not round.is_over
+    and not round.blindfolded.has(true)
+    and if round.time_left is some(left) { left.micros() == 1_000_000 * fitting.seconds }
+}
+
 fn deal(fitting: Fitting, seed: u32, is_timed: Bool) -> Round {
+  claim is_for(result, fitting, is_timed) and is_fresh(result, fitting)
+
   Round(layout.design(fitting, seed), if is_timed { some(1s * fitting.seconds) } else { none })
 }
 
@@ -22,8 +50,35 @@ pub fn Shift.fitting(self) -> Fitting { Fitting.all[@earlier.size] }
 
 pub fn Shift.next_fitting(self) -> Fitting? { Fitting.all.get(@earlier.size + 1) }
 
+pub fn Shift.toggle(edit self, index: Int) {
+  require 0 <= index < @round.blindfolded.size
+  claim @continues(old self) and identical(@earlier, old @earlier)
+
+  @round.toggle(index)
+}
+
+pub fn Shift.tick(edit self, elapsed: Duration) {
+  require elapsed >= 0s
+  claim @continues(old self) and identical(@earlier, old @earlier)
+
+  @round.tick(elapsed)
+}
+
+pub fn Shift.finish_round(edit self) {
+  claim @continues(old self) and identical(@earlier, old @earlier) and @round.is_over
+
+  @round.finish()
+}
+
 // Does nothing in the middle of a round, or after the last.
 pub fn Shift.move_on(edit self) {
+  claim @continues(old self)
+  claim if old @round.is_over and old @earlier.size + 1 < Fitting.all.size {
+    identical(@earlier, old @earlier + [old @round]) and is_fresh(@round, @fitting())
+  } else {
+    identical(self, old self)
+  }
+
   fitting = @next_fitting() else return
   if not @round.is_over { return }
   @earlier.push(replace(edit @round, deal(fitting, @seed, @is_timed)))
