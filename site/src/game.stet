@@ -1,18 +1,11 @@
 // The game in progress, and everything that the player can do to it.
 import storage
 import ./frames { Frames }
-import ./rules/geometry { Point }
-import ./rules/reveal { Reveal }
-import ./rules/round { Round }
-import ./rules/shift { Shift }
+import ./rules/session { Session, Subject }
 import ./sound
 
 pub type Screen = welcome | shop | closing
 pub type Notice = opening | stronger_gaze | paused
-pub type Phase = marking | revealing | reviewing
-
-// What the player has asked to have explained, in a review.
-pub type Subject = shopper(Int) | floor(Point)
 
 pub var screen = Screen.welcome
 pub var notice: Notice? = none
@@ -20,48 +13,28 @@ pub var notice: Notice? = none
 live is_watching = @screen == :shop and @notice is none
 
 // This first shift is never shown, since `start` replaces it.
-pub var shift = Shift(0, false)
+var session = Session(0, false)
 
 // This is true after a blindfold has been asked for from an empty pile.
 pub var is_short = false
 
-var unfolded = Reveal.start()
-var wound_back: Reveal? = none
-pub var subject: Subject? = none
-
-pub live limit = Int(@shift.round.puzzle.sight.limit)
-pub live shown: Reveal? = if @shift.round.is_over { @wound_back else @unfolded } else { none }
-
-pub live phase: Phase = if not @shift.round.is_over {
-  :marking
-} else if not @unfolded.has_finished(@limit) {
-  :revealing
-} else {
-  :reviewing
-}
-
-pub live examined: Point? = @subject.map(it => match it {
-  :shopper(index) => @shift.round.puzzle.shoppers[index].spot.point()
-  :floor(place) => place
-})
-
-// The rounds whose outcome the player has seen.
-pub live results: List<Round> = if @phase == :reviewing {
-  @shift.earlier + [@shift.round]
-} else {
-  @shift.earlier
-}
-
+pub live shift = @session.shift
+pub live limit = @session.limit()
+pub live phase = @session.phase()
+pub live shown = @session.shown()
+pub live subject = @session.subject
+pub live examined = @session.examined()
+pub live results = @session.results()
 pub live score = @results.sum(round => round.score())
 
 live saved_best = storage.slot<Int?>("best-score", none)
 pub live best_score = @saved_best.value
 
 pub fn start(seed: u32, is_timed: Bool) {
-  @shift = Shift(seed, is_timed)
+  @session = Session(seed, is_timed)
   @screen = :shop
   @notice = :opening
-  begin_round()
+  @is_short = false
   sound.play(:door_bell)
 }
 
@@ -77,13 +50,6 @@ pub fn dismiss_notice() {
   settle()
 }
 
-fn begin_round() {
-  @unfolded = Reveal.start()
-  @wound_back = none
-  @subject = none
-  @is_short = false
-}
-
 pub fn pick(index: Int) {
   match @phase {
     :marking => toggle_blindfold(index)
@@ -94,7 +60,7 @@ pub fn pick(index: Int) {
 
 fn toggle_blindfold(index: Int) {
   @is_short = false
-  @shift.toggle(index) catch refusal {
+  @session.toggle(index) catch refusal {
     @is_short = refusal == :none_left
     sound.play(:refusal)
     return
@@ -107,18 +73,11 @@ fn toggle_blindfold(index: Int) {
 pub fn advance() {
   if settle.running { return }
   settle()
-  match @phase {
-    :marking => @shift.finish_round()
-    :revealing => @unfolded = Reveal.through(@limit)
-    :reviewing => if @shift.next_fitting() is none { close_up() } else { move_on() }
-  }
-}
-
-fn move_on() {
+  if @phase == :reviewing and @shift.next_fitting() is none { return close_up() }
   old_limit = @limit
-  @shift.move_on()
+  @session.advance()
+  @is_short = false
   if @limit > old_limit { @notice = :stronger_gaze }
-  begin_round()
 }
 
 fn close_up() {
@@ -126,16 +85,9 @@ fn close_up() {
   if @shift.is_timed { @saved_best.set(max(@score, @best_score else @score)) }
 }
 
-pub fn examine(asked_about: Subject?) {
-  if @phase != :reviewing { return }
-  @subject = asked_about
-  @wound_back = none
-}
+pub fn examine(asked_about: Subject?) { @session.examine(asked_about) }
 
-pub fn wind_to(bounces: Int) {
-  @wound_back = Reveal.through(bounces)
-  @subject = none
-}
+pub fn wind_to(bounces: Int) { @session.wind_to(bounces) }
 
 // The main button changes its meaning under the player's finger. It ignores presses for a moment
 // each time, so that a double click, or a click just as the time runs out, doesn't take a second
@@ -154,7 +106,7 @@ task run_clock {
   var frames = Frames()
   while not @shift.round.is_over {
     elapsed = await frames.next()
-    @shift.tick(elapsed)
+    @session.tick(elapsed)
   }
 
   settle()
@@ -164,9 +116,9 @@ task unfold {
   run while @is_watching and @phase == :revealing
 
   var frames = Frames()
-  while not @unfolded.has_finished(@limit) {
+  while @phase == :revealing {
     elapsed = await frames.next()
-    @unfolded.advance(elapsed)
+    @session.unfold(elapsed)
   }
 
   settle()

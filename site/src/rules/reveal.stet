@@ -15,11 +15,11 @@ pub fn Reveal.start() -> Reveal { Reveal { waves: -0.5 } }
 
 pub fn Reveal.advance(edit self, elapsed: Duration) { @waves += F64(elapsed.ms()) / wave_ms }
 
-pub fn Reveal.through(bounces: Int) -> Reveal { Reveal { waves: F64(bounces + 1) } }
+pub fn Reveal.through(bounces: Int) -> Reveal { Reveal { waves: F64(bounces) + 1.0 } }
 
 pub fn Reveal.has_begun(self, bounces: Int) -> Bool { @waves > F64(bounces) }
 
-pub fn Reveal.has_finished(self, bounces: Int) -> Bool { @waves >= F64(bounces + 1) }
+pub fn Reveal.has_finished(self, bounces: Int) -> Bool { @waves >= F64(bounces) + 1.0 }
 
 pub fn Reveal.newest_wave(self) -> Int? { (@waves.ceil() - 1.0).to_int(low: 0) }
 
