@@ -1,0 +1,99 @@
+// No claim says what a view draws, so these read back the two rules that session.stet proves.
+import test_tabs { BrowserTab, css, wait }
+import ./player { blindfold, first_round, point_at_floor, shopper, step, text_of }
+
+with test_tabs
+
+const answers = ".beam, .sight-line, .evidence, .probe, .outcome, .stone, .review, .waves, .staring"
+
+// The marks on an element and on all that's inside it. This leaves out a figure's skin and haircut.
+fn marks(tab: BrowserTab, selector: Str) -> Text {
+  var text = ""
+  for name in ["class", "title", "aria-pressed", "disabled", "tabindex"] {
+    text.add(" {tab.attribute(css(selector), name) else "-"}")
+  }
+
+  for child in 1..=tab.count(css("{selector} > *")) {
+    text.add(" ({marks(tab, "{selector} > :nth-child({child})")})")
+  }
+
+  text
+}
+
+fn shopper_marks(tab: BrowserTab, number: Int) -> Text {
+  marks(tab, ".shopper:nth-of-type({number})")
+}
+
+// Ada and Dev are safe, Bo is in the direct gaze, and Cleo is one bounce away.
+test "exposed and safe shoppers look alike until the reveal, with a blindfold or without" {
+  set_time_limit(120s)
+  tab = first_round()
+  expect Set.of([1, 2, 3, 4].map(number => shopper_marks(tab, number))).size == 1
+  blindfold(tab, [1, 2, 3])
+  expect Set.of([1, 2, 3].map(number => shopper_marks(tab, number))).size == 1
+
+  for label in ["Glasses off!", "Skip ahead"] { step(tab, label) }
+  expect shopper_marks(tab, 1) != shopper_marks(tab, 2)
+}
+
+// Everything but the shoppers themselves, a little after these have been blindfolded.
+fn surroundings(numbers: [Int], is_revealed: Bool) -> List<Text> {
+  tab = first_round()
+  blindfold(tab, numbers)
+  if is_revealed { tab.click("Glasses off!") }
+  wait(4s)
+  parts = ["header", ".brief", ".stage > svg", ".details", ".advance"]
+  seen = parts.map(part => text_of(tab, part) + marks(tab, part))
+  tab.close()
+  seen
+}
+
+test "the rest of the page tells right blindfolds from wrong ones only after the reveal" {
+  set_time_limit(120s)
+  is_revealed = each(false, true)
+  expect (surroundings([2, 3], is_revealed) != surroundings([1, 4], is_revealed)) == is_revealed
+}
+
+test "nothing of one pair's review is left to give the next pair away" {
+  set_time_limit(120s)
+  last_press = each("3, Cleo", "Direct")
+  tab = first_round()
+  for label in ["Glasses off!", "Skip ahead", last_press] { step(tab, label) }
+  expect tab.count(css(answers)) > 0
+
+  step(tab, "Next pair")
+  for number in 1..=5 {
+    tab.hover(shopper(number))
+    tab.press("{number}")
+    expect tab.count(css(answers)) == 0 and text_of(tab, ".score b") == "−200"
+  }
+
+  expect tab.count(css(".pair-flawless, .pair-flawed")) == 1
+}
+
+fn outcome(tab: BrowserTab) -> List<Text> {
+  [".shopper[aria-pressed=true] .tag", ".clock", ".score b", ".ledger dd"].map(
+    it => text_of(tab, it)
+  )
+}
+
+test "a finished round stays as it is, whatever is pressed and however long it's left" {
+  set_time_limit(120s)
+  tab = first_round()
+  blindfold(tab, [2, 3])
+  step(tab, "Glasses off!")
+  blindfold(tab, [1, 2])
+  tab.press("3")
+  step(tab, "Skip ahead")
+  expected: List<Text> = ["2 | 3", "20 s", "500", "+200 | +100 | +200 | +500"]
+  expect outcome(tab) == expected
+
+  blindfold(tab, [1, 2])
+  tab.press("3")
+  point_at_floor(tab, 400.0, 220.0)
+  tab.pointer_down()
+  tab.pointer_up()
+  for label in ["Direct", "Pause and see the rules", "Carry on"] { step(tab, label) }
+  wait(1m)
+  expect outcome(tab) == expected
+}
