@@ -129,6 +129,8 @@ fn random_spot(edit rng: Rng) -> Spot {
 }
 
 fn role_of(shopper: Shopper, what_if: WhatIf) -> Role {
+  proved require shopper.is_exposed() == what_if.real.exposes(shopper.spot.point())
+
   match shopper.line {
     some(line) => :exposed(line.bounces())
     none => :safe(what_if.simple_miss(shopper.spot.point())?.cause)

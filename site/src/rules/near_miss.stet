@@ -1,7 +1,8 @@
 // Explains why a place is safe, by finding one change to the shop that would expose it.
 import ./geometry { Point, Segment, segment }
+import ./put_back { lacks_mirror, still_exposes }
 import ./shop { Shop, is_on_floor }
-import ./sight { Leg, Sight, SightLine, reaches }
+import ./sight { Leg, Sight, SightLine, is_unobstructed, reaches }
 
 pub type Cause = one_bounce_too_many | shelf_in_the_way | mirror_in_the_way | misses_the_glass
 
@@ -16,26 +17,65 @@ pub type Verdict = exposed(SightLine) | safe(NearMiss?)
 const near_the_glass = 90.0
 
 // A shop, and the versions of it that each have one thing changed.
-pub type WhatIf { real: Sight, extra_bounce: Sight, no_shelves: Sight, wider_mirrors: List<Sight> }
+pub type WhatIf {
+  pub readonly real: Sight,
+  extra_bounce: Sight,
+  no_shelves: Sight,
+  wider_mirrors: List<Sight>,
+}
+  claim identical(@extra_bounce.shop, @real.shop) and @extra_bounce.limit == @real.limit + 1
+  claim identical(@no_shelves.shop, without_shelves(@real.shop))
+    and @no_shelves.limit == @real.limit
+  claim @wider_mirrors.size == @real.shop.mirrors.size
+  claim every index, wider in @wider_mirrors {
+    has_longer_mirror(wider.shop, @real.shop, index) and wider.limit == @real.limit
+  }
 
 pub fn WhatIf.new(real: Sight) -> WhatIf {
+  claim identical(result.real, real)
+
   (shop, limit) = (real.shop, real.limit)
   WhatIf {
     real,
     extra_bounce: Sight(shop, limit + 1),
-    no_shelves: Sight(Shop { ..shop, shelves: [] }, limit),
+    no_shelves: Sight(without_shelves(shop), limit),
     wider_mirrors: List.filled_by(shop.mirrors.size, i => Sight(with_wider_mirror(shop, i), limit)),
   }
 }
 
-fn with_wider_mirror(take shop: Shop, index: Int) -> Shop {
-  edit glass = shop.mirrors[index].glass
+fn without_shelves(shop: Shop) -> Shop { Shop { ..shop, shelves: [] } }
+
+fn lengthened(glass: Segment) -> Segment {
   extra = near_the_glass / glass.length()
-  glass = segment(glass.at(-extra), glass.at(1.0 + extra))
+  segment(glass.at(-extra), glass.at(1.0 + extra))
+}
+
+spec fn has_longer_mirror(changed: Shop, real: Shop, index: Int) -> Bool {
+  identical(changed.basilisk, real.basilisk)
+    and identical(changed.shelves, real.shelves)
+    and changed.mirrors.size == real.mirrors.size
+    and every i, mirror in real.mirrors {
+      identical(
+        changed.mirrors[i].glass,
+        if i == index { lengthened(mirror.glass) } else { mirror.glass },
+      )
+    }
+}
+
+fn with_wider_mirror(take shop: Shop, index: Int) -> Shop {
+  require 0 <= index < shop.mirrors.size
+  claim has_longer_mirror(result, old shop, index)
+
+  edit glass = shop.mirrors[index].glass
+  glass = lengthened(glass)
   shop
 }
 
 fn without_mirror(shop: Shop, index: Int) -> Shop {
+  require 0 <= index < shop.mirrors.size
+  claim never panics
+  claim lacks_mirror(result, shop, index) and identical(result.shelves, shop.shelves)
+
   Shop { ..shop, mirrors: shop.mirrors[..index] + shop.mirrors[index + 1..] }
 }
 
@@ -43,8 +83,80 @@ spec fn would_expose(shop: Shop, limit: u8, spot: Point) -> Bool {
   any route: List<Int> { route.size <= limit and reaches(shop, route, spot, none) }
 }
 
+spec fn is_within_limit(shop: Shop, limit: u8, line: SightLine, spot: Point) -> Bool {
+  opaque
+  is_unobstructed(shop, line, spot, none) and line.bounces() <= limit
+}
+
+// The line is one that the gaze would take if what's blamed were changed, and the cross is on that.
+spec fn WhatIf.is_true_reason(self, miss: NearMiss, spot: Point) -> Bool {
+  opaque
+  (shop, limit, line) = (@real.shop, @real.limit, miss.line)
+  match miss.cause {
+    :shelf_in_the_way => is_within_limit(without_shelves(shop), limit, line, spot)
+      and stops_on(line, shelf_sides(shop), miss.stop)
+    :mirror_in_the_way => (is_direct(shop, line, spot)
+        and stops_on(line, shop.mirrors.map(mirror => mirror.glass), miss.stop))
+      or any index, mirror in shop.mirrors {
+        is_within_limit(without_mirror(shop, index), limit, line, spot)
+          and stops_on(line, [mirror.glass], miss.stop)
+      }
+    :one_bounce_too_many => is_unobstructed(shop, line, spot, none)
+      and line.bounces() == limit + 1
+      and identical(miss.stop, line.legs[line.bounces()].path.from)
+    :misses_the_glass => any index, wider in @wider_mirrors {
+      is_within_limit(wider.shop, limit, line, spot)
+        and bounces_off_the_end(line, shop, index, miss.stop)
+    }
+  }
+}
+
+spec fn is_direct(shop: Shop, line: SightLine, spot: Point) -> Bool {
+  shop.basilisk.faces(spot)
+    and line.legs.size == 1
+    and identical(line.legs[0].path, segment(shop.basilisk.eye, spot))
+}
+
+// The stop is where one of the edges meets the first leg that touches any of them.
+spec fn stops_on(line: SightLine, edges: [Segment], stop: Point) -> Bool {
+  opaque
+  any i, leg in line.legs {
+    (any edge in edges {
+      leg.path.touches(edge) and identical(stop, contact(leg.path, edge))
+    })
+      and every earlier in line.legs[..i] {
+        every edge in edges { not earlier.path.touches(edge) }
+      }
+  }
+}
+
+spec fn bounces_off_the_end(line: SightLine, shop: Shop, index: Int, stop: Point) -> Bool {
+  (any leg in line.legs { leg.meets == index and identical(leg.path.to, stop) })
+    and shop.mirrors[index].glass.distance_to(stop) > 0.0
+    and is_on_floor(stop, 0.0)
+}
+
 pub fn WhatIf.verdict(self, spot: Point) -> Verdict {
+  claim never panics except ["deep recursion"]
   claim (result is :exposed(_)) == @real.exposes(spot)
+
+  // The line that's shown is a true one.
+  claim if result is :exposed(line) {
+    is_within_limit(@real.shop, @real.limit, line, spot) and every route: List<Int> {
+      if reaches(@real.shop, route, spot, none) { line.bounces() <= route.size }
+    }
+  }
+
+  claim if result is :safe(some(miss)) { @is_true_reason(miss, spot) }
+
+  // Shelves are blamed whenever they alone keep a place safe.
+  claim if result is :safe(reason) {
+    (reason?.cause == :shelf_in_the_way)
+      == would_expose(without_shelves(@real.shop), @real.limit, spot)
+  }
+
+  // Nor is a place that one more bounce would reach.
+  claim if result is :safe(none) { not @extra_bounce.exposes(spot) }
 
   // A place that one mirror alone keeps safe is never left with no reason.
   claim if result is :safe(none) {
@@ -60,32 +172,61 @@ pub fn WhatIf.verdict(self, spot: Point) -> Verdict {
 
 // The designer chooses its safe shoppers by these, so a change here changes what a shift deals.
 pub fn WhatIf.simple_miss(self, spot: Point) -> NearMiss? {
-  misses = [@behind_shelf(spot), @behind_mirror(spot), @past_the_limit(spot), @past_the_glass(spot)]
-  misses.filter_map(miss => miss).first()
+  proved require not @real.exposes(spot)
+  claim if result is some(miss) { @is_true_reason(miss, spot) }
+  claim (result?.cause == :shelf_in_the_way) == @no_shelves.exposes(spot)
+  claim if result is none { not @extra_bounce.exposes(spot) }
+
+  if @behind_shelf(spot) is some(miss) { return miss }
+  if @behind_mirror(spot) is some(miss) { return miss }
+  if @past_the_limit(spot) is some(miss) { return miss }
+  @past_the_glass(spot)
 }
 
 fn WhatIf.past_the_limit(self, spot: Point) -> NearMiss? {
+  proved require not @real.exposes(spot)
+  claim (result is not none) == @extra_bounce.exposes(spot)
+  claim if result is some(miss) {
+    miss.cause == :one_bounce_too_many and @is_true_reason(miss, spot)
+  }
+
   line = try @extra_bounce.line_to(spot)
   NearMiss { cause: :one_bounce_too_many, stop: line.legs[line.bounces()].path.from, line }
 }
 
 fn WhatIf.behind_shelf(self, spot: Point) -> NearMiss? {
+  proved require not @real.exposes(spot)
+  claim (result is not none) == @no_shelves.exposes(spot)
+  claim if result is some(miss) {
+    miss.cause == :shelf_in_the_way and @is_true_reason(miss, spot)
+  }
+
   line = try @no_shelves.line_to(spot)
-  sides = @real.shop.shelves.flat_map(shelf => shelf.sides())
-  stop = try line.legs.filter_map(leg => first_touch(leg.path, sides)).first()
-  NearMiss { cause: :shelf_in_the_way, line, stop }
+  proof still_exposes(@real, @no_shelves.shop, @real.shop.mirrors.size, line, spot)
+  NearMiss { cause: :shelf_in_the_way, stop: stop_at(shelf_sides(@real.shop), line), line }
 }
 
+fn shelf_sides(shop: Shop) -> List<Segment> { shop.shelves.flat_map(shelf => shelf.sides()) }
+
 fn WhatIf.behind_mirror(self, spot: Point) -> NearMiss? {
+  claim if result is some(miss) {
+    miss.cause == :mirror_in_the_way and @is_true_reason(miss, spot)
+  }
+
   shop = @real.shop
   if not shop.basilisk.faces(spot) { return none }
   path = segment(shop.basilisk.eye, spot)
-  stop = try first_touch(path, shop.mirrors.map(mirror => mirror.glass))
+  glasses = shop.mirrors.map(mirror => mirror.glass)
+  if not touches_any(path, glasses) { return none }
   line = SightLine { legs: [Leg { path, leaves: none, meets: none }] }
-  NearMiss { cause: :mirror_in_the_way, line, stop }
+  NearMiss { cause: :mirror_in_the_way, stop: stop_at(glasses, line), line }
 }
 
 fn WhatIf.past_the_glass(self, spot: Point) -> NearMiss? {
+  claim if result is some(miss) {
+    miss.cause == :misses_the_glass and @is_true_reason(miss, spot)
+  }
+
   for index, wider in @wider_mirrors {
     line = wider.line_to(spot) else continue
     glass = @real.shop.mirrors[index].glass
@@ -102,6 +243,17 @@ fn WhatIf.past_the_glass(self, spot: Point) -> NearMiss? {
 
 // These shops are made on demand, since the designer makes many WhatIfs and never needs them.
 fn WhatIf.stopped_by_one_mirror(self, spot: Point) -> NearMiss? {
+  proved require not @real.exposes(spot)
+  claim if result is none {
+    every index in 0..@real.shop.mirrors.size {
+      not would_expose(without_mirror(@real.shop, index), @real.limit, spot)
+    }
+  }
+
+  claim if result is some(miss) {
+    miss.cause == :mirror_in_the_way and @is_true_reason(miss, spot)
+  }
+
   var misses = List<NearMiss>()
   for index, mirror in @real.shop.mirrors {
     invariant if misses.is_empty() {
@@ -110,21 +262,36 @@ fn WhatIf.stopped_by_one_mirror(self, spot: Point) -> NearMiss? {
       }
     }
 
-    line = Sight(without_mirror(@real.shop, index), @real.limit).line_to(spot) else continue
-    misses.push(NearMiss { cause: :mirror_in_the_way, stop: stop_at(mirror.glass, line), line })
+    invariant every miss in misses {
+      miss.cause == :mirror_in_the_way and @is_true_reason(miss, spot)
+    }
+
+    opened = Sight(without_mirror(@real.shop, index), @real.limit)
+    line = opened.line_to(spot) else continue
+    proof still_exposes(@real, opened.shop, index, line, spot)
+    misses.push(NearMiss { cause: :mirror_in_the_way, stop: stop_at([mirror.glass], line), line })
   }
 
   misses.min_by(miss => miss.line.bounces())
 }
 
-fn stop_at(glass: Segment, line: SightLine) -> Point {
-  leg = line.legs.first_where(it => it.path.touches(glass)) else panic("nothing stops this line")
+fn touches_any(path: Segment, edges: [Segment]) -> Bool { edges.any(edge => path.touches(edge)) }
 
-  // A path that meets the mirror edge-on never crosses it, and stops at its nearer end.
-  first_touch(leg.path, [glass]) else glass.nearest_to(leg.path.from)
+// Where the line first touches one of the edges.
+fn stop_at(edges: [Segment], line: SightLine) -> Point {
+  proved require any leg in line.legs { touches_any(leg.path, edges) }
+  claim never panics
+  claim stops_on(line, edges, result)
+
+  first = line.legs.find_where(leg => touches_any(leg.path, edges)) else never
+  path = line.legs[first].path
+  touched = edges.filter(edge => path.touches(edge))
+  nearest = touched.min_by(edge => path.from.distance_to(contact(path, edge))) else never
+  prove any edge in edges { identical(edge, nearest) }
+  contact(path, nearest)
 }
 
-fn first_touch(path: Segment, edges: [Segment]) -> Point? {
-  fractions = edges.filter(edge => path.touches(edge)).filter_map(edge => path.crossing(edge))
-  path.at(try fractions.min())
+// A path that meets an edge end-on never crosses it, and stops at its nearer end.
+fn contact(path: Segment, edge: Segment) -> Point {
+  if path.crossing(edge) is some(fraction) { path.at(fraction) } else { edge.nearest_to(path.from) }
 }

@@ -33,6 +33,19 @@ test "the gaze stops at the nearer end of a mirror or a shelf that it only graze
   expect verdict is :safe(some(miss)) and miss.stop == point(400.0, 100.0)
 }
 
+test "a mirror that's met end-on gets the cross, though the line goes on to cross another" {
+  shop = Shop {
+    basilisk: periscope().basilisk,
+    mirrors: [
+      Mirror { glass: segment(point(600.0, 140.0), point(600.0, 60.0)) },
+      Mirror { glass: segment(point(500.0, 100.0), point(400.0, 100.0)) },
+    ],
+  }
+
+  verdict = WhatIf(Sight(shop, 1)).verdict(point(700.0, 100.0))
+  expect verdict is :safe(some(miss)) and miss.stop == point(400.0, 100.0)
+}
+
 // The eye's image in the second mirror is at (1300, 500), and that mirror ends at (560, 540).
 test "the gaze would have to bounce just past the end of a mirror" {
   expect miss_at(100.0, 580.0) == (:misses_the_glass, point(550.0, 550.0))

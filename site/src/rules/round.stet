@@ -157,5 +157,11 @@ pub fn Round.score(self) -> Int {
   spec par = 100 * @puzzle.shoppers.count(shopper => shopper.is_exposed())
   claim if @is_flawless() { result > par } else { result < par }
 
+  proof exposed_are_saved_or_statues(self)
   @fates().sum(fate => fate.points) + @bonus()
+}
+
+proof fn exposed_are_saved_or_statues(round: Round) {
+  claim round.count(:saved) + round.count(:statue)
+    == round.puzzle.shoppers.count(shopper => shopper.is_exposed())
 }

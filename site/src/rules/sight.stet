@@ -176,7 +176,8 @@ fn find_image(shop: Shop, route: [Int]) -> Point? {
   claim identical(result, image_after(shop, route))
 
   last = route.last() else return shop.basilisk.eye
-  shop.mirrors[last].image_of(try find_image(shop, route[..route.size - 1]))
+  mirror = try shop.mirrors.get(last)
+  mirror.image_of(try find_image(shop, route[..route.size - 1]))
 }
 
 // Works back from the target, by looking at the eye's image in each mirror in turn.
@@ -192,7 +193,8 @@ fn follow(shop: Shop, route: [Int], target: Point, meets: Int?) -> SightLine? {
     return SightLine { legs: [direct] }
   }
 
-  bounce = try shop.mirrors[last].shows_at(try find_image(shop, route), target)
+  image = try find_image(shop, route)
+  bounce = try shop.mirrors[last].shows_at(image, target)
   leg = Leg { path: segment(bounce, target), leaves: last, meets }
   if is_blocked(shop, leg) { return none }
   var line = try follow(shop, route[..route.size - 1], bounce, last)
