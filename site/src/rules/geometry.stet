@@ -53,12 +53,12 @@ pub fn Segment.touches(self, other: Segment) -> Bool {
   not (@is_beside(other) or other.is_beside(self) or @ends_short_of(other))
 }
 
-fn Segment.is_beside(self, other: Segment) -> Bool {
+pub fn Segment.is_beside(self, other: Segment) -> Bool {
   other.side_of(@from) * other.side_of(@to) > 0.0
 }
 
 // This tells apart two segments that lie on one line.
-fn Segment.ends_short_of(self, other: Segment) -> Bool {
+pub fn Segment.ends_short_of(self, other: Segment) -> Bool {
   (a, b) = (@step().dot(other.from - @from), @step().dot(other.to - @from))
   max(a, b) < 0.0 or min(a, b) > @step().dot(@step())
 }

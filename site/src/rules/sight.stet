@@ -172,7 +172,7 @@ fn one_bounce_longer(shop: Shop, start: List<Int>) -> List<List<Int>> {
   routes
 }
 
-fn find_image(shop: Shop, route: [Int]) -> Point? {
+pub fn find_image(shop: Shop, route: [Int]) -> Point? {
   claim identical(result, image_after(shop, route))
 
   last = route.last() else return shop.basilisk.eye
