@@ -150,8 +150,8 @@ fn crosses_basilisk(shopper: Shopper, shop: Shop) -> Bool {
   line.legs[1..].any(leg => leg.path.distance_to(shop.basilisk.eye) < basilisk_room)
 }
 
-// A head is either wholly inside one beam, or clear of them all. This is much quicker than the
-// puzzle's own check, and also notices a sliver of light that's less than a centimeter wide.
+// A head is either wholly inside one beam, or clear of them all. This only spares the puzzle's own
+// check from places that it would turn down, and no rule rests on it.
 fn is_clear_cut(light: [Beam], place: Point) -> Bool {
   head = F64(tiny_shift) + 2.0
   light.any(beam => beam.covers(place) and not beam.has_edge_near(place, head))

@@ -1,5 +1,6 @@
 import crc
 import ./geometry { direction }
+import ./samples { random_shop }
 
 test "a puzzle has a mix of answers, and needs every bounce" (fitting: Fitting, seed: u32) {
   puzzle = design(fitting, seed)
@@ -31,6 +32,15 @@ test "a tiny shift changes no answer, even by a fraction of a centimeter" (
       expect (puzzle.sight.line_to(moved) is not none) == shopper.is_exposed()
     }
   }
+}
+
+// The claims would let the puzzle's check turn down anything that it found hard.
+test "the puzzle's check accepts the places that the beams call clear-cut" {
+  (fitting, seed) = (each(Fitting.all), u32(each(0..5)))
+  sight = Sight(random_shop(fitting, seed), fitting.limit)
+  var rng = random.new(seed)
+  spots = find_candidates(sight, edit rng).map(candidate => candidate.shopper.spot)
+  expect spots.size > 10 and Puzzle.checked(sight, spots, 0) is not none
 }
 
 test "no sight line passes through another shopper" (fitting: Fitting, seed: u32) {

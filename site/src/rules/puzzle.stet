@@ -1,7 +1,10 @@
 // A shop with its shoppers, and the right answer for each. `Puzzle.checked` is the only way to make
 // one, so the code that designs layouts can propose anything, and needs no proof of its own.
 import ./geometry { Point, point }
-import ./sight { Sight, SightLine, is_unobstructed }
+import ./shop { Shop }
+import ./sight { Sight, SightLine, is_unobstructed, reaches }
+import ./spans { Region, Span }
+import ./sweep { reaches_all }
 
 // A shift of up to this many centimeters is tiny. It's also the radius of a shopper's head.
 pub const tiny_shift = 18
@@ -9,27 +12,26 @@ pub const tiny_shift = 18
 // A place on the floor, in whole centimeters.
 pub data Spot { x: u16, y: u16 }
 
-pub fn Spot.point(self) -> Point { @shifted(0, 0) }
-
-pub fn Spot.shifted(self, dx: Int, dy: Int) -> Point { point(F64(@x) + F64(dx), F64(@y) + F64(dy)) }
+pub fn Spot.point(self) -> Point { point(F64(@x), F64(@y)) }
 
 // A shopper who has no sight line is safe.
 pub data Shopper { spot: Spot, line: SightLine? }
 
 pub fn Shopper.is_exposed(self) -> Bool { @line is not none }
 
-// The answer here is also the answer after any tiny shift.
-pub spec fn is_steady(sight: Sight, spot: Spot) -> Bool {
-  every dx in -tiny_shift..=tiny_shift {
-    every dy in -tiny_shift..=tiny_shift { keeps_answer(sight, spot, dx, dy) }
-  }
+// A shift may be in any direction, and by any fraction of a centimeter that a float can hold.
+pub spec fn is_tiny(shift: Point) -> Bool {
+  shift.x.abs() <= tiny_shift
+    and shift.y.abs() <= tiny_shift
+    and shift.dot(shift) <= tiny_shift * tiny_shift
 }
 
-pub spec fn keeps_answer(sight: Sight, spot: Spot, dx: Int, dy: Int) -> Bool {
-  require dx.abs() <= tiny_shift, dy.abs() <= tiny_shift
-
-  if dx * dx + dy * dy <= tiny_shift * tiny_shift {
-    sight.exposes(spot.shifted(dx, dy)) == sight.exposes(spot.point())
+// The answer here is also the answer after any tiny shift.
+pub spec fn is_steady(sight: Sight, spot: Spot) -> Bool {
+  every shift: Point {
+    if is_tiny(shift) {
+      sight.exposes(spot.point() + shift) == sight.exposes(spot.point())
+    }
   }
 }
 
@@ -50,9 +52,13 @@ pub type Puzzle {
   claim every shopper in @shoppers { is_steady(@sight, shopper.spot) }
   claim @blindfolds >= @shoppers.count(shopper => shopper.is_exposed())
 
-// Returns none if a tiny shift of any shopper would change their answer.
+// Returns none if a tiny shift of any shopper would change their answer, or if that's too close to
+// call.
 pub fn Puzzle.checked(take sight: Sight, spots: [Spot], spare_blindfolds: u8) -> Puzzle? {
-  claim (result is not none) == every spot in spots { is_steady(sight, spot) }
+  claim if result is not none {
+    every spot in spots { is_steady(sight, spot) }
+  }
+
   claim if result is some(puzzle) {
     identical(puzzle.sight, sight)
       and puzzle.shoppers.map(shopper => shopper.spot) == spots
@@ -61,7 +67,7 @@ pub fn Puzzle.checked(take sight: Sight, spots: [Spot], spare_blindfolds: u8) ->
 
   var shoppers = List<Shopper>()
   for spot in spots {
-    if is_borderline(sight, spot) { return none }
+    if not is_surely_steady(sight, spot) { return none }
     shoppers.push(Shopper { spot, line: sight.line_to(spot.point()) })
   }
 
@@ -69,23 +75,63 @@ pub fn Puzzle.checked(take sight: Sight, spots: [Spot], spare_blindfolds: u8) ->
   Puzzle { sight, shoppers, blindfolds }
 }
 
-// Trying only the rim would miss a thin beam or shadow that passes between two samples.
-fn is_borderline(sight: Sight, spot: Spot) -> Bool {
-  claim result == not is_steady(sight, spot)
+// Where one thing's shadow only just overlaps another's, it takes many small regions to show that
+// no light gets between them. These limits keep that from holding up the page.
+const most_regions = 500_000
+const most_cuts = 40
 
-  is_safe = sight.line_to(spot.point()) is none
-  for dx in -tiny_shift..=tiny_shift {
-    invariant every x in -tiny_shift..dx {
-      every y in -tiny_shift..=tiny_shift { keeps_answer(sight, spot, x, y) }
-    }
+// Trying points, however many, would miss a thin beam or shadow that passes between two of them. A
+// safe head has to be out of reach of every route, and an exposed one wholly in reach of one.
+fn is_surely_steady(sight: Sight, spot: Spot) -> Bool {
+  claim if result { is_steady(sight, spot) }
 
-    for dy in -tiny_shift..=tiny_shift {
-      invariant every y in -tiny_shift..dy { keeps_answer(sight, spot, dx, y) }
-
-      if dx * dx + dy * dy > tiny_shift * tiny_shift { continue }
-      if (sight.line_to(spot.shifted(dx, dy)) is none) != is_safe { return true }
-    }
+  middle = spot.point()
+  across = Span { low: -tiny_shift, high: tiny_shift }
+  shifts = Region { x: across, y: across }
+  is_exposed = sight.line_to(middle) is not none
+  prove every shift: Point {
+    if is_tiny(shift) { shifts.has(shift) }
   }
 
-  false
+  var regions_left = most_regions
+  for at, route in sight.routes {
+    invariant is_exposed
+      or every tried in sight.routes[..at] { holds_for(sight.shop, tried, middle, shifts, false) }
+
+    is_settled =
+      settles(sight.shop, route, middle, shifts, is_exposed, most_cuts, edit regions_left)
+    if is_exposed and is_settled { return true }
+    if not is_exposed and not is_settled { return false }
+  }
+
+  not is_exposed
+}
+
+// After each of these shifts that's tiny, whether the route reaches the shopper has this answer.
+spec fn holds_for(shop: Shop, route: [Int], middle: Point, shifts: Region, answer: Bool) -> Bool {
+  every shift: Point {
+    if is_tiny(shift) and shifts.has(shift) { reaches(shop, route, middle + shift, none) == answer }
+  }
+}
+
+// Cuts the region in two until each part is small enough to have one answer.
+fn settles(
+  shop: Shop,
+  route: [Int],
+  middle: Point,
+  shifts: Region,
+  answer: Bool,
+  cuts: Size,
+  edit regions_left: Int,
+) -> Bool {
+  claim if result { holds_for(shop, route, middle, shifts, answer) }
+
+  if shifts.dot(shifts).exceeds(Span.just(tiny_shift * tiny_shift)) == true { return true }
+  places = Region.just(middle).plus(shifts)
+  if reaches_all(shop, route, places, none) is some(found) { return found == answer }
+  if cuts == 0 or regions_left <= 0 { return false }
+  regions_left -= 2
+  (first, second) = shifts.halves()
+  settles(shop, route, middle, first, answer, cuts - 1, edit regions_left)
+    and settles(shop, route, middle, second, answer, cuts - 1, edit regions_left)
 }

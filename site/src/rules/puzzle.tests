@@ -34,6 +34,29 @@ test "a shopper is rejected if a thin beam passes just beside their eyes" {
   expect is_accepted(shop, 600, 325)
 }
 
+// One shelf runs down to `upper_end`, and another carries on from `lower_start`.
+fn two_shelves(upper_end: F64, lower_start: F64) -> Shop {
+  var shop = half_shaded()
+  shop.shelves[0].spine.to.y = upper_end
+  shop.shelves.push(Shelf { spine: segment(point(400.0, lower_start), point(400.0, 500.0)) })
+  shop
+}
+
+test "a shopper is rejected for a beam that passes between the whole centimeters" {
+  shop = two_shelves(300.2, 300.4)
+  sight = Sight(shop, 1)
+  expect sight.line_to(point(600.0, 300.5)) is not none
+  for x in 582..=618 {
+    for y in 290..=326 { expect sight.line_to(point(F64(x), F64(y))) is none }
+  }
+
+  expect not is_accepted(shop, 600, 308)
+}
+
+test "a shopper is accepted where two shadows overlap, even by a tenth of a millimeter" {
+  expect is_accepted(two_shelves(300.21, 300.2), 600, 308)
+}
+
 test "an empty shop needs no blindfolds" {
   expect Puzzle.checked(Sight(periscope(), 2), [], 0)?.blindfolds == 0
 }

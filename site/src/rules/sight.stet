@@ -81,7 +81,11 @@ pub spec fn are_joined(before: Leg, after: Leg) -> Bool {
 }
 
 // A shop, with the most bounces that the gaze survives there, and every route that's worth trying.
-pub type Sight { pub readonly shop: Shop, pub readonly limit: u8, routes: List<List<Int>> }
+pub type Sight {
+  pub readonly shop: Shop,
+  pub readonly limit: u8,
+  pub readonly routes: List<List<Int>>,
+}
   claim every route: List<Int> {
     @routes.has(route) == (route.size <= @limit and image_after(@shop, route) is not none)
   }

@@ -22,25 +22,33 @@ pub fn Span.just(number: F64) -> Span {
 }
 
 pub fn Span.plus(self, other: Span) -> Span {
-  claim every a: F64, b: F64 { if @has(a) and other.has(b) { result.has(a + b) } }
+  claim every a: F64, b: F64 {
+    if @has(a) and other.has(b) { result.has(a + b) }
+  }
 
   if not (@is_bounded() and other.is_bounded()) { return anything }
   Span { low: @low + other.low, high: @high + other.high }
 }
 
 pub fn Span.minus(self, other: Span) -> Span {
-  claim every a: F64, b: F64 { if @has(a) and other.has(b) { result.has(a - b) } }
+  claim every a: F64, b: F64 {
+    if @has(a) and other.has(b) { result.has(a - b) }
+  }
 
   if not (@is_bounded() and other.is_bounded()) { return anything }
   Span { low: @low - other.high, high: @high - other.low }
 }
 
 pub fn Span.times(self, other: Span) -> Span {
-  claim every a: F64, b: F64 { if @has(a) and other.has(b) { result.has(a * b) } }
+  claim every a: F64, b: F64 {
+    if @has(a) and other.has(b) { result.has(a * b) }
+  }
 
   if not (@is_bounded() and other.is_bounded()) { return anything }
   product = around(@low * other.low, @low * other.high, @high * other.low, @high * other.high)
-  prove every a: F64, b: F64 { if @has(a) and other.has(b) { product.has(a * b) } } by {
+  prove every a: F64, b: F64 {
+    if @has(a) and other.has(b) { product.has(a * b) }
+  } by {
     product_is_between(self, other, a, b)
   }
 
@@ -59,12 +67,21 @@ proof fn product_is_between(p: Span, q: Span, a: F64, b: F64) {
 }
 
 pub fn Span.over(self, other: Span) -> Span {
-  claim if result.is_bounded() { every b: F64 { if other.has(b) { b > 0.0 } } }
-  claim every a: F64, b: F64 { if @has(a) and other.has(b) { result.has(a / b) } }
+  claim if result.is_bounded() {
+    every b: F64 {
+      if other.has(b) { b > 0.0 }
+    }
+  }
+
+  claim every a: F64, b: F64 {
+    if @has(a) and other.has(b) { result.has(a / b) }
+  }
 
   if not (@is_bounded() and other.is_bounded() and other.low >= 1e-9) { return anything }
   quotient = around(@low / other.low, @low / other.high, @high / other.low, @high / other.high)
-  prove every a: F64, b: F64 { if @has(a) and other.has(b) { quotient.has(a / b) } } by {
+  prove every a: F64, b: F64 {
+    if @has(a) and other.has(b) { quotient.has(a / b) }
+  } by {
     quotient_is_between(self, other, a, b)
   }
 
@@ -100,7 +117,9 @@ pub fn Span.sqrt(self) -> Span {
 // Whether all of these are greater than all of the other's. It's none if that depends on which.
 pub fn Span.exceeds(self, other: Span) -> Bool? {
   claim if result is some(answer) {
-    every a: F64, b: F64 { if @has(a) and other.has(b) { (a > b) == answer } }
+    every a: F64, b: F64 {
+      if @has(a) and other.has(b) { (a > b) == answer }
+    }
   }
 
   if not (@is_bounded() and other.is_bounded()) { return none }
@@ -108,14 +127,18 @@ pub fn Span.exceeds(self, other: Span) -> Bool? {
 }
 
 pub fn Span.max(self, other: Span) -> Span {
-  claim every a: F64, b: F64 { if @has(a) and other.has(b) { result.has(max(a, b)) } }
+  claim every a: F64, b: F64 {
+    if @has(a) and other.has(b) { result.has(max(a, b)) }
+  }
 
   if not (@is_bounded() and other.is_bounded()) { return anything }
   Span { low: max(@low, other.low), high: max(@high, other.high) }
 }
 
 pub fn Span.min(self, other: Span) -> Span {
-  claim every a: F64, b: F64 { if @has(a) and other.has(b) { result.has(min(a, b)) } }
+  claim every a: F64, b: F64 {
+    if @has(a) and other.has(b) { result.has(min(a, b)) }
+  }
 
   if not (@is_bounded() and other.is_bounded()) { return anything }
   Span { low: min(@low, other.low), high: min(@high, other.high) }
@@ -124,7 +147,9 @@ pub fn Span.min(self, other: Span) -> Span {
 // Whether all of these are from 0 to 1. It's none if only some are.
 pub fn Span.is_fraction(self) -> Bool? {
   claim if result is some(answer) {
-    @is_bounded() and every a: F64 { if @has(a) { (0.0 <= a <= 1.0) == answer } }
+    @is_bounded() and every a: F64 {
+      if @has(a) { (0.0 <= a <= 1.0) == answer }
+    }
   }
 
   if not @is_bounded() { return none }
@@ -165,31 +190,41 @@ pub fn Region.just(place: Point) -> Region {
 }
 
 pub fn Region.plus(self, other: Region) -> Region {
-  claim every a: Point, b: Point { if @has(a) and other.has(b) { result.has(a + b) } }
+  claim every a: Point, b: Point {
+    if @has(a) and other.has(b) { result.has(a + b) }
+  }
 
   Region { x: @x.plus(other.x), y: @y.plus(other.y) }
 }
 
 pub fn Region.minus(self, other: Region) -> Region {
-  claim every a: Point, b: Point { if @has(a) and other.has(b) { result.has(a - b) } }
+  claim every a: Point, b: Point {
+    if @has(a) and other.has(b) { result.has(a - b) }
+  }
 
   Region { x: @x.minus(other.x), y: @y.minus(other.y) }
 }
 
 pub fn Region.times(self, scale: Span) -> Region {
-  claim every a: Point, b: F64 { if @has(a) and scale.has(b) { result.has(a * b) } }
+  claim every a: Point, b: F64 {
+    if @has(a) and scale.has(b) { result.has(a * b) }
+  }
 
   Region { x: @x.times(scale), y: @y.times(scale) }
 }
 
 pub fn Region.dot(self, other: Region) -> Span {
-  claim every a: Point, b: Point { if @has(a) and other.has(b) { result.has(a.dot(b)) } }
+  claim every a: Point, b: Point {
+    if @has(a) and other.has(b) { result.has(a.dot(b)) }
+  }
 
   @x.times(other.x).plus(@y.times(other.y))
 }
 
 pub fn Region.cross(self, other: Region) -> Span {
-  claim every a: Point, b: Point { if @has(a) and other.has(b) { result.has(a.cross(b)) } }
+  claim every a: Point, b: Point {
+    if @has(a) and other.has(b) { result.has(a.cross(b)) }
+  }
 
   @x.times(other.y).minus(@y.times(other.x))
 }

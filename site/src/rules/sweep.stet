@@ -11,7 +11,9 @@ fn both(a: Bool?, b: Bool?) -> Bool? {
   if a == false or b == false { false } else if a == true and b == true { true } else { none }
 }
 
-fn opposite(answer: Bool?) -> Bool? { not try answer }
+fn either(a: Bool?, b: Bool?) -> Bool? {
+  if a == true or b == true { true } else if a == false and b == false { false } else { none }
+}
 
 // All of the paths from one region to another.
 data Bundle { from: Region, to: Region }
@@ -59,16 +61,17 @@ fn Bundle.ends_short_of(self, other: Bundle) -> Bool? {
   either(start.exceeds(a.max(b)), a.min(b).exceeds(end))
 }
 
-fn either(a: Bool?, b: Bool?) -> Bool? { opposite(both(opposite(a), opposite(b))) }
-
 fn Bundle.misses(self, edge: Segment) -> Bool? {
   claim every path: Segment {
     if @has(path) { fits(result, not path.touches(edge)) }
   }
 
   other = Bundle.just(edge)
-  is_apart = either(@is_beside(other), other.is_beside(self))
-  if is_apart == true { true } else { either(is_apart, @ends_short_of(other)) }
+  is_beside = @is_beside(other)
+  if is_beside == true { return true }
+  is_apart = either(is_beside, other.is_beside(self))
+  if is_apart == true { return true }
+  either(is_apart, @ends_short_of(other))
 }
 
 fn Bundle.misses_shelf(self, shelf: Shelf) -> Bool? {
