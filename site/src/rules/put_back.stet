@@ -40,13 +40,10 @@ pub proof fn still_exposes(real: Sight, emptier: Shop, gone: Int, line: SightLin
 
   if is_open {
     still_reaches(real.shop, emptier, gone, line, spot, line.bounces())
-    prove line.route()[..line.bounces()] == line.route()
     spec route = real_route(line.route(), gone)
     prove every index in route { 0 <= index < real.shop.mirrors.size } by {
       names_mirrors(real.shop, route)
     }
-
-    is_exposed_by(real, route, spot)
   }
 }
 
@@ -55,11 +52,6 @@ proof fn names_mirrors(shop: Shop, route: [Int]) {
   claim every index in route { 0 <= index < shop.mirrors.size }
 
   if route.size > 0 { names_mirrors(shop, route[..route.size - 1]) }
-}
-
-proof fn is_exposed_by(sight: Sight, route: List<Int>, spot: Point) {
-  require route.size <= sight.limit, reaches(sight.shop, route, spot, none)
-  claim sight.exposes(spot)
 }
 
 proof fn still_reaches(
@@ -80,11 +72,8 @@ proof fn still_reaches(
 
   if bounces == 0 {
     direct_leg_reaches(real, emptier, gone, leg)
-    prove real_route(route, gone) == []
   } else {
     still_reaches(real, emptier, gone, line, spot, bounces - 1)
-    prove are_joined(line.legs[bounces - 1], leg) and route.last() == leg.leaves
-    prove route[..bounces - 1] == line.route()[..bounces - 1]
     next_leg_reaches(real, emptier, gone, route, leg)
   }
 }
@@ -117,7 +106,6 @@ proof fn next_leg_reaches(real: Shop, emptier: Shop, gone: Int, route: [Int], le
   still_clear(real, emptier, gone, leg)
   same_image(real, emptier, gone, route)
   prove real_route(route, gone)[..route.size - 1] == real_route(route[..route.size - 1], gone)
-  prove real_route(route, gone).last() == real_end(leg.leaves, gone)
 }
 
 proof fn still_clear(real: Shop, emptier: Shop, gone: Int, leg: Leg) {

@@ -90,7 +90,6 @@ fn Bundle.is_clear(self, shop: Shop, leaves: Int?, meets: Int?) -> Bool? {
 
   var answer: Bool? = true
   for at, shelf in shop.shelves {
-    invariant answer != false
     invariant if answer == true {
       every path: Segment {
         if @has(path) {
