@@ -37,22 +37,40 @@ If the fifth has several lines, one with the fewest bounces is drawn. Where none
 
 The gaze is a wedge of 110 degrees. A mirror's glass reflects it, shelves and the backs of mirrors stop it, and bodies don't. Shoppers may look in any direction, from the middle of their heads.
 
-**These are proved,** for every puzzle that the page can deal:
+A layout is rejected if a tiny shift would change an answer, and also if that's too close to call, as when two shadows overlap by a hair across someone's head. In about one shift in 2,000, such a hair holds up a deal for a second or more, and the longest seen was 9 seconds.
+
+**These are proved** of every puzzle that the page can deal:
 
 - **Each shopper is safe or exposed under the limit on bounces.** They're exposed exactly when some sequence of mirrors within the limit brings the gaze to them. The search misses no sequence.
-- **Every exposure comes with an unobstructed path.** It starts at the basilisk's eye, inside the wedge, and runs to the shopper with no gaps and within the limit. It touches no shelf, and no mirror but those that it bounces off.
-- **No tiny shift changes an answer.** A shopper has the same answer at every point of the centimeter grid within 18 cm of them, which is the size of their head. A layout that fails this check is rejected.
+- **Every exposure comes with an unobstructed path.** It starts at the basilisk's eye, inside the wedge, and runs to the shopper with no gaps and within the limit. It follows a sequence of mirrors that reaches them, turns only where the glass of those mirrors reflects the gaze, and leaves each on its silvered side. It touches no shelf, and no other mirror.
+- **A bounce is at equal angles,** to within a thousandth of a degree for legs of 40 cm or more. This is proved for one bounce at a time, from the eye or its image in the mirror before. It covers mirrors of 1 to 4 m and images within 90 m, unless the light comes from within 0.2 mm of the glass's line. That dealt lines are in those ranges is only tested.
+- **No tiny shift changes an answer.** A shopper has the same answer after any shift of up to 18 cm, which is the size of their head, in any direction and by any fraction of a centimeter. Each layout is checked before it's dealt, and the proof is that this check never passes a bad one. That it passes good ones is only tested.
 - **There are always enough blindfolds.** Until the round is over, a player who has wasted none is never refused one for someone who's exposed. No more can be handed out than the pile holds.
-- A shopper's fate is a statue exactly when they're exposed and have no blindfold, and a blindfold is wasted exactly when they're safe.
-- **A place that one mirror alone keeps safe is never left with no reason,** and a place is called safe only if no sight line reaches it within the limit. That the line touches the mirror which was taken out is checked on every call. Making the shop without that mirror, which the claim shares with the code, is only tested.
+- **The designer's search ends,** and a puzzle that it finds has its pair's limit and number of shoppers. After 2,000 attempts it would panic. The most that any of shifts 0 to 19,999 needs is 400.
+
+**These are proved** of play:
+
+- **Each fate is the right one.** An exposed shopper is saved with a blindfold and a statue without. A safe one has wasted a blindfold, or is left alone.
+- **A pair's score is as "How to play" says,** and any flawless play of a puzzle beats any play with a mistake.
+- **The clock** loses just the time that it's told has passed, shows 0 only when none is left, and ends the round then.
+- **A shift takes the pairs in order,** and each starts with its full time and nobody blindfolded. It moves on only from a round that's over.
+- **A finished round stays as it is,** with its blindfolds and its time, whatever step comes next. The compiler checks that only starting a shift makes a new one.
+- **No answer is released early.** Until a round is over, the page is given no gaze to draw. Until the reveal has ended, it's given no place to explain, and the round isn't among those that the score counts. The views can still read the puzzle, so that they draw nothing else from it is only tested.
+
+**These are proved** of the explanations:
+
+- **A place is called safe exactly when no sight line reaches it** within the limit. Otherwise the line that's shown is unobstructed, and has the fewest bounces. Working out a place's verdict can't panic, short of running out of stack.
+- **A reason's line is a true one.** For reasons 1, 3, 4 and 5, it's an unobstructed path once the blamed thing has been changed. For reason 2, it's the direct line, inside the wedge. Listing the shelves' sides and lengthening a mirror, which the claim shares with the code, are only tested.
+- **The cross is on what's blamed.** For a shelf or a mirror, it's on the first leg that touches one, where that leg meets it. Working out that point, and choosing the nearest where a leg meets several, is only tested. For reasons 3 and 4, it's on the bounce that the table gives.
+- **Reason 1 is given exactly when it applies,** and a place that one mirror or one more bounce keeps safe is never left with no reason.
 
 **These are only tested:**
 
-- **The geometry under those proofs:** what's in the wedge, where an image and a bounce fall, and whether a path touches a shelf or a mirror. It's in floating point, and the claims use the same functions as the code. So sight lines are compared, in random shops, with a plain model that fires rays, and with the beams that are drawn.
-- Shifts that fall between the grid's points.
-- That the designer always finds a layout, that it needs every bounce that's allowed, and that shifts 0 to 9 deal what they always have. It chooses safe shoppers by the first four reasons alone.
-- That every reason is true of its line: the line starts in the wedge, bounces at equal angles and ends at the place, and the cross is on what's blamed. That a place which one shelf alone keeps safe always has a reason. Both are tried in random shops.
-- The clock, the score, which reason and line are chosen, the wording and all that's drawn. One test plays whole shifts from the picture alone: it reads the furniture, the wedge and the stated limit off the page, fires its own rays, and has to be flawless.
+- **The rest of the geometry under those proofs:** what's in the wedge, whether a path touches a shelf or a mirror, and that a mirror misses no bounce that it should make. The claims use the same functions as the code for these, and the same constants for the 18 cm and the 90 cm. So sight lines are compared, in random shops, with a plain model that fires rays, and with the beams that are drawn.
+- That the designer always finds a layout and doesn't panic on the way, that it needs every bounce that's allowed, and that shifts 0 to 9 deal what they always have. It chooses safe shoppers by the first four reasons alone.
+- The order of reasons 2 to 5, and which line is chosen for the fifth. Every reason is also checked against the real shop from its drawn line alone, in random shops.
+- The time between frames, pauses, the pace of the reveal, the shift's totals, the best score, and that each button, key and frame is passed on to the round as it should be.
+- The wording and all that's drawn. Before the reveal, exposed and safe shoppers are drawn alike, and the rest of the page is the same for right and wrong blindfolds. One test plays whole shifts from the picture alone: it reads the furniture, the wedge and the stated limit off the page, fires its own rays, and has to be flawless.
 
 The tests run the code for the sounds, but nobody has listened to them.
 
@@ -60,7 +78,7 @@ The tests run the code for the sounds, but nobody has listened to them.
 
 | In site/src | What it has |
 |-|-|
-| rules/ | No vars or views. sight.stet decides who's exposed, puzzle.stet accepts or rejects a layout, round.stet plays it, and near_miss.stet says why a place is safe. floor_plan.stet and layout.stet propose the layouts |
+| rules/ | No vars or views. sight.stet decides who's exposed, puzzle.stet accepts or rejects a layout, round.stet plays it, session.stet says when its answers may show, and near_miss.stet says why a place is safe. floor_plan.stet and layout.stet propose the layouts. spans.stet and sweep.stet check a whole head at once, and optics.stet and put_back.stet are only proofs |
 | game.stet | The state of the game, and what the player can do to it |
 | welcome.stet, play.stet, receipt.stet | The three screens, with their parts in the files beside them |
 | art/ | The SVG drawings |
