@@ -1,7 +1,7 @@
 // Plays whole shifts as a careful person would: from the picture alone, with a ruler.
 import test_tabs { BrowserTab, css, open_tab, wait }
 import ./player { blindfold, first_round, point_at_floor, shopper, step, text_of }
-import ./rules/geometry { Point, Segment, direction, point, segment }
+import ./rules/geometry { Point, Segment, direction, outline, point, segment }
 import ./rules/light { Beam }
 import ./rules/rays { fire_ray }
 import ./rules/shop { Basilisk, Mirror, Shelf, Shop }
@@ -135,6 +135,25 @@ fn first_review(shift: Int) -> BrowserTab {
   tab = first_round(link: "/?shift={shift}")
   for label in ["Glasses off!", "Skip ahead"] { step(tab, label) }
   tab
+}
+
+fn drawn_back(tab: BrowserTab, index: Int) -> List<Segment> {
+  back = drawn_piece(tab, ".mirror", index, ".backing")
+  part = css(":nth-child({index + 1} of .mirror) .backing")
+  across = back.step().quarter_turn() * (1.0 / back.length())
+  near = across * numbers_in(tab, part, "y")[0]
+  far = near + across * numbers_in(tab, part, "height")[0]
+  outline([back.from + near, back.to + near, back.to + far, back.from + far])
+}
+
+// Dev's line runs close behind a mirror, and almost parallel to it.
+test "a sight line that passes behind a mirror isn't drawn through its wooden back" {
+  tab = first_review(7461)
+  tab.click("4, Dev")
+  [a, b, c, d] = numbers_in(tab, css(".leg"), "points") else panic("there's no line")
+  for index in 0..tab.count(css(".mirror")) {
+    expect not drawn_back(tab, index).any(side => side.touches(segment(point(a, b), point(c, d))))
+  }
 }
 
 // The two ends of each leg, in whole centimeters.
