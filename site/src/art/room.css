@@ -6,11 +6,10 @@
 .dusk { fill: #081419; opacity: 0; transition: opacity 0.6s }
 .dusk.dark { opacity: 0.9 }
 
-.gleam { fill: #55c3f5; opacity: 0.2 }
-.stand { stroke: #6b4526; stroke-width: 6; stroke-linecap: round }
+.gleam { fill: #55c3f5; opacity: 0.25 }
 .backing { fill: #6b4526 }
-.glass { fill: #7fd6ff; stroke: #1f7fb0; stroke-width: 1 }
-.glint { stroke: white; stroke-width: 2.5; stroke-linecap: round }
+.glass { fill: #35b6f2 }
+.glint { stroke: white; stroke-width: 2 }
 
 .wood { fill: #87582f }
 .velvet { fill: #4a1f2e }

@@ -30,17 +30,17 @@ pub view Furniture(shop: Shop) {
   for i, mirror in shop.mirrors key i { <FittingMirror mirror={mirror}/> }
 }
 
-// The silvered side is toward positive y, and the glass is exactly on y = 0.
+// The silvered side is toward positive y. Only y = 0 stops the gaze, so the solid parts have to be
+// thin, or a sight line could run through them.
 view FittingMirror(mirror: Mirror) {
   live length = mirror.glass.length()
 
   <g class="mirror" transform={svg.along(mirror.glass)}>
     <rect class="gleam" width={@length} height="16"/>
     <rect class="gleam" width={@length} height="9"/>
-    <path class="stand" d="M18 -8v-9M{@length - 18.0} -8v-9"/>
-    <rect class="backing" y="-10" width={@length} height="9" rx="3"/>
-    <rect class="glass" y="-3" width={@length} height="6" rx="1"/>
-    <path class="glint" d="M{@length * 0.15} 0h22m7 0h7"/>
+    <rect class="backing" y="-3" width={@length} height="3"/>
+    <rect class="glass" width={@length} height="3"/>
+    <path class="glint" d="M{@length * 0.15} 1.5h22m7 0h7"/>
   </g>
 }
 
