@@ -4,15 +4,19 @@ import ./player { blindfold, first_round, sample_link, step, text_of }
 with test_tabs
 
 // Blindfolds the same shoppers in every shop. Sound is off, since it makes a long test slow.
-fn play_shift(tab: BrowserTab, numbers: [Int]) {
+fn mark_every_shop(tab: BrowserTab, numbers: [Int]) {
   tab.store(:local, "is-muted", "true")
   for pair in 1..=8 {
     if tab.is_visible("I’m ready") { step(tab, "I’m ready") }
     blindfold(tab, numbers)
-    step(tab, "Glasses off!")
-    step(tab, "Skip ahead")
-    step(tab, if pair == 8 { "Close up" } else { "Next pair" })
+    if pair == 8 { return }
+    for label in ["Glasses off!", "Skip ahead", "Next pair"] { step(tab, label) }
   }
+}
+
+fn play_shift(tab: BrowserTab, numbers: [Int]) {
+  mark_every_shop(tab, numbers)
+  for label in ["Glasses off!", "Skip ahead", "Close up"] { step(tab, label) }
 }
 
 // These answers were counted from pictures of the eight shops.
@@ -49,6 +53,16 @@ test "only a better score replaces the best, and another shift starts from nothi
 
   tab.click("Another shift")
   expect text_of(tab, ".score b") == "0" and text_of(tab, ".brief h2") == "The little round ones"
+}
+
+test "a best score is kept for a player who goes without closing up" {
+  set_time_limit(120s)
+  tab = first_round()
+  mark_every_shop(tab, [1, 2])
+  for label in ["Glasses off!", "Skip ahead"] { step(tab, label) }
+  expect text_of(tab, ".score b") == "−1,500"
+  tab.reload()
+  expect tab.stored(:local, "best-score") == "-1500"
 }
 
 test "a shift with no clock sets no record" {
