@@ -65,6 +65,21 @@ test "a best score is kept for a player who goes without closing up" {
   expect tab.stored(:local, "best-score") == "-1500"
 }
 
+test "a score counts once the last pair is over, however that ends and whatever comes next" {
+  set_time_limit(120s)
+
+  // The last pair has 28 seconds, and its reveal takes 6.
+  (is_hurried, idle, is_over) =
+    each((false, 20s, false), (false, 29s, true), (true, 0s, true), (true, 10s, true))
+  tab = first_round()
+  tab.set_frame_rate(4)
+  mark_every_shop(tab, [1, 2])
+  if is_hurried { step(tab, "Glasses off!") }
+  wait(idle)
+  for label in ["Pause and see the rules", "Leave the shop", "Open the shop"] { step(tab, label) }
+  expect tab.stored(:local, "best-score") == if is_over { some("-1500") } else { none }
+}
+
 test "a shift with no clock sets no record" {
   set_time_limit(120s)
   tab = open_tab(sample_link)
