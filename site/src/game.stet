@@ -29,6 +29,14 @@ pub live score = @results.sum(round => round.score())
 
 live saved_best = storage.slot<Int?>("best-score", none)
 pub live best_score = @saved_best.value
+live final_score = @shift.final_score()
+
+// This doesn't wait for the receipt, since the player may leave without asking for it.
+task keep_best_score {
+  restart on @final_score
+
+  if @final_score is some(score) { @saved_best.set(max(score, @best_score else score)) }
+}
 
 pub fn start(seed: u32, is_timed: Bool) {
   @session = Session(seed, is_timed)
@@ -73,16 +81,15 @@ fn toggle_blindfold(index: Int) {
 pub fn advance() {
   if settle.running { return }
   settle()
-  if @phase == :reviewing and @shift.next_fitting() is none { return close_up() }
+  if @phase == :reviewing and @shift.next_fitting() is none {
+    @screen = :closing
+    return
+  }
+
   old_limit = @limit
   @session.advance()
   @is_short = false
   if @limit > old_limit { @notice = :stronger_gaze }
-}
-
-fn close_up() {
-  @screen = :closing
-  if @shift.is_timed { @saved_best.set(max(@score, @best_score else @score)) }
 }
 
 pub fn examine(asked_about: Subject?) { @session.examine(asked_about) }

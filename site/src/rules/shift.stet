@@ -50,6 +50,15 @@ pub fn Shift.fitting(self) -> Fitting { Fitting.all[@earlier.size] }
 
 pub fn Shift.next_fitting(self) -> Fitting? { Fitting.all.get(@earlier.size + 1) }
 
+// The score that can set a record. It takes a whole shift against the clock.
+pub fn Shift.final_score(self) -> Int? {
+  claim (result is not none)
+    == (@is_timed and @earlier.size + 1 == Fitting.all.size and @round.is_over)
+
+  if not @is_timed or @next_fitting() is not none or not @round.is_over { return none }
+  @earlier.sum(round => round.score()) + @round.score()
+}
+
 pub fn Shift.toggle(edit self, index: Int) {
   require 0 <= index < @round.blindfolded.size
   claim @continues(old self) and identical(@earlier, old @earlier)
