@@ -80,6 +80,15 @@ test "a score counts once the last pair is over, however that ends and whatever 
   expect tab.stored(:local, "best-score") == if is_over { some("-1500") } else { none }
 }
 
+// A tab that's frozen, or in the back/forward cache, isn't told what the others save.
+test "a better score from another tab is kept, even if this one hasn't heard of it" {
+  set_time_limit(120s)
+  tab = first_round()
+  tab.store(:local, "best-score", "900", is_heard: false)
+  play_shift(tab, [1, 2])
+  expect tab.stored(:local, "best-score") == "900" and text_of(tab, ".best") == "Your best: 900"
+}
+
 test "a shift with no clock sets no record" {
   set_time_limit(120s)
   tab = open_tab(sample_link)
