@@ -35,7 +35,7 @@ live final_score = @shift.final_score()
 task keep_best_score {
   restart on @final_score
 
-  if @final_score is some(score) { @saved_best.set(max(score, @best_score else score)) }
+  if @final_score is some(score) { @saved_best.change(best => best = max(score, best else score)) }
 }
 
 pub fn start(seed: u32, is_timed: Bool) {
