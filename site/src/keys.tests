@@ -1,4 +1,4 @@
-import test_tabs { css, wait }
+import test_tabs { BrowserTab, css, wait }
 import ./player { blindfold, first_round, step, text_of }
 
 with test_tabs
@@ -49,4 +49,23 @@ test "nobody gets a blindfold during a pause" {
   tab = first_round()
   for key in ["p", "2", "enter", "3"] { tab.press(key) }
   expect text_of(tab, ".shopper[aria-pressed=true]") == "3"
+}
+
+fn press_twice(tab: BrowserTab, key: Str) {
+  tab.press(key)
+  wait(150ms)
+  tab.press(key)
+  wait(600ms)
+}
+
+test "a double press of Enter doesn't skip the warning that the limit has gone up" {
+  set_time_limit(120s)
+  tab = first_round()
+  for _ in 1..=2 {
+    for label in ["Glasses off!", "Skip ahead", "Next pair"] { step(tab, label) }
+  }
+
+  for label in ["Glasses off!", "Skip ahead"] { step(tab, label) }
+  press_twice(tab, "enter")
+  expect tab.is_visible("The gaze is getting stronger")
 }
