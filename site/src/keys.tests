@@ -1,5 +1,5 @@
-import test_tabs { BrowserTab, css, wait }
-import ./player { blindfold, first_round, step, text_of }
+import test_tabs { BrowserTab, css, open_tab, wait }
+import ./player { blindfold, first_round, sample_link, step, text_of }
 
 with test_tabs
 
@@ -68,4 +68,36 @@ test "a double press of Enter doesn't skip the warning that the limit has gone u
   for label in ["Glasses off!", "Skip ahead"] { step(tab, label) }
   press_twice(tab, "enter")
   expect tab.is_visible("The gaze is getting stronger")
+}
+
+// Each of these presses puts another button under the same key.
+test "a double press takes one step, from the first screen to the receipt and back" {
+  set_time_limit(120s)
+  key = each("enter", "space")
+  tab = open_tab(sample_link)
+  tab.set_frame_rate(4)
+  tab.store(:local, "is-muted", "true")
+  for pair in 1..=8 {
+    if pair is 1 | 4 | 7 {
+      press_twice(tab, key)
+      expect tab.is_visible("I’m ready")
+    }
+
+    for label in ["Glasses off!", "Skip ahead", if pair == 8 { "Close up" } else { "Next pair" }] {
+      press_twice(tab, key)
+      expect text_of(tab, ".advance") == label and tab.count(css("dialog")) == 0
+    }
+  }
+
+  press_twice(tab, key)
+  for (button, next) in [
+    ("Another shift", "I’m ready"),
+    ("I’m ready", "Glasses off!"),
+    ("Pause and see the rules", "Carry on"),
+    ("Leave the shop", "Open the shop"),
+  ] {
+    tab.focus(button)
+    press_twice(tab, key)
+    expect tab.is_focused(next)
+  }
 }
