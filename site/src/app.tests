@@ -95,7 +95,7 @@ test "what's drawn is enough to play a flawless shift, and the sight lines agree
   tab = open_tab("/?shift={each(12, 20270108)}")
   tab.set_frame_rate(4)
   tab.store(:local, "is-muted", "true")
-  tab.click("Open the shop")
+  step(tab, "Open the shop")
   for pair in 1..=8 {
     if tab.is_visible("I’m ready") { step(tab, "I’m ready") }
     (shop, places) = (drawn_shop(tab), drawn_shoppers(tab))

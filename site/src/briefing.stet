@@ -42,7 +42,7 @@ pub view Briefing(notice: Notice) {
       if notice != :stronger_gaze {
         <button class="ghost" on.click={game.leave()}>"Leave the shop"</button>
       }
-      <button class="primary" autofocus on.click={game.dismiss_notice()}>
+      <button class="primary" autofocus on.click={game.carry_on()}>
         if notice == :paused { "Carry on" } else { "I’m ready" }
       </button>
     </footer>

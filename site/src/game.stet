@@ -35,10 +35,14 @@ live final_score = @shift.final_score()
 task keep_best_score {
   restart on @final_score
 
-  if @final_score is some(score) { @saved_best.change(best => best = max(score, best else score)) }
+  if @final_score is some(score) {
+    @saved_best.change(best => best = max(score, best else score))
+  }
 }
 
 pub fn start(seed: u32, is_timed: Bool) {
+  if settle.running { return }
+  settle()
   @session = Session(seed, is_timed)
   @screen = :shop
   @notice = :opening
@@ -49,9 +53,18 @@ pub fn start(seed: u32, is_timed: Bool) {
 pub fn leave() {
   @screen = :welcome
   @notice = none
+  settle()
 }
 
-pub fn pause() { @notice = :paused }
+pub fn pause() {
+  @notice = :paused
+  settle()
+}
+
+// What a notice's main button does.
+pub fn carry_on() {
+  if not settle.running { dismiss_notice() }
+}
 
 pub fn dismiss_notice() {
   @notice = none
@@ -96,9 +109,8 @@ pub fn examine(asked_about: Subject?) { @session.examine(asked_about) }
 
 pub fn wind_to(bounces: Int) { @session.wind_to(bounces) }
 
-// The main button changes its meaning under the player's finger. It ignores presses for a moment
-// each time, so that a double click, or a click just as the time runs out, doesn't take a second
-// step.
+// Each step puts another under the player's finger or key. The main buttons ignore presses for a
+// moment each time, so that a double press, or one just as the time runs out, doesn't take both.
 action settle() {
   restart if running
 

@@ -29,6 +29,7 @@ test "Enter still presses the other buttons" {
   expect tab.count(css(".beam")) == 1
   tab.press_in("Pause and see the rules", "enter")
   expect tab.is_visible("Paused")
+  wait(500ms)
   step(tab, "Carry on")
   expect tab.is_focused("Next pair")
 }
@@ -47,7 +48,9 @@ test "a held key counts once" {
 
 test "nobody gets a blindfold during a pause" {
   tab = first_round()
-  for key in ["p", "2", "enter", "3"] { tab.press(key) }
+  for key in ["p", "2"] { tab.press(key) }
+  wait(500ms)
+  for key in ["enter", "3"] { tab.press(key) }
   expect text_of(tab, ".shopper[aria-pressed=true]") == "3"
 }
 

@@ -9,7 +9,7 @@ pub const sample_link = "/?shift=7"
 pub fn first_round(link: Str = sample_link) -> BrowserTab {
   tab = open_tab(link)
   tab.set_frame_rate(10)
-  tab.click("Open the shop")
+  step(tab, "Open the shop")
   step(tab, "I’m ready")
   tab
 }
@@ -20,7 +20,7 @@ pub fn blindfold(tab: BrowserTab, numbers: [Int]) {
   for number in numbers { tab.click(shopper(number)) }
 }
 
-// Presses the main button, and waits until it listens again.
+// Presses a button, and waits until the page listens for the next step.
 pub fn step(tab: BrowserTab, label: Str) {
   tab.click(label)
   wait(500ms)

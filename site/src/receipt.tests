@@ -94,7 +94,7 @@ test "a shift with no clock sets no record" {
   tab = open_tab(sample_link)
   tab.set_frame_rate(4)
   tab.click("Against the clock")
-  tab.click("Open the shop")
+  step(tab, "Open the shop")
   play_shift(tab, [])
   expect tab.is_visible("Shift 7, no clock") and tab.stored(:local, "best-score") is none
 }

@@ -1,5 +1,5 @@
 import test_tabs { BrowserTab, css, open_blank_tab, open_tab, wait }
-import ./player { text_of }
+import ./player { step, text_of }
 
 with test_tabs
 
@@ -8,7 +8,7 @@ test "the first screen plays a round by itself" {
   tab.set_frame_rate(4)
   wait(8s)
   expect tab.count(css(".demo .stone")) == 1 and tab.count(css(".demo .blindfold")) == 2
-  tab.click("Open the shop")
+  step(tab, "Open the shop")
   tab.click("I’m ready")
   expect text_of(tab, ".clock") == "20 s" and tab.count(css(".stone")) == 0
 }
@@ -23,7 +23,7 @@ test "the first screen is still for someone who asks for less motion" {
 test "with the clock switched off, the basilisk waits" {
   tab = open_tab("/")
   tab.click("Against the clock")
-  tab.click("Open the shop")
+  step(tab, "Open the shop")
   tab.click("I’m ready")
   wait(5m)
   expect text_of(tab, ".advance") == "Glasses off!" and tab.count(css(".clock")) == 0
@@ -31,7 +31,7 @@ test "with the clock switched off, the basilisk waits" {
 
 fn first_shop(tab: BrowserTab, address: Str, button: Str) -> Text? {
   tab.visit(address)
-  tab.click(button)
+  step(tab, button)
   tab.click("I’m ready")
   tab.attribute(css(".stage .basilisk"), "transform")
 }
