@@ -49,6 +49,9 @@ pub fn Session.shown(self) -> Reveal? {
   claim (result is none) == not @shift.round.is_over
   claim if @phase() == :revealing { identical(result, some(@unfolded)) }
 
+  // The gaze is never seen or heard to go past the limit.
+  claim if result is some(so_far) { not so_far.has_begun(@limit() + 1) }
+
   if @shift.round.is_over { @wound_back else @unfolded } else { none }
 }
 
