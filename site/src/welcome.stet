@@ -72,7 +72,7 @@ view Demo() {
     var so_far = Reveal.start(), frames = Frames()
     while not so_far.has_finished(demo_fitting.limit) {
       elapsed = await frames.next()
-      so_far.advance(elapsed)
+      so_far.advance(elapsed, demo_fitting.limit)
       @shown = so_far
     }
   }

@@ -13,7 +13,12 @@ const wave_ms = 1300.0
 // Starting below zero leaves time for the lights to dim and the glasses to lift.
 pub fn Reveal.start() -> Reveal { Reveal { waves: -0.5 } }
 
-pub fn Reveal.advance(edit self, elapsed: Duration) { @waves += F64(elapsed.ms()) / wave_ms }
+pub fn Reveal.advance(edit self, elapsed: Duration, limit: u8) {
+  claim not @has_begun(Int(limit) + 1)
+
+  @waves += F64(elapsed.ms()) / wave_ms
+  if @has_finished(limit) { self = Reveal.through(limit) }
+}
 
 pub fn Reveal.through(bounces: Int) -> Reveal { Reveal { waves: F64(bounces) + 1.0 } }
 

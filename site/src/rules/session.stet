@@ -22,6 +22,8 @@ pub type Session {
     @shift.round.is_over and @unfolded.has_finished(@shift.round.puzzle.sight.limit)
   }
 
+  claim not @unfolded.has_begun(@shift.round.puzzle.sight.limit + 1)
+  claim if @wound_back is some(so_far) { not so_far.has_begun(@shift.round.puzzle.sight.limit + 1) }
   claim if @subject is some(:shopper(index)) { 0 <= index < @shift.round.puzzle.shoppers.size }
 
 pub fn Session.new(seed: u32, is_timed: Bool) -> Session {
@@ -108,7 +110,7 @@ pub fn Session.tick(edit self, elapsed: Duration) {
 pub fn Session.unfold(edit self, elapsed: Duration) {
   claim @continues(old self) and identical(@shift, old @shift)
 
-  if @phase() == :revealing { @unfolded.advance(elapsed) }
+  if @phase() == :revealing { @unfolded.advance(elapsed, @shift.round.puzzle.sight.limit) }
 }
 
 // Takes the glasses off, skips the reveal, or moves on to the next pair if there is one.
@@ -147,6 +149,7 @@ pub fn Session.examine(edit self, subject: Subject?) {
 }
 
 pub fn Session.wind_to(edit self, bounces: Int) {
+  require 0 <= bounces <= @limit()
   claim @continues(old self) and identical(@shift, old @shift)
 
   if @phase() != :reviewing { return }
