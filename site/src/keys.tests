@@ -104,3 +104,15 @@ test "a double press takes one step, from the first screen to the receipt and ba
     expect tab.is_focused(next)
   }
 }
+
+fn first_review() -> BrowserTab {
+  tab = first_round()
+  for label in ["Glasses off!", "Skip ahead"] { step(tab, label) }
+  tab
+}
+
+test "a spot on the floor can be tried by keys alone" {
+  tab = first_review()
+  tab.press("up")
+  expect text_of(tab, ".explanation").starts_with("Someone standing here")
+}
