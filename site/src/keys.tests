@@ -1,5 +1,5 @@
 import test_tabs { BrowserTab, css, open_tab, wait }
-import ./player { blindfold, first_round, sample_link, step, text_of }
+import ./player { blindfold, first_round, point_at_floor, sample_link, step, text_of }
 
 with test_tabs
 
@@ -115,4 +115,51 @@ test "a spot on the floor can be tried by keys alone" {
   tab = first_review()
   tab.press("up")
   expect text_of(tab, ".explanation").starts_with("Someone standing here")
+}
+
+fn explained(tab: BrowserTab) -> (Text?, Text, Text?) {
+  cross = if tab.count(css(".stop")) > 0 { tab.attribute(css(".stop"), "transform") } else { none }
+  (tab.attribute(css(".probe"), "transform"), text_of(tab, ".explanation"), cross)
+}
+
+fn walk(tab: BrowserTab, centimeters: Int, back: Str, forward: Str) {
+  key = if centimeters < 0 { back } else { forward }
+  for _ in 0..centimeters.abs() / 10 { tab.press(key) }
+  for _ in 0..centimeters.abs() % 10 { tab.press("shift+{key}") }
+}
+
+// The last two are off the floor, where a drag stops at the walls.
+test "the arrows reach any spot that a pointer does, and explain it alike" {
+  set_time_limit(120s)
+  (x, y) = each((403, 218), (38, 101), (655, 472), (-10, 610), (810, -10))
+  tab = first_review()
+  walk(tab, x - 400, "left", "right")
+  walk(tab, y - 300, "up", "down")
+  by_keys = explained(tab)
+
+  point_at_floor(tab, 400.0, 220.0)
+  tab.pointer_down()
+  expect explained(tab) != by_keys
+  point_at_floor(tab, F64(x), F64(y))
+  expect explained(tab) == by_keys
+}
+
+test "an arrow walks on from the shopper who's being explained, for as long as it's held" {
+  tab = first_review()
+  tab.press("2")
+  tab.key_down("left")
+  tab.key_repeat("left")
+  tab.key_up("left")
+  expect explained(tab).0 == "translate(276.0,396.0) rotate(0.00)"
+}
+
+test "the arrows give nothing away before the reveal has ended" {
+  tab = first_round()
+  for label in ["Glasses off!", "Skip ahead"] {
+    tab.press("up")
+    expect tab.count(css(".evidence, .probe")) == 0
+    step(tab, label)
+  }
+
+  expect tab.count(css(".evidence, .probe")) == 0
 }
