@@ -1,7 +1,9 @@
 // The game in progress, and everything that the player can do to it.
 import storage
 import ./frames { Frames }
+import ./rules/geometry { Point }
 import ./rules/session { Session, Subject }
+import ./rules/shop { middle_of_floor, nearest_on_floor }
 import ./sound
 
 pub type Screen = welcome | shop | closing
@@ -106,6 +108,10 @@ pub fn advance() {
 }
 
 pub fn examine(asked_about: Subject?) { @session.examine(asked_about) }
+
+pub fn walk(step: Point) {
+  examine(:floor(nearest_on_floor((@examined else middle_of_floor) + step)))
+}
 
 pub fn wind_to(bounces: Int) { @session.wind_to(bounces) }
 

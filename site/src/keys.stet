@@ -1,8 +1,25 @@
 // Playing by keyboard. A shopper's key is the number that they wear.
 import widgets/shortcuts { Command }
 import ./game
+import ./rules/geometry { Point, point }
 
-type Move = pick(index: Int) | advance | pause
+type Move = pick(index: Int) | walk(step: Point) | advance | pause
+
+table Arrow | x: F64 | y: F64 {
+  left      | -1.0   | 0.0
+  right     | 1.0    | 0.0
+  up        | 0.0    | -1.0
+  down      | 0.0    | 1.0
+}
+
+// An arrow moves the spot that's being tried by 10 cm, or by 1 cm with Shift.
+fn walks(arrow: Arrow) -> List<Command<Move>> {
+  step = point(arrow.x, arrow.y)
+  [
+    Command { id: Move.walk(step * 10.0), label: "Walk {arrow.name}", keys: arrow.name },
+    Command { id: Move.walk(step), label: "Edge {arrow.name}", keys: "shift+{arrow.name}" },
+  ]
+}
 
 var listener = shortcuts.Listener()
 
@@ -13,15 +30,17 @@ live commands: List<Command<Move>> = List.filled_by(game.shift.round.blindfolded
     Command { id: Move.advance, label: "Next step", keys: "enter" },
     Command { id: Move.pause, label: "Pause", keys: "p" },
   ]
+  + if game.phase == :reviewing { Arrow.all.flat_map(walks) } else { [] }
 
 pub fn press(key: KeyEvent) {
   if game.screen != :shop or game.notice is not none { return }
   move = @listener.press(key, @commands) else return
 
   // A held key would flicker a blindfold, or race through the shift.
-  if key.repeat { return }
+  if key.repeat and move is not :walk(_) { return }
   match move {
     :pick(index) => game.pick(index)
+    :walk(step) => game.walk(step)
     :advance => game.advance()
     :pause => game.pause()
   }

@@ -76,10 +76,7 @@ pub view Stage(
 
 fn place_under(pointer: PointerEvent) -> Point {
   scale = full_width / pointer.width
-  Point {
-    x: (pointer.x * scale - wall).clamp(0.0, shop.width),
-    y: (pointer.y * scale - wall).clamp(0.0, shop.depth),
-  }
+  shop.nearest_on_floor(Point { x: pointer.x * scale - wall, y: pointer.y * scale - wall })
 }
 
 view Examination(sight: Sight, place: Point) {

@@ -11,6 +11,12 @@ pub fn is_on_floor(spot: Point, gap_to_walls: F64) -> Bool {
   gap_to_walls <= spot.x <= width - gap_to_walls and gap_to_walls <= spot.y <= depth - gap_to_walls
 }
 
+pub const middle_of_floor = point(width / 2.0, depth / 2.0)
+
+pub fn nearest_on_floor(spot: Point) -> Point {
+  point(spot.x.clamp(0.0, width), spot.y.clamp(0.0, depth))
+}
+
 // The gaze is a wedge of this many degrees.
 pub const gaze_degrees = 110.0
 
