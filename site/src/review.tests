@@ -1,5 +1,5 @@
-import test_tabs { BrowserTab, css, wait }
-import ./player { blindfold, first_round, point_at_floor, step, text_of }
+import test_tabs { BrowserTab, css, open_blank_tab, wait }
+import ./player { blindfold, first_round, point_at_floor, sample_link, step, text_of }
 
 with test_tabs
 
@@ -75,6 +75,28 @@ test "dragging across the floor explains each spot, until it's let go" {
   tab.pointer_up()
   point_at_floor(tab, 400.0, 220.0)
   expect text_of(tab, ".explanation") == "Someone standing here is safe. A shelf is in the way."
+}
+
+fn review_on_phone() -> BrowserTab {
+  tab = open_blank_tab()
+  tab.add_touch_screen()
+  tab.resize(360, 640)
+  tab.visit(sample_link)
+  tab.set_frame_rate(10)
+  for label in ["Open the shop", "I’m ready", "Glasses off!", "Skip ahead"] { step(tab, label) }
+  tab
+}
+
+fn drag_finger(tab: BrowserTab, x: F64, y: F64) {
+  tab.finger_down(css(".stage > svg"), 450.0, 300.0)
+  tab.finger_move(css(".stage > svg"), x, y)
+  tab.finger_up()
+}
+
+test "a finger that's dragged down the floor takes the spot with it" {
+  tab = review_on_phone()
+  drag_finger(tab, 450.0, 550.0)
+  expect tab.attribute(css(".probe"), "transform") == "translate(450.0,550.0) rotate(0.00)"
 }
 
 test "pressing the floor gives nothing away while the clock runs" {
