@@ -99,6 +99,27 @@ test "a finger that's dragged down the floor takes the spot with it" {
   expect tab.attribute(css(".probe"), "transform") == "translate(450.0,550.0) rotate(0.00)"
 }
 
+test "the spot follows a finger in any direction, and the shop stays where it is" {
+  set_time_limit(120s)
+  tab = review_on_phone()
+  shop = tab.bounding_box(css(".stage"))
+  for x in [250, 450, 650] {
+    for y in [100, 300, 500] {
+      drag_finger(tab, F64(x), F64(y))
+      expect tab.attribute(css(".probe"), "transform") == "translate({x}.0,{y}.0) rotate(0.00)"
+      expect tab.bounding_box(css(".stage")) == shop
+    }
+  }
+}
+
+test "a finger on the floor scrolls the page while there's nothing to explain" {
+  tab = review_on_phone()
+  step(tab, "Next pair")
+  top = tab.bounding_box(css(".stage")).y
+  drag_finger(tab, 450.0, 50.0)
+  expect tab.bounding_box(css(".stage")).y < top
+}
+
 test "pressing the floor gives nothing away while the clock runs" {
   tab = first_round()
   point_at_floor(tab, 400.0, 220.0)
