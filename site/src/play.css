@@ -29,6 +29,9 @@ h1 { margin: 0; font-size: 1.3rem; color: var(--brass); white-space: nowrap }
 
 .shop { grid-area: shop; align-self: start }
 
+/* A finger tries spots on the floor now, so it mustn't scroll the page. */
+.shop.in-review { touch-action: pinch-zoom }
+
 .shutter {
   aspect-ratio: 828 / 628;
   border-radius: 14px;

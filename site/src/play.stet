@@ -39,7 +39,7 @@ pub view Play() {
       </div>
     </header>
     <Brief/>
-    <div class="shop"><Shop/></div>
+    <div class="shop" class.in-review={game.phase == :reviewing}><Shop/></div>
     <section class="details">
       if game.phase == :marking {
         <Pile/>
