@@ -8,6 +8,7 @@ test "each bounce of a dealt sight line is one that the proof covers" (
   puzzle = design(fitting, seed)
   shop = puzzle.sight.shop
   for line in puzzle.shoppers.filter_map(shopper => shopper.line) {
+    expect line.legs.all(leg => leg.path.length() >= 40.0)
     var source = shop.basilisk.eye
     for leg in line.legs[1..] {
       mirror = shop.mirrors[leg.leaves else panic("it turns on no mirror")]
