@@ -50,16 +50,8 @@ pub fn Round.blindfolds_left(self) -> Int {
 // Hands a shopper a blindfold, or takes theirs back.
 pub fn Round.toggle(edit self, index: Int) {
   require 0 <= index < @blindfolded.size
-  claim fails == (old @is_over or (not old @blindfolded[index] and old @blindfolds_left() == 0))
-  claim if fails {
-    identical(self, old self)
-  } else {
-    @blindfolded == (old @blindfolded).with_item_at(index, not old @blindfolded[index])
-  }
-
-  claim identical(@puzzle, old @puzzle)
-    and @time_left == old @time_left
-    and @is_over == old @is_over
+  claim fails == (old self).refuses(index)
+  claim if fails { identical(self, old self) } else { @is_toggled_from(old self, index) }
 
   // A player who has wasted none is never short of a blindfold for someone who needs it.
   claim if not old @is_over
@@ -73,6 +65,22 @@ pub fn Round.toggle(edit self, index: Int) {
   @blindfolded[index] = not @blindfolded[index]
 }
 
+pub spec fn Round.refuses(self, index: Int) -> Bool {
+  require 0 <= index < @blindfolded.size
+
+  @is_over or (not @blindfolded[index] and @blindfolds_left() == 0)
+}
+
+// That shopper's blindfold has changed hands, and nothing else has happened.
+pub spec fn Round.is_toggled_from(self, before: Round, index: Int) -> Bool {
+  require 0 <= index < before.blindfolded.size
+
+  @blindfolded == before.blindfolded.with_item_at(index, not before.blindfolded[index])
+    and identical(@puzzle, before.puzzle)
+    and @time_left == before.time_left
+    and @is_over == before.is_over
+}
+
 pub spec fn wastes_none(shoppers: [Shopper], blindfolded: [Bool]) -> Bool {
   shoppers.size == blindfolded.size and every i in 0..shoppers.size {
     if blindfolded[i] { shoppers[i].is_exposed() }
@@ -81,13 +89,7 @@ pub spec fn wastes_none(shoppers: [Shopper], blindfolded: [Bool]) -> Bool {
 
 pub fn Round.tick(edit self, elapsed: Duration) {
   require elapsed >= 0s
-  claim identical(@puzzle, old @puzzle) and @blindfolded == old @blindfolded
-  claim if not old @is_over and old @time_left is some(before) {
-    @time_left == some(if elapsed < before { before - elapsed } else { 0s })
-      and @is_over == (@time_left == some(0s))
-  } else {
-    identical(self, old self)
-  }
+  claim @is_ticked_from(old self, elapsed)
 
   left = @time_left else return
   if @is_over { return }
@@ -95,10 +97,27 @@ pub fn Round.tick(edit self, elapsed: Duration) {
   @is_over = elapsed >= left
 }
 
+// A running clock has lost just this much time, and has ended the round if that was all of it.
+pub spec fn Round.is_ticked_from(self, before: Round, elapsed: Duration) -> Bool {
+  identical(@puzzle, before.puzzle)
+    and @blindfolded == before.blindfolded
+    and if not before.is_over and before.time_left is some(left) {
+      @time_left == some(if elapsed < left { left - elapsed } else { 0s })
+        and @is_over == (@time_left == some(0s))
+    } else {
+      identical(self, before)
+    }
+}
+
 pub fn Round.finish(edit self) {
-  claim identical(self, Round { ..old self, is_over: true })
+  claim @is_finished_from(old self)
 
   @is_over = true
+}
+
+// It's over, with the blindfolds and the time that it had.
+pub spec fn Round.is_finished_from(self, before: Round) -> Bool {
+  identical(self, Round { ..before, is_over: true })
 }
 
 // This rounds up, so that the clock shows 0 only when the time has run out.

@@ -3,7 +3,7 @@
 import ./geometry { Point }
 import ./reveal { Reveal }
 import ./round { Round, wastes_none }
-import ./shift { Shift }
+import ./shift { Shift, is_fresh }
 
 pub type Phase = marking | revealing | reviewing
 
@@ -28,6 +28,8 @@ pub type Session {
 
 pub fn Session.new(seed: u32, is_timed: Bool) -> Session {
   claim result.phase() == :marking and result.results().is_empty()
+  claim result.shift.seed == seed and result.shift.is_timed == is_timed
+  claim is_fresh(result.shift.round, result.shift.fitting())
 
   Session { shift: Shift(seed, is_timed) }
 }
@@ -91,6 +93,8 @@ pub fn Session.toggle(edit self, index: Int) {
   require 0 <= index < @shift.round.blindfolded.size
   claim @continues(old self) and @phase() == old @phase()
   spec before = old @shift.round
+  claim fails == before.refuses(index)
+  claim if fails { identical(self, old self) } else { @shift.round.is_toggled_from(before, index) }
   claim if not before.is_over
       and wastes_none(before.puzzle.shoppers, before.blindfolded)
       and before.puzzle.shoppers[index].is_exposed() {
@@ -102,7 +106,7 @@ pub fn Session.toggle(edit self, index: Int) {
 
 pub fn Session.tick(edit self, elapsed: Duration) {
   require elapsed >= 0s
-  claim @continues(old self)
+  claim @continues(old self) and @shift.round.is_ticked_from(old @shift.round, elapsed)
 
   @shift.tick(elapsed)
 }
@@ -117,10 +121,12 @@ pub fn Session.unfold(edit self, elapsed: Duration) {
 pub fn Session.advance(edit self) {
   claim @continues(old self)
   claim match old @phase() {
-    :marking => @phase() == :revealing and identical(@shift.earlier, old @shift.earlier)
+    :marking => @phase() == :revealing
+      and identical(@shift.earlier, old @shift.earlier)
+      and @shift.round.is_finished_from(old @shift.round)
     :revealing => @phase() == :reviewing and identical(@shift, old @shift)
     :reviewing => if old @shift.next_fitting() is some(next) {
-      @phase() == :marking and @shift.fitting() == next
+      @phase() == :marking and @shift.fitting() == next and is_fresh(@shift.round, next)
     } else {
       identical(self, old self)
     }
@@ -151,6 +157,7 @@ pub fn Session.examine(edit self, subject: Subject?) {
 pub fn Session.wind_to(edit self, bounces: Int) {
   require 0 <= bounces <= @limit()
   claim @continues(old self) and identical(@shift, old @shift)
+  claim if @phase() == :reviewing { identical(@shown(), some(Reveal.through(bounces))) }
 
   if @phase() != :reviewing { return }
   @wound_back = Reveal.through(bounces)

@@ -62,6 +62,8 @@ pub fn Shift.final_score(self) -> Int? {
 pub fn Shift.toggle(edit self, index: Int) {
   require 0 <= index < @round.blindfolded.size
   claim @continues(old self) and identical(@earlier, old @earlier)
+  claim fails == (old @round).refuses(index)
+  claim if fails { identical(self, old self) } else { @round.is_toggled_from(old @round, index) }
 
   @round.toggle(index)
 }
@@ -69,12 +71,14 @@ pub fn Shift.toggle(edit self, index: Int) {
 pub fn Shift.tick(edit self, elapsed: Duration) {
   require elapsed >= 0s
   claim @continues(old self) and identical(@earlier, old @earlier)
+  claim @round.is_ticked_from(old @round, elapsed)
 
   @round.tick(elapsed)
 }
 
 pub fn Shift.finish_round(edit self) {
-  claim @continues(old self) and identical(@earlier, old @earlier) and @round.is_over
+  claim @continues(old self) and identical(@earlier, old @earlier)
+  claim @round.is_finished_from(old @round)
 
   @round.finish()
 }
