@@ -29,6 +29,11 @@ test "the direct beam leaves shadows" {
   expect not direct.has_edge_near(point(790.0, 400.0), 9.0)
 }
 
+test "the direct beam covers a place that's half a centimeter from the eye" {
+  (shop, spot) = (random_shop(:cinema, 393305), point(591.74, 381.368))
+  expect Sight(shop, 0).line_to(spot) is not none and beams(shop, 0)[0].covers(spot)
+}
+
 test "the light that's drawn covers just the points that are exposed" (
   seed: u32,
   fitting: Fitting,
