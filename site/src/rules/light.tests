@@ -1,7 +1,7 @@
 import random
 import ./fittings { Fitting }
 import ./floor_plan { anywhere }
-import ./geometry { point }
+import ./geometry { direction, point }
 import ./samples { periscope, random_shop }
 import ./sight { Sight }
 
@@ -45,5 +45,21 @@ test "the light that's drawn covers just the points that are exposed" (
     spot = anywhere(1.0, edit rng)
     fewest = light.filter(beam => beam.covers(spot)).map(beam => beam.bounces).min()
     expect fewest == sight.line_to(spot).map(line => line.bounces())
+  }
+}
+
+test "the light and the sight lines agree right up to where each beam starts" (
+  seed: u32,
+  fitting: Fitting,
+) {
+  sight = Sight(random_shop(fitting, seed), fitting.limit)
+  light = beams(sight.shop, sight.limit)
+  var rng = random.stream(seed, 1)
+  for start in [sight.shop.basilisk.eye] + light.map(beam => beam.window.middle()) {
+    for distance in [0.01, 0.1, 1.0] {
+      spot = start + direction(360.0 * rng.float()) * distance
+      fewest = light.filter(beam => beam.covers(spot)).map(beam => beam.bounces).min()
+      expect fewest == sight.line_to(spot).map(line => line.bounces())
+    }
   }
 }
