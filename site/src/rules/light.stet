@@ -5,7 +5,7 @@ import ./shop { Shop, gaze_degrees, walls }
 
 // Light that spreads from the eye, or from an image of it, through a window. After a bounce, the
 // window is the lit part of a mirror. The corners go round the floor that the light covers, and the
-// first two are the window's.
+// first two are where it starts: at the window's ends, or both at the eye for the direct gaze.
 pub data Beam { source: Point, window: Segment, bounces: Int, corners: List<Point> }
 
 pub fn Beam.covers(self, spot: Point) -> Bool {
@@ -59,7 +59,7 @@ fn shine(
   limit: Int,
 ) -> List<Beam> {
   patches = lit_patches(surfaces, source, window)
-  var corners: List<Point> = [window.to, window.from]
+  var corners: List<Point> = if bounces == 0 { [source, source] } else { [window.to, window.from] }
   for patch in patches { corners.extend([patch.lit.from, patch.lit.to]) }
 
   var found: List<Beam> = [Beam { source, window, bounces, corners }]

@@ -55,7 +55,7 @@ pub fn Reveal.legs(self, line: SightLine) -> List<Segment> {
 // The outline of a beam so far. Its front is a curve, which is drawn in steps of 25 cm at most.
 pub fn Reveal.outline(self, beam: Beam) -> List<Point> {
   if @has_finished(beam.bounces) { return beam.corners }
-  var corners: List<Point> = [beam.window.to, beam.window.from]
+  var corners: List<Point> = beam.corners[..2]
   for i in 3..beam.corners.size {
     edge = segment(beam.corners[i - 1], beam.corners[i])
     steps = (edge.length() / 25.0).to_int_clamped() + 1
