@@ -25,7 +25,7 @@ view Explanation() {
     if game.examined is some(place) {
       {words.explanation(@who, @what_if.verdict(place), game.limit)}
     } else {
-      "Surprised? Tap a shopper to see why. To try any spot, drag across the floor or use the arrow keys."
+      "Surprised? Tap a shopper to see why. Drag, or use the arrow keys, to try any spot."
     }
   </p>
 }
