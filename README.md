@@ -9,15 +9,24 @@ A basilisk is shopping for sunglasses, and it's about to take a pair off. You se
 
 It's written in Stet, and drawn in HTML and SVG. Stet's pages are experimental, and this one has been tried only in Chromium.
 
+## Questions for the owner
+
+The spec doesn't settle these. The other answer to each of the first three would change what some links deal.
+
+1. **Should a rare slow deal be cut short?** Checking that no tiny shift changes an answer can freeze the page: for a second or more in about one shift in 2,000, and for up to 9 seconds, as before pair 7 of shift 19811. It takes nothing off the clock. Lowering `most_regions` in puzzle.stet to 20,000 would make the longest check 25 times shorter, and deal one pair differently in about one shift in 400.
+2. **Should a sight line have to clear the furniture by a margin?** It counts however narrowly it gets past. A mirror has no thickness in the rules, but its back is drawn 3 cm thick, so about one line in 1,000 brushes one. Such layouts could be rejected.
+3. **Should reasons 2 and 4, below, look harder?** For about one safe shopper in 300, the direct line meets a shelf before the mirror that's blamed. Reason 4 tries only one line for each mirror, so about one in 45,000 gets no reason though another line would give one, as in pair 6 of shift 3604, or gets a line with a second bounce outside the wall.
+4. **Should a shift outlast a reload?** It doesn't, and "Leave the shop" doesn't ask first. Saving it would spare a player a few minutes' play, but would also have to keep them from reloading to take a pair back.
+
 ## How to play
 
 - Tap a shopper, or press their number, to give them a blindfold or take it back. Enter takes the next step, and P pauses.
 - A shift is eight pairs of sunglasses. The gaze is deadly for one bounce at first, then two, then three.
 - A shopper who's saved earns 100, a statue costs 100, and a wasted blindfold costs 50. A pair with no mistakes earns 100 more, and 10 for each second that's left.
-- After a reveal, tap a shopper to see why they were safe or exposed, or drag across the floor to try any spot.
+- After a reveal, tap a shopper to see why they were safe or exposed, or drag across the floor to try any spot. The arrow keys move that spot by 10 cm, or by 1 cm with Shift.
 - Today's shift is the same for everyone on that date, and a link such as `/?shift=42` repeats any shift. You can also switch the clock off.
 
-The browser keeps your best score against the clock, and whether the sound is off. A reload ends the shift that you're in.
+The browser keeps your best score against the clock, and whether the sound is off. A score counts as soon as its last pair is over. A reload ends the shift that you're in.
 
 ## Why a place is safe
 
@@ -28,7 +37,7 @@ A safe shopper, or spot on the floor, gets the first of these reasons that appli
 | 1 | A shelf is in the way. | With no shelves, the place would be exposed within the limit | Where the line first touches a shelf |
 | 2 | A mirror is in the way. | The place is in the wedge, and a mirror is across the direct line to it | Where the line first touches a mirror |
 | 3 | The gaze would need one more bounce. | A limit that's one higher would expose it | On the last bounce |
-| 4 | From this angle, the reflection falls off the end of the mirror. | One mirror, if it were 90 cm longer at each end, would expose it by a bounce that's inside the shop | On that bounce, past the mirror's end |
+| 4 | From this angle, the reflection falls off the end of the mirror. | One mirror, if it were 90 cm longer at each end, would expose it, and the line with the fewest bounces first misses the real glass inside the shop | On that bounce, past the mirror's end |
 | 5 | A mirror is in the way. | Taking one mirror out would expose it within the limit. That mirror may be across any leg, with its glass or its back | Where the line first touches that mirror |
 
 If the fifth has several lines, one with the fewest bounces is drawn. Where none of the five applies, the page says only "No sight line gets here within 1 bounce.", with that pair's limit, and draws no line.
@@ -37,7 +46,7 @@ If the fifth has several lines, one with the fewest bounces is drawn. Where none
 
 The gaze is a wedge of 110 degrees. A mirror's glass reflects it, shelves and the backs of mirrors stop it, and bodies don't. Shoppers may look in any direction, from the middle of their heads.
 
-A layout is rejected if a tiny shift would change an answer, and also if that's too close to call, as when two shadows overlap by a hair across someone's head. In about one shift in 2,000, such a hair holds up a deal for a second or more, and the longest seen was 9 seconds.
+A layout is rejected if a tiny shift would change an answer, and also if that's too close to call, as when two shadows overlap by a hair across someone's head.
 
 **These are proved** of every puzzle that the page can deal:
 
@@ -52,10 +61,13 @@ A layout is rejected if a tiny shift would change an answer, and also if that's 
 
 - **Each fate is the right one.** An exposed shopper is saved with a blindfold and a statue without. A safe one has wasted a blindfold, or is left alone.
 - **A pair's score is as "How to play" says,** and any flawless play of a puzzle beats any play with a mistake.
+- **A blindfold goes to the shopper who's picked,** or comes back from them, and nothing else changes. It's refused only if the round is over or the pile is empty. Taking the glasses off leaves the blindfolds and the clock as they were.
 - **The clock** loses just the time that it's told has passed, shows 0 only when none is left, and ends the round then.
 - **A shift takes the pairs in order,** and each starts with its full time and nobody blindfolded. It moves on only from a round that's over.
 - **A finished round stays as it is,** with its blindfolds and its time, whatever step comes next. The compiler checks that only starting a shift makes a new one.
 - **No answer is released early.** Until a round is over, the page is given no gaze to draw. Until the reveal has ended, it's given no place to explain, and the round isn't among those that the score counts. The views can still read the puzzle, so that they draw nothing else from it is only tested.
+- **The reveal never goes past the limit on bounces.** That it gets that far is only tested, unless it's skipped.
+- **Only a whole shift against the clock has a score that can set a record.** Adding it up and saving it are only tested.
 
 **These are proved** of the explanations:
 
@@ -69,8 +81,8 @@ A layout is rejected if a tiny shift would change an answer, and also if that's 
 - **The rest of the geometry under those proofs:** what's in the wedge, whether a path touches a shelf or a mirror, and that a mirror misses no bounce that it should make. The claims use the same functions as the code for these, and the same constants for the 18 cm and the 90 cm. So sight lines are compared, in random shops, with a plain model that fires rays, and with the beams that are drawn.
 - That the designer always finds a layout and doesn't panic on the way, that it needs every bounce that's allowed, and that shifts 0 to 9 deal what they always have. It chooses safe shoppers by the first four reasons alone.
 - The order of reasons 2 to 5, and which line is chosen for the fifth. Every reason is also checked against the real shop from its drawn line alone, in random shops.
-- The time between frames, pauses, the pace of the reveal, the shift's totals, the best score, and that each button, key and frame is passed on to the round as it should be.
-- The wording and all that's drawn. Before the reveal, exposed and safe shoppers are drawn alike, and the rest of the page is the same for right and wrong blindfolds. One test plays whole shifts from the picture alone: it reads the furniture, the wedge and the stated limit off the page, fires its own rays, and has to be flawless.
+- The time between frames, pauses, the pace of the reveal, the shift's totals, the best score, and that each button, key, finger and frame is passed on to the session as it should be. A double press takes one step, on every screen.
+- The wording and all that's drawn. Furniture looks solid just where it stops the gaze, to within 3 cm. Before the reveal, exposed and safe shoppers are drawn alike, and the rest of the page is the same for right and wrong blindfolds. One test plays whole shifts from the picture alone: it reads the furniture, the wedge and the stated limit off the page, fires its own rays, and has to be flawless.
 
 The tests run the code for the sounds, but nobody has listened to them.
 
