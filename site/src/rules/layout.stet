@@ -18,9 +18,10 @@ const places_to_try = 220
 // the 2^32 shifts needs this many is under one in 10^14.
 const most_attempts = 2000
 
-// The same seed always gives the same puzzle.
+// The same seed always gives the same puzzle, however slow the device is.
 pub fn design(fitting: Fitting, seed: u32) -> Puzzle {
   claim terminates
+  claim never uses Clock
   claim suits(result, fitting)
 
   search(fitting, seed, most_attempts) else panic("no layout suits shift {seed}, {fitting.name}")

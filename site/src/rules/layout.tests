@@ -79,9 +79,9 @@ fn describe(puzzle: Puzzle) -> Text {
   text
 }
 
-fn checksum_of_shifts(count: u32) -> u32 {
+fn checksum_of_shifts(first: u32, last: u32) -> u32 {
   var checksum: u32 = 0
-  for seed in 0..count {
+  for seed in first..=last {
     for fitting in Fitting.all {
       checksum = crc.crc32(checksum, describe(design(fitting, seed)))
     }
@@ -92,5 +92,7 @@ fn checksum_of_shifts(count: u32) -> u32 {
 
 // The designer chooses safe shoppers by their near misses, so a change to those can change a deal.
 test "links that have been sent still deal the same shops, shoppers and answers" {
-  expect checksum_of_shifts(10) == 2778482701
+  set_time_limit(120s)
+  expect checksum_of_shifts(0, 99) == 3624509304
+  expect checksum_of_shifts(20270108, 20270108) == 3797837153
 }
