@@ -1,0 +1,26 @@
+#!/usr/bin/env python3
+"""Checks that the slowest deals that we know of wouldn't freeze the page.
+
+It counts work and not time, so that a slow machine gives the same verdict.
+"""
+import json
+import subprocess
+import sys
+
+# This much takes Chromium about half a second.
+MOST_WORK = 600_000_000
+
+# The shift, the pair and its number of shoppers.
+DEALS = [(19811, 7, 8), (9058, 8, 9)]
+
+lines = [f"design(Fitting.all[{pair - 1}], {shift}).shoppers.size" for shift, pair, _ in DEALS]
+command = ["stet", "eval", "site/src/rules/layout.stet", "--cost", "--json", "--for", "5m", *lines]
+report = json.loads(subprocess.run(command, stdout=subprocess.PIPE, check=True).stdout)
+
+is_ok = True
+for (shift, pair, shoppers), line in zip(DEALS, report["lines"], strict=True):
+    [case] = line["cases"]
+    print(f"shift {shift}, pair {pair}: {case['results']} shoppers, {case['work']:,} units of work")
+    is_ok &= case["results"] == [str(shoppers)] and case["work"] <= MOST_WORK
+
+sys.exit(0 if is_ok else f"A deal has the wrong crowd, or takes over {MOST_WORK:,} units of work.")
