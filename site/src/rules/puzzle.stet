@@ -59,6 +59,9 @@ pub fn Puzzle.checked(take sight: Sight, spots: [Spot], spare_blindfolds: u8) ->
     every spot in spots { is_steady(sight, spot) }
   }
 
+  // No shopper holds up the page for long, wherever they stand.
+  claim Region.halves.calls.size <= 10_000 * spots.size
+
   claim if result is some(puzzle) {
     identical(puzzle.sight, sight)
       and puzzle.shoppers.map(shopper => shopper.spot) == spots
@@ -84,6 +87,7 @@ const most_cuts = 40
 // safe head has to be out of reach of every route, and an exposed one wholly in reach of one.
 fn is_surely_steady(sight: Sight, spot: Spot) -> Bool {
   claim if result { is_steady(sight, spot) }
+  claim Region.halves.calls.size <= 10_000
 
   middle = spot.point()
   across = Span { low: -tiny_shift, high: tiny_shift }
@@ -93,8 +97,9 @@ fn is_surely_steady(sight: Sight, spot: Spot) -> Bool {
     if is_tiny(shift) { shifts.has(shift) }
   }
 
-  var regions_left = most_regions
+  var regions_left: Size = most_regions
   for at, route in sight.routes {
+    invariant regions_left == most_regions - 2 * Region.halves.calls.size
     invariant is_exposed
       or every tried in sight.routes[..at] { holds_for(sight.shop, tried, middle, shifts, false) }
 
@@ -122,14 +127,16 @@ fn settles(
   shifts: Region,
   answer: Bool,
   cuts: Size,
-  edit regions_left: Int,
+  edit regions_left: Size,
 ) -> Bool {
   claim if result { holds_for(shop, route, middle, shifts, answer) }
+  claim Region.halves.calls.size <= old regions_left / 2
+  claim regions_left == old regions_left - 2 * Region.halves.calls.size
 
   if shifts.dot(shifts).exceeds(Span.just(tiny_shift * tiny_shift)) == true { return true }
   places = Region.just(middle).plus(shifts)
   if reaches_all(shop, route, places, none) is some(found) { return found == answer }
-  if cuts == 0 or regions_left <= 0 { return false }
+  if cuts == 0 or regions_left < 2 { return false }
   regions_left -= 2
   (first, second) = shifts.halves()
   settles(shop, route, middle, first, answer, cuts - 1, edit regions_left)
