@@ -79,8 +79,9 @@ pub fn Puzzle.checked(take sight: Sight, spots: [Spot], spare_blindfolds: u8) ->
 }
 
 // Where one thing's shadow only just overlaps another's, it takes many small regions to show that
-// no light gets between them. These limits keep that from holding up the page.
-const most_regions = 500_000
+// no light gets between them. These limits keep that from holding up the page. A change to either
+// changes what some links deal.
+const most_regions = 20_000
 const most_cuts = 40
 
 // Trying points, however many, would miss a thin beam or shadow that passes between two of them. A

@@ -57,6 +57,12 @@ test "a shopper is accepted where two shadows overlap, even by a tenth of a mill
   expect is_accepted(two_shelves(300.21, 300.2), 600, 308)
 }
 
+// The two shadows just meet when the lower shelf starts at 300.22553.
+test "a shopper is rejected if the check gives up, whether or not a beam gets through" {
+  lower_start = each(300.2255, 300.2256)
+  expect not is_accepted(two_shelves(300.2, lower_start), 600, 308)
+}
+
 test "an empty shop needs no blindfolds" {
   expect Puzzle.checked(Sight(periscope(), 2), [], 0)?.blindfolds == 0
 }
