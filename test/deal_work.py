@@ -11,7 +11,7 @@ import sys
 MOST_WORK = 600_000_000
 
 # The shift, the pair and its number of shoppers.
-DEALS = [(19811, 7, 8), (9058, 8, 9)]
+DEALS = [(19811, 7, 8), (9058, 8, 9), (28869, 8, 9), (59353, 8, 9), (60453, 8, 9)]
 
 lines = [f"design(Fitting.all[{pair - 1}], {shift}).shoppers.size" for shift, pair, _ in DEALS]
 command = ["stet", "eval", "site/src/rules/layout.stet", "--cost", "--json", "--for", "5m", *lines]
