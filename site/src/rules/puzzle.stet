@@ -136,7 +136,8 @@ fn settles(
 
   if shifts.dot(shifts).exceeds(Span.just(tiny_shift * tiny_shift)) == true { return true }
   places = Region.just(middle).plus(shifts)
-  if reaches_all(shop, route, places, none) is some(found) { return found == answer }
+  found = reaches_all(shop, route, places, none, needs_yes: answer)
+  if found is not none { return found == answer }
   if cuts == 0 or regions_left < 2 { return false }
   regions_left -= 2
   (first, second) = shifts.halves()

@@ -189,6 +189,8 @@ pub fn Region.just(place: Point) -> Region {
   Region { x: Span.just(place.x), y: Span.just(place.y) }
 }
 
+pub fn Region.corner(self) -> Point { Point { x: @x.low, y: @y.low } }
+
 pub fn Region.plus(self, other: Region) -> Region {
   claim every a: Point, b: Point {
     if @has(a) and other.has(b) { result.has(a + b) }

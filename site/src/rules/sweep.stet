@@ -83,12 +83,15 @@ fn Bundle.misses_shelf(self, shelf: Shelf) -> Bool? {
   both(both(@misses(a), @misses(b)), both(@misses(c), @misses(d)))
 }
 
-fn Bundle.is_clear(self, shop: Shop, leaves: Int?, meets: Int?) -> Bool? {
+fn Bundle.is_clear(self, shop: Shop, leaves: Int?, meets: Int?, needs_yes: Bool) -> Bool? {
   claim every path: Segment {
     if @has(path) { fits(result, is_clear(shop, Leg { path, leaves, meets })) }
   }
 
-  var answer: Bool? = true
+  // Once the answer can't be yes, all that matters is something that stops every path. That has to
+  // stop this one, which is far quicker to try.
+  sample = segment(@from.corner(), @to.corner())
+  var answer: Bool? = if needs_yes { true } else { none }
   for at, shelf in shop.shelves {
     invariant if answer == true {
       every path: Segment {
@@ -98,6 +101,7 @@ fn Bundle.is_clear(self, shop: Shop, leaves: Int?, meets: Int?) -> Bool? {
       }
     }
 
+    if answer is none and not shelf.blocks(sample) { continue }
     answer = both(answer, @misses_shelf(shelf))
     if answer == false { return false }
   }
@@ -114,6 +118,7 @@ fn Bundle.is_clear(self, shop: Shop, leaves: Int?, meets: Int?) -> Bool? {
       }
     }
 
+    if answer is none and not sample.touches(mirror.glass) { continue }
     if leaves != at and meets != at { answer = both(answer, @misses(mirror.glass)) }
     if answer == false { return false }
   }
@@ -149,7 +154,14 @@ fn shows_to_all(mirror: Mirror, image: Point, viewers: Region) -> (Bool?, Region
   (both(is_in_front, fraction.is_fraction()), bounces)
 }
 
-pub fn reaches_all(shop: Shop, route: [Int], targets: Region, meets: Int?) -> Bool? {
+// Without `needs_yes` this is quicker, and gives none in place of true.
+pub fn reaches_all(
+  shop: Shop,
+  route: [Int],
+  targets: Region,
+  meets: Int?,
+  needs_yes: Bool = true,
+) -> Bool? {
   claim if result is some(answer) {
     every target: Point {
       if targets.has(target) { reaches(shop, route, target, meets) == answer }
@@ -160,13 +172,14 @@ pub fn reaches_all(shop: Shop, route: [Int], targets: Region, meets: Int?) -> Bo
     is_faced = faces_all(shop.basilisk, targets)
     if is_faced == false { return false }
     direct = Bundle { from: Region.just(shop.basilisk.eye), to: targets }
-    return both(is_faced, direct.is_clear(shop, none, meets))
+    return both(is_faced, direct.is_clear(shop, none, meets, needs_yes))
   }
 
   image = find_image(shop, route) else return false
   (is_shown, bounces) = shows_to_all(shop.mirrors[last], image, targets)
   if is_shown == false { return false }
-  is_open = both(is_shown, Bundle { from: bounces, to: targets }.is_clear(shop, last, meets))
+  leg = Bundle { from: bounces, to: targets }
+  is_open = both(is_shown, leg.is_clear(shop, last, meets, needs_yes))
   if is_open == false { return false }
-  both(is_open, reaches_all(shop, route[..route.size - 1], bounces, last))
+  both(is_open, reaches_all(shop, route[..route.size - 1], bounces, last, needs_yes))
 }

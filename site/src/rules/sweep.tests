@@ -1,4 +1,7 @@
-import ./samples { periscope }
+import random
+import ./fittings { Fitting }
+import ./floor_plan { anywhere }
+import ./samples { periscope, random_shop }
 
 fn square_at(x: F64, y: F64) -> Region {
   Region { x: Span { low: x - 2.0, high: x + 2.0 }, y: Span { low: y - 2.0, high: y + 2.0 } }
@@ -15,4 +18,23 @@ test "a small region gets an answer, unless it's across the edge of a beam" {
 
   // The wedge's edge passes through here.
   expect reaches_all(periscope(), [], square_at(370.0, 200.0), none) is none
+}
+
+// This leaves no furniture out.
+fn plainly_clear(bundle: Bundle, shop: Shop) -> Bool? {
+  answers = shop.shelves.map(shelf => bundle.misses_shelf(shelf))
+    + shop.mirrors.map(mirror => bundle.misses(mirror.glass))
+  if answers.has(false) { false } else if answers.has(none) { none } else { true }
+}
+
+test "no answer is lost by skipping what one path misses" (fitting: Fitting, seed: u32) {
+  shop = random_shop(fitting, seed)
+  var rng = random.stream(seed, 1)
+  for _ in 0..100 {
+    (from, to) = (anywhere(0.0, edit rng), anywhere(0.0, edit rng))
+    bundle = Bundle { from: square_at(from.x, from.y), to: square_at(to.x, to.y) }
+    answer = plainly_clear(bundle, shop)
+    expect bundle.is_clear(shop, none, none, true) == answer
+    expect bundle.is_clear(shop, none, none, false) == if answer == true { none } else { answer }
+  }
 }
