@@ -5,7 +5,7 @@ import ./fittings { Fitting }
 import ./floor_plan { anywhere, basilisk_room, furnish }
 import ./geometry { Point }
 import ./light { Beam, beams }
-import ./near_miss { Cause, WhatIf }
+import ./near_miss { Decoy, WhatIf }
 import ./puzzle { Puzzle, Shopper, Spot, tiny_shift }
 import ./shop { Shop, shelf_thickness }
 import ./sight { Sight }
@@ -42,7 +42,7 @@ fn search(fitting: Fitting, seed: u32, attempts: Int) -> Puzzle? {
   none
 }
 
-type Role = exposed(bounces: Int) | safe(Cause?)
+type Role = exposed(bounces: Int) | safe(Decoy?)
 data Candidate { shopper: Shopper, role: Role }
 
 fn attempt(fitting: Fitting, edit rng: Rng) -> Puzzle? {
@@ -76,7 +76,7 @@ fn wanted_roles(fitting: Fitting, exposed: Int, edit rng: Rng) -> List<Role> {
     roles.push(:exposed(rng.between(fewest, fitting.limit)))
   }
 
-  while roles.size < fitting.shoppers { roles.push(:safe(rng.choice(Cause.all))) }
+  while roles.size < fitting.shoppers { roles.push(:safe(rng.choice(Decoy.all))) }
 
   roles
 }
@@ -130,11 +130,9 @@ fn random_spot(edit rng: Rng) -> Spot {
 }
 
 fn role_of(shopper: Shopper, what_if: WhatIf) -> Role {
-  proved require shopper.is_exposed() == what_if.real.exposes(shopper.spot.point())
-
   match shopper.line {
     some(line) => :exposed(line.bounces())
-    none => :safe(what_if.simple_miss(shopper.spot.point())?.cause)
+    none => :safe(what_if.decoy(shopper.spot.point()))
   }
 }
 

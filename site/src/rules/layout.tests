@@ -90,9 +90,13 @@ fn checksum_of_shifts(first: u32, last: u32) -> u32 {
   checksum
 }
 
-// The designer chooses safe shoppers by their near misses, so a change to those can change a deal.
 test "links that have been sent still deal the same shops, shoppers and answers" {
   set_time_limit(120s)
   expect checksum_of_shifts(0, 99) == 3624509304
   expect checksum_of_shifts(20270108, 20270108) == 3797837153
+}
+
+// Its seventh pair would change if the designer passed over a line that bounces outside the shop.
+test "a near miss that's no good as a reason still counts for the designer" {
+  expect checksum_of_shifts(6240, 6240) == 3522721880
 }

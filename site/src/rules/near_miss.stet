@@ -13,6 +13,10 @@ pub data NearMiss { cause: Cause, line: SightLine, stop: Point, missing_glass: S
 // A safe place may have no near miss, as when it would take two changes to expose it.
 pub type Verdict = exposed(SightLine) | safe(NearMiss?)
 
+// What might make a safe place look exposed. The designer chooses its safe shoppers by these, and
+// not by their reasons, so that a better explanation doesn't change what a link deals.
+pub type Decoy = past_the_limit | behind_shelf | behind_mirror | past_the_glass
+
 // A bounce that falls this far past the end of a mirror still counts as near.
 const near_the_glass = 90.0
 
@@ -170,8 +174,19 @@ pub fn WhatIf.verdict(self, spot: Point) -> Verdict {
   :safe(@stopped_by_one_mirror(spot))
 }
 
-// The designer chooses its safe shoppers by these, so a change here changes what a shift deals.
-pub fn WhatIf.simple_miss(self, spot: Point) -> NearMiss? {
+// A change to this or to what it calls can change what links deal.
+pub fn WhatIf.decoy(self, spot: Point) -> Decoy? {
+  if @no_shelves.line_to(spot) is not none { return :behind_shelf }
+  if is_behind_mirror(@real.shop, spot) { return :behind_mirror }
+  if @extra_bounce.line_to(spot) is not none { return :past_the_limit }
+  for index in 0..@wider_mirrors.size {
+    if @past_the_end_of(index, spot) is not none { return :past_the_glass }
+  }
+
+  none
+}
+
+fn WhatIf.simple_miss(self, spot: Point) -> NearMiss? {
   proved require not @real.exposes(spot)
   claim if result is some(miss) { @is_true_reason(miss, spot) }
   claim (result?.cause == :shelf_in_the_way) == @no_shelves.exposes(spot)
@@ -208,18 +223,22 @@ fn WhatIf.behind_shelf(self, spot: Point) -> NearMiss? {
 
 fn shelf_sides(shop: Shop) -> List<Segment> { shop.shelves.flat_map(shelf => shelf.sides()) }
 
+fn glasses(shop: Shop) -> List<Segment> { shop.mirrors.map(mirror => mirror.glass) }
+
+fn is_behind_mirror(shop: Shop, spot: Point) -> Bool {
+  shop.basilisk.faces(spot) and touches_any(segment(shop.basilisk.eye, spot), glasses(shop))
+}
+
 fn WhatIf.behind_mirror(self, spot: Point) -> NearMiss? {
   claim if result is some(miss) {
     miss.cause == :mirror_in_the_way and @is_true_reason(miss, spot)
   }
 
   shop = @real.shop
-  if not shop.basilisk.faces(spot) { return none }
+  if not is_behind_mirror(shop, spot) { return none }
   path = segment(shop.basilisk.eye, spot)
-  glasses = shop.mirrors.map(mirror => mirror.glass)
-  if not touches_any(path, glasses) { return none }
   line = SightLine { legs: [Leg { path, leaves: none, meets: none }] }
-  NearMiss { cause: :mirror_in_the_way, stop: stop_at(glasses, line), line }
+  NearMiss { cause: :mirror_in_the_way, stop: stop_at(glasses(shop), line), line }
 }
 
 fn WhatIf.past_the_glass(self, spot: Point) -> NearMiss? {
@@ -227,18 +246,26 @@ fn WhatIf.past_the_glass(self, spot: Point) -> NearMiss? {
     miss.cause == :misses_the_glass and @is_true_reason(miss, spot)
   }
 
-  for index, wider in @wider_mirrors {
-    line = wider.line_to(spot) else continue
-    glass = @real.shop.mirrors[index].glass
-    wide =
-      line.legs.first_where(leg => leg.meets == index and glass.distance_to(leg.path.to) > 0.01)
-    stop = (wide else continue).path.to
-    if not is_on_floor(stop, 0.0) { continue }
-    missing_glass = segment(glass.nearest_to(stop), stop)
-    return NearMiss { cause: :misses_the_glass, line, stop, missing_glass }
+  for index in 0..@wider_mirrors.size {
+    if @past_the_end_of(index, spot) is some(miss) { return miss }
   }
 
   none
+}
+
+fn WhatIf.past_the_end_of(self, index: Int, spot: Point) -> NearMiss? {
+  require 0 <= index < @wider_mirrors.size
+  claim if result is some(miss) {
+    miss.cause == :misses_the_glass and @is_true_reason(miss, spot)
+  }
+
+  line = try @wider_mirrors[index].line_to(spot)
+  glass = @real.shop.mirrors[index].glass
+  wide = line.legs.first_where(leg => leg.meets == index and glass.distance_to(leg.path.to) > 0.01)
+  stop = (try wide).path.to
+  if not is_on_floor(stop, 0.0) { return none }
+  missing_glass = segment(glass.nearest_to(stop), stop)
+  NearMiss { cause: :misses_the_glass, line, stop, missing_glass }
 }
 
 // These shops are made on demand, since the designer makes many WhatIfs and never needs them.
