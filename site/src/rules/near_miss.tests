@@ -100,6 +100,11 @@ test "a bounce too many comes before a reflection that a mirror stops" {
   expect dealt_miss(15, 3, 2) is some((:one_bounce_too_many, _, "(539, 439)"))
 }
 
+test "a direct line that meets a shelf and then a mirror is stopped by the shelf" {
+  expect dealt_miss(8, 4, 1) is some((_, _, "(518, 244)"))
+  expect dealt_miss(21, 6, 4) is some((_, _, "(467, 319)"))
+}
+
 fn is_on(edge: Segment, place: Point) -> Bool { edge.distance_to(place) < 0.001 }
 
 fn degrees_apart(a: F64, b: F64) -> F64 { ((a - b + 180.0).floor_mod(360.0) - 180.0).abs() }
