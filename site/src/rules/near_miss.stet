@@ -134,6 +134,13 @@ spec fn stops_on(line: SightLine, edges: [Segment], stop: Point) -> Bool {
   }
 }
 
+spec fn meets_none_sooner(path: Segment, edges: [Segment], stop: Point) -> Bool {
+  every edge in edges {
+    not (path.touches(edge)
+      and path.from.distance_to(contact(path, edge)) < path.from.distance_to(stop))
+  }
+}
+
 spec fn bounces_off_the_end(line: SightLine, shop: Shop, index: Int, stop: Point) -> Bool {
   (any leg in line.legs { leg.meets == index and identical(leg.path.to, stop) })
     and shop.mirrors[index].glass.distance_to(stop) > 0.0
@@ -152,6 +159,12 @@ pub fn WhatIf.verdict(self, spot: Point) -> Verdict {
   }
 
   claim if result is :safe(some(miss)) { @is_true_reason(miss, spot) }
+
+  // A direct line gets past no furniture on its way to the cross, whatever is blamed.
+  claim if result is :safe(some(miss)) and miss.line.legs is [leg] {
+    meets_none_sooner(leg.path, shelf_sides(@real.shop), miss.stop)
+      and meets_none_sooner(leg.path, glasses(@real.shop), miss.stop)
+  }
 
   // Shelves are blamed whenever they alone keep a place safe.
   claim if result is :safe(reason) {

@@ -143,6 +143,10 @@ fn check_reason(sight: Sight, place: Point, miss: NearMiss) {
     })
   }
 
+  if bounces == 0 {
+    expect is_first_touch(paths, shelf_sides(shop) + glasses(shop), miss.stop)
+  }
+
   match miss.cause {
     :shelf_in_the_way =>
       expect is_first_touch(paths, shop.shelves.flat_map(shelf => shelf.sides()), miss.stop)
