@@ -1,5 +1,5 @@
 import test_tabs { BrowserTab, css, open_blank_tab, wait }
-import ./player { blindfold, first_round, point_at_floor, sample_link, step, text_of }
+import ./player { blindfold, first_round, point_at_floor, sample_link, shopper, step, text_of }
 
 with test_tabs
 
@@ -57,6 +57,27 @@ test "tapping a shopper explains them alone, and tapping again brings back the r
   expect tab.count(css(".leg")) == 0 and tab.count(css(".missed")) == 1
   tab.click("1, Ada")
   expect tab.count(css(".leg")) == 3 and tab.count(css(".missed, .probe")) == 0
+}
+
+// Shift 8's fourth pair has a shelf and then a mirror between the basilisk and shopper 1.
+test "a shelf that comes before a mirror gets the cross, for a shopper or a spot on the floor" {
+  set_time_limit(120s)
+  tab = first_round("/?shift=8")
+  for _ in 0..3 {
+    for label in ["Glasses off!", "Skip ahead", "Next pair"] { step(tab, label) }
+  }
+
+  for label in ["I’m ready", "Glasses off!", "Skip ahead"] { step(tab, label) }
+  tab.click(shopper(1))
+  expect text_of(tab, ".explanation") == "Juno is safe. A shelf and a mirror are both in the way."
+  expect tab.attribute(css(".missed"), "points") == "689.3,205.7 160.0,323.0"
+  expect tab.attribute(css(".stop"), "transform") == "translate(518.4,243.6) rotate(0.00)"
+
+  point_at_floor(tab, 230.0, 308.0)
+  tab.pointer_down()
+  expect text_of(tab, ".explanation")
+    == "Someone standing here is safe. A shelf and a mirror are both in the way."
+  expect tab.attribute(css(".stop"), "transform") == "translate(519.2,243.6) rotate(0.00)"
 }
 
 test "the next pair doesn't open with an explanation" {

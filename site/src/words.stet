@@ -36,6 +36,7 @@ table reason(cause: Cause) -> Str {
   :one_bounce_too_many => "The gaze would need one more bounce."
   :shelf_in_the_way    => "A shelf is in the way."
   :mirror_in_the_way   => "A mirror is in the way."
+  :shelf_and_mirror    => "A shelf and a mirror are both in the way."
   :misses_the_glass    => "From this angle, the reflection falls off the end of the mirror."
 }
 

@@ -4,7 +4,12 @@ import ./put_back { lacks_mirror, still_exposes }
 import ./shop { Shop, is_on_floor }
 import ./sight { Leg, Sight, SightLine, is_unobstructed, reaches }
 
-pub type Cause = one_bounce_too_many | shelf_in_the_way | mirror_in_the_way | misses_the_glass
+pub type Cause =
+  | one_bounce_too_many
+  | shelf_in_the_way
+  | mirror_in_the_way
+  | shelf_and_mirror
+  | misses_the_glass
 
 // The line that the gaze would have had to take, and the point on it where that goes wrong. The
 // legs number the mirrors as the changed shop does.
@@ -100,11 +105,17 @@ spec fn WhatIf.is_true_reason(self, miss: NearMiss, spot: Point) -> Bool {
     :shelf_in_the_way => is_within_limit(without_shelves(shop), limit, line, spot)
       and stops_on(line, shelf_sides(shop), miss.stop)
     :mirror_in_the_way => (is_direct(shop, line, spot)
-        and stops_on(line, shop.mirrors.map(mirror => mirror.glass), miss.stop))
+        and stops_on(line, glasses(shop), miss.stop)
+        and meets_none_sooner(line.legs[0].path, shelf_sides(shop), miss.stop))
       or any index, mirror in shop.mirrors {
         is_within_limit(without_mirror(shop, index), limit, line, spot)
+          and line.bounces() > 0
           and stops_on(line, [mirror.glass], miss.stop)
       }
+    :shelf_and_mirror => is_direct(shop, line, spot)
+      and touches_any(line.legs[0].path, glasses(shop))
+      and stops_on(line, shelf_sides(shop), miss.stop)
+      and meets_none_sooner(line.legs[0].path, glasses(shop), miss.stop)
     :one_bounce_too_many => is_unobstructed(shop, line, spot, none)
       and line.bounces() == limit + 1
       and identical(miss.stop, line.legs[line.bounces()].path.from)
@@ -121,13 +132,14 @@ spec fn is_direct(shop: Shop, line: SightLine, spot: Point) -> Bool {
     and identical(line.legs[0].path, segment(shop.basilisk.eye, spot))
 }
 
-// The stop is where one of the edges meets the first leg that touches any of them.
+// The stop is where the nearest of the edges meets the first leg that touches any of them.
 spec fn stops_on(line: SightLine, edges: [Segment], stop: Point) -> Bool {
   opaque
   any i, leg in line.legs {
     (any edge in edges {
       leg.path.touches(edge) and identical(stop, contact(leg.path, edge))
     })
+      and meets_none_sooner(leg.path, edges, stop)
       and every earlier in line.legs[..i] {
         every edge in edges { not earlier.path.touches(edge) }
       }
@@ -172,10 +184,10 @@ pub fn WhatIf.verdict(self, spot: Point) -> Verdict {
       == would_expose(without_shelves(@real.shop), @real.limit, spot)
   }
 
-  // Nor is a place that one more bounce would reach.
+  // A place that one more bounce would reach is never left with no reason.
   claim if result is :safe(none) { not @extra_bounce.exposes(spot) }
 
-  // A place that one mirror alone keeps safe is never left with no reason.
+  // Nor is a place that one mirror alone keeps safe.
   claim if result is :safe(none) {
     every index in 0..@real.shop.mirrors.size {
       not would_expose(without_mirror(@real.shop, index), @real.limit, spot)
@@ -203,7 +215,9 @@ fn WhatIf.simple_miss(self, spot: Point) -> NearMiss? {
   proved require not @real.exposes(spot)
   claim if result is some(miss) { @is_true_reason(miss, spot) }
   claim (result?.cause == :shelf_in_the_way) == @no_shelves.exposes(spot)
-  claim if result is none { not @extra_bounce.exposes(spot) }
+  claim if result is none {
+    not @extra_bounce.exposes(spot) and not is_behind_mirror(@real.shop, spot)
+  }
 
   if @behind_shelf(spot) is some(miss) { return miss }
   if @behind_mirror(spot) is some(miss) { return miss }
@@ -243,15 +257,24 @@ fn is_behind_mirror(shop: Shop, spot: Point) -> Bool {
 }
 
 fn WhatIf.behind_mirror(self, spot: Point) -> NearMiss? {
+  claim (result is not none) == is_behind_mirror(@real.shop, spot)
   claim if result is some(miss) {
-    miss.cause == :mirror_in_the_way and @is_true_reason(miss, spot)
+    miss.cause is :mirror_in_the_way | :shelf_and_mirror and @is_true_reason(miss, spot)
   }
 
   shop = @real.shop
   if not is_behind_mirror(shop, spot) { return none }
   path = segment(shop.basilisk.eye, spot)
   line = SightLine { legs: [Leg { path, leaves: none, meets: none }] }
-  NearMiss { cause: :mirror_in_the_way, stop: stop_at(glasses(shop), line), line }
+  on_mirror = stop_at(glasses(shop), line)
+  if touches_any(path, shelf_sides(shop)) {
+    on_shelf = stop_at(shelf_sides(shop), line)
+    if path.from.distance_to(on_shelf) < path.from.distance_to(on_mirror) {
+      return NearMiss { cause: :shelf_and_mirror, line, stop: on_shelf }
+    }
+  }
+
+  NearMiss { cause: :mirror_in_the_way, line, stop: on_mirror }
 }
 
 fn WhatIf.past_the_glass(self, spot: Point) -> NearMiss? {
@@ -283,7 +306,7 @@ fn WhatIf.past_the_end_of(self, index: Int, spot: Point) -> NearMiss? {
 
 // These shops are made on demand, since the designer makes many WhatIfs and never needs them.
 fn WhatIf.stopped_by_one_mirror(self, spot: Point) -> NearMiss? {
-  proved require not @real.exposes(spot)
+  proved require not @real.exposes(spot) and not is_behind_mirror(@real.shop, spot)
   claim if result is none {
     every index in 0..@real.shop.mirrors.size {
       not would_expose(without_mirror(@real.shop, index), @real.limit, spot)

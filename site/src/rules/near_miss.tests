@@ -101,8 +101,12 @@ test "a bounce too many comes before a reflection that a mirror stops" {
 }
 
 test "a direct line that meets a shelf and then a mirror is stopped by the shelf" {
-  expect dealt_miss(8, 4, 1) is some((_, _, "(518, 244)"))
-  expect dealt_miss(21, 6, 4) is some((_, _, "(467, 319)"))
+  expect dealt_miss(8, 4, 1) == (:shelf_and_mirror, "(689, 206) (160, 323)", "(518, 244)")
+  expect dealt_miss(21, 6, 4) == (:shelf_and_mirror, "(590, 466) (304, 123)", "(467, 319)")
+}
+
+test "a direct line that meets a mirror and then a shelf is stopped by the mirror" {
+  expect dealt_miss(3, 3, 1) == (:mirror_in_the_way, "(666, 126) (100, 217)", "(472, 157)")
 }
 
 fn is_on(edge: Segment, place: Point) -> Bool { edge.distance_to(place) < 0.001 }
@@ -152,6 +156,10 @@ fn check_reason(sight: Sight, place: Point, miss: NearMiss) {
       expect is_first_touch(paths, shop.shelves.flat_map(shelf => shelf.sides()), miss.stop)
     :mirror_in_the_way =>
       expect shop.mirrors.any(mirror => is_first_touch(paths, [mirror.glass], miss.stop))
+    :shelf_and_mirror => {
+      expect bounces == 0 and is_first_touch(paths, shelf_sides(shop), miss.stop)
+      expect shop.mirrors.any(mirror => paths[0].touches(mirror.glass))
+    }
     :one_bounce_too_many => expect bounces == sight.limit + 1 and miss.stop == paths[bounces].from
     :misses_the_glass => {
       expect paths[1..].any(path => path.from == miss.stop) and miss.missing_glass?.to == miss.stop
