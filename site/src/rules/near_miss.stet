@@ -2,7 +2,7 @@
 import ./geometry { Point, Segment, segment }
 import ./put_back { lacks_mirror, still_exposes }
 import ./shop { Shop, is_on_floor }
-import ./sight { Leg, Sight, SightLine, is_unobstructed, reaches }
+import ./sight { Leg, Sight, SightLine, is_clear, is_unobstructed, reaches }
 
 pub type Cause =
   | one_bounce_too_many
@@ -101,21 +101,17 @@ spec fn is_within_limit(shop: Shop, limit: u8, line: SightLine, spot: Point) -> 
 spec fn WhatIf.is_true_reason(self, miss: NearMiss, spot: Point) -> Bool {
   opaque
   (shop, limit, line) = (@real.shop, @real.limit, miss.line)
-  match miss.cause {
+  stops_at_once(shop, miss) and match miss.cause {
     :shelf_in_the_way => is_within_limit(without_shelves(shop), limit, line, spot)
       and stops_on(line, shelf_sides(shop), miss.stop)
-    :mirror_in_the_way => (is_direct(shop, line, spot)
-        and stops_on(line, glasses(shop), miss.stop)
-        and meets_none_sooner(line.legs[0].path, shelf_sides(shop), miss.stop))
+    :mirror_in_the_way => (is_direct(shop, line, spot) and stops_on(line, glasses(shop), miss.stop))
       or any index, mirror in shop.mirrors {
         is_within_limit(without_mirror(shop, index), limit, line, spot)
-          and line.bounces() > 0
           and stops_on(line, [mirror.glass], miss.stop)
       }
     :shelf_and_mirror => is_direct(shop, line, spot)
       and touches_any(line.legs[0].path, glasses(shop))
       and stops_on(line, shelf_sides(shop), miss.stop)
-      and meets_none_sooner(line.legs[0].path, glasses(shop), miss.stop)
     :one_bounce_too_many => is_unobstructed(shop, line, spot, none)
       and line.bounces() == limit + 1
       and identical(miss.stop, line.legs[line.bounces()].path.from)
@@ -139,10 +135,17 @@ spec fn stops_on(line: SightLine, edges: [Segment], stop: Point) -> Bool {
     (any edge in edges {
       leg.path.touches(edge) and identical(stop, contact(leg.path, edge))
     })
-      and meets_none_sooner(leg.path, edges, stop)
+      and is_nearest(leg.path, edges, stop)
       and every earlier in line.legs[..i] {
         every edge in edges { not earlier.path.touches(edge) }
       }
+  }
+}
+
+spec fn is_nearest(path: Segment, edges: [Segment], stop: Point) -> Bool {
+  every edge in edges {
+    distance = path.from.distance_to(contact(path, edge))
+    if path.touches(edge) and not distance.is_nan() { path.from.distance_to(stop) <= distance }
   }
 }
 
@@ -150,6 +153,15 @@ spec fn meets_none_sooner(path: Segment, edges: [Segment], stop: Point) -> Bool 
   every edge in edges {
     not (path.touches(edge)
       and path.from.distance_to(contact(path, edge)) < path.from.distance_to(stop))
+  }
+}
+
+// If the line is a direct one, it meets no furniture before its cross.
+spec fn stops_at_once(shop: Shop, miss: NearMiss) -> Bool {
+  opaque
+  if miss.line.legs is [leg] {
+    meets_none_sooner(leg.path, shelf_sides(shop), miss.stop)
+      and meets_none_sooner(leg.path, glasses(shop), miss.stop)
   }
 }
 
@@ -173,10 +185,7 @@ pub fn WhatIf.verdict(self, spot: Point) -> Verdict {
   claim if result is :safe(some(miss)) { @is_true_reason(miss, spot) }
 
   // A direct line gets past no furniture on its way to the cross, whatever is blamed.
-  claim if result is :safe(some(miss)) and miss.line.legs is [leg] {
-    meets_none_sooner(leg.path, shelf_sides(@real.shop), miss.stop)
-      and meets_none_sooner(leg.path, glasses(@real.shop), miss.stop)
-  }
+  claim if result is :safe(some(miss)) { stops_at_once(@real.shop, miss) }
 
   // Shelves are blamed whenever they alone keep a place safe.
   claim if result is :safe(reason) {
@@ -245,7 +254,23 @@ fn WhatIf.behind_shelf(self, spot: Point) -> NearMiss? {
 
   line = try @no_shelves.line_to(spot)
   proof still_exposes(@real, @no_shelves.shop, @real.shop.mirrors.size, line, spot)
-  NearMiss { cause: :shelf_in_the_way, stop: stop_at(shelf_sides(@real.shop), line), line }
+  stop = stop_at(shelf_sides(@real.shop), line)
+  proof if line.legs.size == 1 { stops_on_first_shelf(@real.shop, line, stop) }
+  NearMiss { cause: :shelf_in_the_way, stop, line }
+}
+
+proof fn stops_on_first_shelf(shop: Shop, line: SightLine, stop: Point) {
+  require line.legs.size == 1, stops_on(line, shelf_sides(shop), stop)
+
+  spec leg = line.legs[0]
+
+  require is_clear(without_shelves(shop), leg), leg.leaves is none, leg.meets is none
+
+  claim meets_none_sooner(leg.path, shelf_sides(shop), stop)
+  claim meets_none_sooner(leg.path, glasses(shop), stop)
+
+  prove is_nearest(leg.path, shelf_sides(shop), stop)
+  prove every i in 0..shop.mirrors.size { not leg.path.touches(shop.mirrors[i].glass) }
 }
 
 fn shelf_sides(shop: Shop) -> List<Segment> { shop.shelves.flat_map(shelf => shelf.sides()) }
@@ -267,13 +292,19 @@ fn WhatIf.behind_mirror(self, spot: Point) -> NearMiss? {
   path = segment(shop.basilisk.eye, spot)
   line = SightLine { legs: [Leg { path, leaves: none, meets: none }] }
   on_mirror = stop_at(glasses(shop), line)
+  prove is_nearest(path, glasses(shop), on_mirror)
   if touches_any(path, shelf_sides(shop)) {
     on_shelf = stop_at(shelf_sides(shop), line)
+    prove is_nearest(path, shelf_sides(shop), on_shelf)
     if path.from.distance_to(on_shelf) < path.from.distance_to(on_mirror) {
+      prove meets_none_sooner(path, shelf_sides(shop), on_shelf)
+      prove meets_none_sooner(path, glasses(shop), on_shelf)
       return NearMiss { cause: :shelf_and_mirror, line, stop: on_shelf }
     }
   }
 
+  prove meets_none_sooner(path, shelf_sides(shop), on_mirror)
+  prove meets_none_sooner(path, glasses(shop), on_mirror)
   NearMiss { cause: :mirror_in_the_way, line, stop: on_mirror }
 }
 
@@ -332,6 +363,9 @@ fn WhatIf.stopped_by_one_mirror(self, spot: Point) -> NearMiss? {
     opened = Sight(without_mirror(@real.shop, index), @real.limit)
     line = opened.line_to(spot) else continue
     proof still_exposes(@real, opened.shop, index, line, spot)
+    prove any leg in line.legs { leg.path.touches(mirror.glass) }
+    prove identical(glasses(@real.shop)[index], mirror.glass)
+    prove line.bounces() > 0
     misses.push(NearMiss { cause: :mirror_in_the_way, stop: stop_at([mirror.glass], line), line })
   }
 
@@ -351,6 +385,8 @@ fn stop_at(edges: [Segment], line: SightLine) -> Point {
   touched = edges.filter(edge => path.touches(edge))
   nearest = touched.min_by(edge => path.from.distance_to(contact(path, edge))) else never
   prove any edge in edges { identical(edge, nearest) }
+  prove is_nearest(path, touched, contact(path, nearest))
+  prove is_nearest(path, edges, contact(path, nearest))
   contact(path, nearest)
 }
 
