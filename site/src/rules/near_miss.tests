@@ -109,6 +109,12 @@ test "a direct line that meets a mirror and then a shelf is stopped by the mirro
   expect dealt_miss(3, 3, 1) == (:mirror_in_the_way, "(666, 126) (100, 217)", "(472, 157)")
 }
 
+// An earlier mirror's line has its third bounce at (450, 604).
+test "a line that bounces beyond a wall gives way to another mirror's" {
+  expect dealt_miss(3786, 7, 1)
+    == (:misses_the_glass, "(529, 243) (234, 399) (602, 127) (53, 355)", "(602, 127)")
+}
+
 fn is_on(edge: Segment, place: Point) -> Bool { edge.distance_to(place) < 0.001 }
 
 fn degrees_apart(a: F64, b: F64) -> F64 { ((a - b + 180.0).floor_mod(360.0) - 180.0).abs() }
