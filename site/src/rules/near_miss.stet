@@ -171,6 +171,14 @@ spec fn bounces_off_the_end(line: SightLine, shop: Shop, index: Int, stop: Point
     and is_on_floor(stop, 0.0)
 }
 
+spec fn has_mirrors_inside(shop: Shop) -> Bool {
+  every mirror in shop.mirrors {
+    every fraction: F64 {
+      if 0.0 <= fraction <= 1.0 { is_on_floor(mirror.glass.at(fraction), 0.0) }
+    }
+  }
+}
+
 pub fn WhatIf.verdict(self, spot: Point) -> Verdict {
   claim never panics except ["deep recursion"]
   claim (result is :exposed(_)) == @real.exposes(spot)
@@ -186,6 +194,11 @@ pub fn WhatIf.verdict(self, spot: Point) -> Verdict {
 
   // A direct line gets past no furniture on its way to the cross, whatever is blamed.
   claim if result is :safe(some(miss)) { stops_at_once(@real.shop, miss) }
+
+  // No line bounces outside the shop, unless a real mirror reaches out there.
+  claim if result is :safe(some(miss)) and has_mirrors_inside(@real.shop) {
+    every i in 1..miss.line.legs.size { is_on_floor(miss.line.legs[i].path.from, 0.0) }
+  }
 
   // Shelves are blamed whenever they alone keep a place safe.
   claim if result is :safe(reason) {

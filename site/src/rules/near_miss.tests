@@ -147,6 +147,7 @@ fn check_reason(sight: Sight, place: Point, miss: NearMiss) {
   overhang = if miss.cause == :misses_the_glass { 90.0 } else { 0.0 }
   for i in 1..paths.size {
     expect paths[i - 1].to == paths[i].from
+    expect 0.0 <= paths[i].from.x <= 800.0 and 0.0 <= paths[i].from.y <= 600.0
     expect shop.mirrors.any(mirror => {
       reflects(mirror, paths[i - 1], paths[i])
         and mirror.glass.distance_to(paths[i].from) < overhang + 0.001
@@ -181,6 +182,18 @@ test "every reason is true of its line, anywhere on the floor" (fitting: Fitting
   for _ in 0..100 {
     place = anywhere(0.0, edit rng)
     if what_if.verdict(place) is :safe(some(miss)) { check_reason(sight, place, miss) }
+  }
+}
+
+// Random shops seldom have a line that bounces twice past the ends of one mirror.
+test "every reason is true of its line, all over a shop where lines can leave it" {
+  sight = design(:cinema, 3786).sight
+  what_if = WhatIf(sight)
+  for x in 0..=800 by 10 {
+    for y in 0..=600 by 10 {
+      place = point(F64(x), F64(y))
+      if what_if.verdict(place) is :safe(some(miss)) { check_reason(sight, place, miss) }
+    }
   }
 }
 
