@@ -2,7 +2,7 @@
 import ./geometry { Point, Segment, segment }
 import ./put_back { lacks_mirror, still_exposes }
 import ./shop { Shop, is_on_floor }
-import ./sight { Leg, Sight, SightLine, is_clear, is_unobstructed, reaches }
+import ./sight { Leg, Sight, SightLine, is_clear, is_unobstructed, reaches, turns_only_on_mirrors }
 
 pub type Cause =
   | one_bounce_too_many
@@ -217,8 +217,45 @@ pub fn WhatIf.verdict(self, spot: Point) -> Verdict {
   }
 
   if @real.line_to(spot) is some(line) { return :exposed(line) }
-  if @simple_miss(spot) is some(miss) { return :safe(miss) }
-  :safe(@stopped_by_one_mirror(spot))
+  miss = @simple_miss(spot) else (@stopped_by_one_mirror(spot) else return :safe(none))
+  proof if has_mirrors_inside(@real.shop) { reason_stays_inside(self, miss, spot) }
+  :safe(miss)
+}
+
+proof fn reason_stays_inside(what_if: WhatIf, miss: NearMiss, spot: Point) {
+  spec shop = what_if.real.shop
+  spec line = miss.line
+
+  require what_if.is_true_reason(miss, spot), has_mirrors_inside(shop)
+  require if miss.cause == :misses_the_glass { bounces_inside(line) }
+
+  claim every i in 1..line.legs.size { is_on_floor(line.legs[i].path.from, 0.0) }
+
+  match miss.cause {
+    :shelf_in_the_way => line_stays_inside(without_shelves(shop), line, spot)
+    :one_bounce_too_many => line_stays_inside(shop, line, spot)
+    :mirror_in_the_way => {
+      prove every index in 0..shop.mirrors.size {
+        if is_unobstructed(without_mirror(shop, index), line, spot, none) {
+          every i in 1..line.legs.size { is_on_floor(line.legs[i].path.from, 0.0) }
+        }
+      } by {
+        if is_unobstructed(without_mirror(shop, index), line, spot, none) {
+          line_stays_inside(without_mirror(shop, index), line, spot)
+        }
+      }
+    }
+    :shelf_and_mirror | :misses_the_glass => {}
+  }
+}
+
+proof fn line_stays_inside(shop: Shop, line: SightLine, spot: Point) {
+  require is_unobstructed(shop, line, spot, none), has_mirrors_inside(shop)
+  claim every i in 1..line.legs.size { is_on_floor(line.legs[i].path.from, 0.0) }
+
+  prove every i in 1..line.legs.size { is_on_floor(line.legs[i].path.from, 0.0) } by {
+    turns_only_on_mirrors(shop, line, spot, i)
+  }
 }
 
 // A change to this or to what it calls can change what links deal.
@@ -236,6 +273,7 @@ pub fn WhatIf.decoy(self, spot: Point) -> Decoy? {
 fn WhatIf.simple_miss(self, spot: Point) -> NearMiss? {
   proved require not @real.exposes(spot)
   claim if result is some(miss) { @is_true_reason(miss, spot) }
+  claim if result is some(miss) and miss.cause == :misses_the_glass { bounces_inside(miss.line) }
   claim (result?.cause == :shelf_in_the_way) == @no_shelves.exposes(spot)
   claim if result is none {
     not @extra_bounce.exposes(spot) and not is_behind_mirror(@real.shop, spot)
@@ -323,16 +361,23 @@ fn WhatIf.behind_mirror(self, spot: Point) -> NearMiss? {
 
 fn WhatIf.past_the_glass(self, spot: Point) -> NearMiss? {
   claim if result is some(miss) {
-    miss.cause == :misses_the_glass and @is_true_reason(miss, spot)
+    miss.cause == :misses_the_glass and @is_true_reason(miss, spot) and bounces_inside(miss.line)
   }
 
   for index in 0..@wider_mirrors.size {
-    if @past_the_end_of(index, spot) is some(miss) { return miss }
+    miss = @past_the_end_of(index, spot) else continue
+    if bounces_inside(miss.line) { return miss }
   }
 
   none
 }
 
+fn bounces_inside(line: SightLine) -> Bool {
+  line.legs.all(leg => leg.leaves is none or is_on_floor(leg.path.from, 0.0))
+}
+
+// Only the first bounce that misses the glass has to be inside the shop, since that's what the
+// designer has always gone by.
 fn WhatIf.past_the_end_of(self, index: Int, spot: Point) -> NearMiss? {
   require 0 <= index < @wider_mirrors.size
   claim if result is some(miss) {
