@@ -1,4 +1,4 @@
-import ./geometry { segment }
+import ./geometry { direction, segment }
 import ./samples { periscope, periscope_puzzle }
 import ./shop { Basilisk, Shelf, Shop }
 
@@ -61,6 +61,31 @@ test "a shopper is accepted where two shadows overlap, even by a tenth of a mill
 test "a shopper is rejected if the check gives up, whether or not a beam gets through" {
   lower_start = each(300.2255, 300.2256)
   expect not is_accepted(two_shelves(300.2, lower_start), 600, 308)
+}
+
+fn bare_shop() -> Sight {
+  Sight(Shop { basilisk: Basilisk { eye: point(100.0, 300.0), heading: 0.0 } }, 1)
+}
+
+test "a lone shopper in plain view is accepted, and exposed directly" {
+  puzzle = Puzzle.checked(bare_shop(), [Spot { x: 401, y: 550 }], 0)
+  expect puzzle?.shoppers.map(shopper => shopper.line?.bounces()) == [0]
+}
+
+// The sweep can't tell what the basilisk faces within 1 cm of its eye, where nobody is ever put.
+test "every spot of a bare shop is accepted, unless its head is on the wedge's edge" {
+  set_time_limit(120s)
+  sight = bare_shop()
+  eye = sight.shop.basilisk.eye
+  edges = [-55.0, 55.0].map(degrees => segment(eye, eye + direction(degrees) * 1000.0))
+  for x in 0..=800 {
+    for y in 0..=600 {
+      spot = Spot { x: u16(x), y: u16(y) }
+      gap = min(edges[0].distance_to(spot.point()), edges[1].distance_to(spot.point()))
+      is_good = gap > 18.0 and eye.distance_to(spot.point()) >= 19.0
+      expect (Puzzle.checked(sight, [spot], 0) is not none) == is_good
+    }
+  }
 }
 
 test "an empty shop needs no blindfolds" {
