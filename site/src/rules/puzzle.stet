@@ -59,6 +59,9 @@ pub fn Puzzle.checked(take sight: Sight, spots: [Spot], spare_blindfolds: u8) ->
     every spot in spots { is_steady(sight, spot) }
   }
 
+  // Nothing but the sweep of a shopper's head can turn a layout down.
+  claim (result is not none) == every spot in spots { is_surely_steady(sight, spot) }
+
   // No shopper holds up the page for long, wherever they stand.
   claim Region.halves.calls.size <= 10_000 * spots.size
 
@@ -89,6 +92,20 @@ const most_cuts = 40
 fn is_surely_steady(sight: Sight, spot: Spot) -> Bool {
   claim if result { is_steady(sight, spot) }
   claim Region.halves.calls.size <= 10_000
+
+  // A safe shopper is turned down only for a route that wasn't settled, and an exposed one only if
+  // no route was.
+  claim if not result {
+    if sight.exposes(spot.point()) {
+      every route in sight.routes {
+        settles(sight.shop, route, spot.point(), answer: true) returned false
+      }
+    } else {
+      any route in sight.routes {
+        settles(sight.shop, route, spot.point(), answer: false) returned false
+      }
+    }
+  }
 
   middle = spot.point()
   across = Span { low: -tiny_shift, high: tiny_shift }
@@ -131,6 +148,15 @@ fn settles(
   edit regions_left: Size,
 ) -> Bool {
   claim if result { holds_for(shop, route, middle, shifts, answer) }
+
+  // It gives up only at one of its limits, or on finding a part that has the other answer.
+  claim if not result {
+    regions_left < 2
+      or cuts == 0
+      or settles(cuts: 0) called
+      or any reaches_all(_, swept) returned found { swept == route and found == not answer }
+  }
+
   claim Region.halves.calls.size <= old regions_left / 2
   claim regions_left == old regions_left - 2 * Region.halves.calls.size
 
