@@ -59,15 +59,20 @@ test "tapping a shopper explains them alone, and tapping again brings back the r
   expect tab.count(css(".leg")) == 3 and tab.count(css(".missed, .probe")) == 0
 }
 
-// Shift 8's fourth pair has a shelf and then a mirror between the basilisk and shopper 1.
-test "a shelf that comes before a mirror gets the cross, for a shopper or a spot on the floor" {
-  set_time_limit(120s)
-  tab = first_round("/?shift=8")
-  for _ in 0..3 {
-    for label in ["Glasses off!", "Skip ahead", "Next pair"] { step(tab, label) }
+fn review_of(shift: Int, pair: Int) -> BrowserTab {
+  tab = first_round("/?shift={shift}")
+  for number in 1..=pair {
+    if number > 1 { step(tab, "Next pair") }
+    if tab.is_visible("I’m ready") { step(tab, "I’m ready") }
+    for label in ["Glasses off!", "Skip ahead"] { step(tab, label) }
   }
 
-  for label in ["I’m ready", "Glasses off!", "Skip ahead"] { step(tab, label) }
+  tab
+}
+
+test "a shelf that comes before a mirror gets the cross, for a shopper or a spot on the floor" {
+  set_time_limit(120s)
+  tab = review_of(8, 4)
   tab.click(shopper(1))
   expect text_of(tab, ".explanation") == "Juno is safe. A shelf and a mirror are both in the way."
   expect tab.attribute(css(".missed"), "points") == "689.3,205.7 160.0,323.0"
@@ -78,6 +83,16 @@ test "a shelf that comes before a mirror gets the cross, for a shopper or a spot
   expect text_of(tab, ".explanation")
     == "Someone standing here is safe. A shelf and a mirror are both in the way."
   expect tab.attribute(css(".stop"), "transform") == "translate(519.2,243.6) rotate(0.00)"
+}
+
+test "the reflection that's drawn falling off a mirror is one that stays in the shop" {
+  set_time_limit(120s)
+  tab = review_of(3786, 7)
+  tab.click(shopper(1))
+  expect text_of(tab, ".explanation")
+    .ends_with(" is safe. From this angle, the reflection falls off the end of the mirror.")
+  expect tab.count(css(".missed")) == 3
+  expect tab.attribute(css(".stop"), "transform") == "translate(602.1,126.8) rotate(0.00)"
 }
 
 test "the next pair doesn't open with an explanation" {
