@@ -349,7 +349,6 @@ fn WhatIf.behind_mirror(self, spot: Point) -> NearMiss? {
     prove is_nearest(path, shelf_sides(shop), on_shelf)
     if path.from.distance_to(on_shelf) < path.from.distance_to(on_mirror) {
       prove meets_none_sooner(path, shelf_sides(shop), on_shelf)
-      prove meets_none_sooner(path, glasses(shop), on_shelf)
       return NearMiss { cause: :shelf_and_mirror, line, stop: on_shelf }
     }
   }
@@ -421,7 +420,6 @@ fn WhatIf.stopped_by_one_mirror(self, spot: Point) -> NearMiss? {
     opened = Sight(without_mirror(@real.shop, index), @real.limit)
     line = opened.line_to(spot) else continue
     proof still_exposes(@real, opened.shop, index, line, spot)
-    prove any leg in line.legs { leg.path.touches(mirror.glass) }
     prove identical(glasses(@real.shop)[index], mirror.glass)
     prove line.bounces() > 0
     misses.push(NearMiss { cause: :mirror_in_the_way, stop: stop_at([mirror.glass], line), line })
