@@ -7,11 +7,19 @@ import json
 import subprocess
 import sys
 
-# This much takes Chromium about half a second.
-MOST_WORK = 600_000_000
+# This much takes Chromium about 0.7 seconds.
+MOST_WORK = 700_000_000
 
 # The shift, the pair and its number of shoppers.
-DEALS = [(19811, 7, 8), (9058, 8, 9), (28869, 8, 9), (59353, 8, 9), (60453, 8, 9)]
+DEALS = [
+    (19811, 7, 8),  # A safe shopper uses up the sweep's regions.
+    (9058, 8, 9),
+    (59353, 8, 9),
+    (18510, 8, 9),  # An exposed one does.
+    (28869, 8, 9),  # Two shoppers are slow.
+    (60453, 8, 9),  # One is, after many attempts.
+    (10182, 8, 9),  # It takes 400 attempts.
+]
 
 lines = [f"design(Fitting.all[{pair - 1}], {shift}).shoppers.size" for shift, pair, _ in DEALS]
 command = ["stet", "eval", "site/src/rules/layout.stet", "--cost", "--json", "--for", "5m", *lines]
