@@ -101,7 +101,7 @@ spec fn is_within_limit(shop: Shop, limit: u8, line: SightLine, spot: Point) -> 
 spec fn WhatIf.is_true_reason(self, miss: NearMiss, spot: Point) -> Bool {
   opaque
   (shop, limit, line) = (@real.shop, @real.limit, miss.line)
-  stops_at_once(shop, miss) and match miss.cause {
+  stops_at_first_thing(shop, miss) and match miss.cause {
     :shelf_in_the_way => is_within_limit(without_shelves(shop), limit, line, spot)
       and stops_on(line, shelf_sides(shop), miss.stop)
     :mirror_in_the_way => (is_direct(shop, line, spot) and stops_on(line, glasses(shop), miss.stop))
@@ -142,6 +142,7 @@ spec fn stops_on(line: SightLine, edges: [Segment], stop: Point) -> Bool {
   }
 }
 
+// Unlike `meets_none_sooner`, this rules out a stop that's NaN while some contact isn't.
 spec fn is_nearest(path: Segment, edges: [Segment], stop: Point) -> Bool {
   every edge in edges {
     distance = path.from.distance_to(contact(path, edge))
@@ -156,8 +157,7 @@ spec fn meets_none_sooner(path: Segment, edges: [Segment], stop: Point) -> Bool 
   }
 }
 
-// If the line is a direct one, it meets no furniture before its cross.
-spec fn stops_at_once(shop: Shop, miss: NearMiss) -> Bool {
+spec fn stops_at_first_thing(shop: Shop, miss: NearMiss) -> Bool {
   opaque
   if miss.line.legs is [leg] {
     meets_none_sooner(leg.path, shelf_sides(shop), miss.stop)
@@ -193,7 +193,7 @@ pub fn WhatIf.verdict(self, spot: Point) -> Verdict {
   claim if result is :safe(some(miss)) { @is_true_reason(miss, spot) }
 
   // A direct line gets past no furniture on its way to the cross, whatever is blamed.
-  claim if result is :safe(some(miss)) { stops_at_once(@real.shop, miss) }
+  claim if result is :safe(some(miss)) { stops_at_first_thing(@real.shop, miss) }
 
   // No line bounces outside the shop, unless a real mirror reaches out there.
   claim if result is :safe(some(miss)) and has_mirrors_inside(@real.shop) {
@@ -375,8 +375,8 @@ fn bounces_inside(line: SightLine) -> Bool {
   line.legs.all(leg => leg.leaves is none or is_on_floor(leg.path.from, 0.0))
 }
 
-// Only the first bounce that misses the glass has to be inside the shop, since that's what the
-// designer has always gone by.
+// This may give a line that has a later bounce outside the shop. That's no good as a reason, but
+// it still counts as a decoy.
 fn WhatIf.past_the_end_of(self, index: Int, spot: Point) -> NearMiss? {
   require 0 <= index < @wider_mirrors.size
   claim if result is some(miss) {
