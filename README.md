@@ -3,20 +3,17 @@
 A basilisk is shopping for sunglasses, and it's about to take a pair off. You see the shop from above, and have seconds to blindfold everyone who could meet its gaze, directly or in the mirrors. Then the lights dim and the gaze unfolds, bounce by bounce. Whoever you overlooked is a statue until the next pair.
 
     stet run --watch    # serves it at http://127.0.0.1:8080
-    stet test
+    stet test --scripts
     stet prove
     stet release        # writes the site to site/dist
 
 It's written in Stet, and drawn in HTML and SVG. Stet's pages are experimental, and this one has been tried only in Chromium.
 
-## Questions for the owner
+## Dealing
 
-The spec doesn't settle these. The other answer to each of the first three would change what some links deal.
+A link deals the same puzzles on a slow device as on a fast one. A layout that takes too long to check is rejected, and that goes by a count of the work, never by the clock. The limit is `most_regions` in puzzle.stet, and a change to it changes what some links deal.
 
-1. **Should a rare slow deal be cut short?** Checking that no tiny shift changes an answer can freeze the page: for a second or more in about one shift in 2,000, and for up to 9 seconds, as before pair 7 of shift 19811. It takes nothing off the clock. Lowering `most_regions` in puzzle.stet to 20,000 would make the longest check 25 times shorter, and deal one pair differently in about one shift in 400.
-2. **Should a sight line have to clear the furniture by a margin?** It counts however narrowly it gets past. A mirror has no thickness in the rules, but its back is drawn 3 cm thick, so about one line in 1,000 brushes one. Such layouts could be rejected.
-3. **Should reasons 2 and 4, below, look harder?** For about one safe shopper in 300, the direct line meets a shelf before the mirror that's blamed. Reason 4 tries only one line for each mirror, so about one in 45,000 gets no reason though another line would give one, as in pair 6 of shift 3604, or gets a line with a second bounce outside the wall.
-4. **Should a shift outlast a reload?** It doesn't, and "Leave the shop" doesn't ask first. Saving it would spare a player a few minutes' play, but would also have to keep them from reloading to take a pair back.
+**The slowest deal that was measured took 0.7 seconds,** for pair 8 of shift 18510. That's of every pair of shifts 0 to 19,999 and of the daily shifts of 2027 to 2030, in Chromium on a 4-core server. In shifts 0 to 19,999, half took under 5 ms, and 999 in 1,000 under 0.2 seconds. Dealing takes nothing off the clock.
 
 ## How to play
 
@@ -26,7 +23,7 @@ The spec doesn't settle these. The other answer to each of the first three would
 - After a reveal, tap a shopper to see why they were safe or exposed, or drag across the floor to try any spot. The arrow keys move that spot by 10 cm, or by 1 cm with Shift.
 - Today's shift is the same for everyone on that date, and a link such as `/?shift=42` repeats any shift. You can also switch the clock off.
 
-The browser keeps your best score against the clock, and whether the sound is off. A score counts as soon as its last pair is over. A reload ends the shift that you're in.
+The browser keeps your best score against the clock, and whether the sound is off. A score counts as soon as its last pair is over. A reload ends the shift that you're in, and "Leave the shop" does so without asking.
 
 ## Why a place is safe
 
@@ -35,25 +32,28 @@ A safe shopper, or spot on the floor, gets the first of these reasons that appli
 | | The reason | When it applies | Where the cross is |
 |-|-|-|-|
 | 1 | A shelf is in the way. | With no shelves, the place would be exposed within the limit | Where the line first touches a shelf |
-| 2 | A mirror is in the way. | The place is in the wedge, and a mirror is across the direct line to it | Where the line first touches a mirror |
+| 2 | A mirror is in the way. | The place is in the wedge, and a mirror is across the direct line to it, with no shelf before it | Where the line first touches a mirror |
+| 2 | A shelf and a mirror are both in the way. | The same, but the direct line meets a shelf before any mirror | Where the line first touches a shelf |
 | 3 | The gaze would need one more bounce. | A limit that's one higher would expose it | On the last bounce |
-| 4 | From this angle, the reflection falls off the end of the mirror. | One mirror, if it were 90 cm longer at each end, would expose it, and the line with the fewest bounces first misses the real glass inside the shop | On that bounce, past the mirror's end |
+| 4 | From this angle, the reflection falls off the end of the mirror. | One mirror, if it were 90 cm longer at each end, would expose it, by a line that has all of its bounces inside the shop | On the first bounce that's past the mirror's end |
 | 5 | A mirror is in the way. | Taking one mirror out would expose it within the limit. That mirror may be across any leg, with its glass or its back | Where the line first touches that mirror |
 
-If the fifth has several lines, one with the fewest bounces is drawn. Where none of the five applies, the page says only "No sight line gets here within 1 bounce.", with that pair's limit, and draws no line.
+Reason 4 tries just one line for each mirror, which is one with the fewest bounces. If that bounces outside the shop, it goes on to the next mirror, so on rare occasions it misses a line that would have done. If the fifth has several lines, one with the fewest bounces is drawn. Where none of the five applies, the page says only "No sight line gets here within 1 bounce.", with that pair's limit, and draws no line.
 
 ## The rules that it keeps
 
-The gaze is a wedge of 110 degrees. A mirror's glass reflects it, shelves and the backs of mirrors stop it, and bodies don't. Shoppers may look in any direction, from the middle of their heads.
+The gaze is a wedge of 110 degrees. A mirror's glass reflects it, shelves and the backs of mirrors stop it, and bodies don't. Shoppers may look in any direction, from the middle of their heads. A sight line counts however narrowly it clears the furniture. A mirror has no thickness in the rules, so about one line in 1,000 brushes the 3 cm back that's drawn.
 
-A layout is rejected if a tiny shift would change an answer, and also if that's too close to call, as when two shadows overlap by a hair across someone's head.
+A layout is rejected if a tiny shift would change an answer, and also if that's too close to call. The check sweeps each head, cutting it into smaller parts until each has one answer. It can't settle an exposed head that's wholly in no one beam, and it may give up where two shadows overlap by a hair.
 
 **These are proved** of every puzzle that the page can deal:
 
 - **Each shopper is safe or exposed under the limit on bounces.** They're exposed exactly when some sequence of mirrors within the limit brings the gaze to them. The search misses no sequence.
 - **Every exposure comes with an unobstructed path.** It starts at the basilisk's eye, inside the wedge, and runs to the shopper with no gaps and within the limit. It follows a sequence of mirrors that reaches them, turns only where the glass of those mirrors reflects the gaze, and leaves each on its silvered side. It touches no shelf, and no other mirror.
 - **A bounce is at equal angles,** to within a thousandth of a degree for legs of 40 cm or more. This is proved for one bounce at a time, from the eye or its image in the mirror before. It covers mirrors of 1 to 4 m and images within 90 m, unless the light comes from within 0.2 mm of the glass's line. That dealt lines are in those ranges is only tested.
-- **No tiny shift changes an answer.** A shopper has the same answer after any shift of up to 18 cm, which is the size of their head, in any direction and by any fraction of a centimeter. Each layout is checked before it's dealt, and the proof is that this check never passes a bad one. That it passes good ones is only tested.
+- **No tiny shift changes an answer.** A shopper has the same answer after any shift of up to 18 cm, which is the size of their head, in any direction and by any fraction of a centimeter. Each layout is checked before it's dealt, and the proof is that this check never passes a bad one, however soon it gives up.
+- **A layout is refused only on account of a shopper whom the sweep couldn't settle.** For a safe shopper that's on some sequence of mirrors, and for an exposed one on all of them. The sweep gives up only at one of its limits, or on finding a part that has the other answer. That it's handed the right head and limits, and that it does settle good places within them, is only tested: at every whole centimeter of a bare shop, and at the designer's places in 40 furnished ones.
+- **The check cuts a head at most 10,000 times,** and the compiler checks that the designer never reads the clock. No limit on a whole deal's time is proved. test/deal_work.py counts the work of the slowest deals that are known.
 - **There are always enough blindfolds.** Until the round is over, a player who has wasted none is never refused one for someone who's exposed. No more can be handed out than the pile holds.
 - **The designer's search ends,** and a puzzle that it finds has its pair's limit and number of shoppers. After 2,000 attempts it would panic. The most that any of shifts 0 to 19,999 needs is 400.
 
@@ -73,13 +73,15 @@ A layout is rejected if a tiny shift would change an answer, and also if that's 
 
 - **A place is called safe exactly when no sight line reaches it** within the limit. Otherwise the line that's shown is unobstructed, and has the fewest bounces. Working out a place's verdict can't panic, short of running out of stack.
 - **A reason's line is a true one.** For reasons 1, 3, 4 and 5, it's an unobstructed path once the blamed thing has been changed. For reason 2, it's the direct line, inside the wedge. Listing the shelves' sides and lengthening a mirror, which the claim shares with the code, are only tested.
-- **The cross is on what's blamed.** For a shelf or a mirror, it's on the first leg that touches one, where that leg meets it. Working out that point, and choosing the nearest where a leg meets several, is only tested. For reasons 3 and 4, it's on the bounce that the table gives.
+- **The cross is on what's blamed.** For a shelf or a mirror, it's on the first leg that touches one, where that leg meets the nearest. Where both are blamed, it's on a shelf, and the line touches a mirror too. For reason 3 it's on the last bounce, and for reason 4 on a bounce that's off the real glass. That it's the first such bounce is only tested.
+- **The cross on a direct line is on the first thing that stops it,** whether that's a shelf or a mirror. Listing the furniture's edges and working out where a line meets one, which these two claims share with the code, are only tested.
+- **A dashed line never bounces outside the shop,** so long as the real mirrors are inside it. That they are, and that the basilisk and the place are too, is only tested.
 - **Reason 1 is given exactly when it applies,** and a place that one mirror or one more bounce keeps safe is never left with no reason.
 
 **These are only tested:**
 
 - **The rest of the geometry under those proofs:** what's in the wedge, whether a path touches a shelf or a mirror, and that a mirror misses no bounce that it should make. The claims use the same functions as the code for these, and the same constants for the 18 cm and the 90 cm. So sight lines are compared, in random shops, with a plain model that fires rays, and with the beams that are drawn.
-- That the designer always finds a layout and doesn't panic on the way, that it needs every bounce that's allowed, and that shifts 0 to 9 deal what they always have. It chooses safe shoppers by the first four reasons alone.
+- That the designer always finds a layout and doesn't panic on the way, that it needs every bounce that's allowed, and that shifts 0 to 99, 6240 and 20270108 deal what they always have. It chooses safe shoppers by its own version of the first four reasons, `Decoy`, so that a better explanation needn't change a deal.
 - The order of reasons 2 to 5, and which line is chosen for the fifth. Every reason is also checked against the real shop from its drawn line alone, in random shops.
 - The time between frames, pauses, the pace of the reveal, the shift's totals, the best score, and that each button, key, finger and frame is passed on to the session as it should be. A double press takes one step, on every screen.
 - The wording and all that's drawn. Furniture looks solid just where it stops the gaze, to within 3 cm. Before the reveal, exposed and safe shoppers are drawn alike, and the rest of the page is the same for right and wrong blindfolds. One test plays whole shifts from the picture alone: it reads the furniture, the wedge and the stated limit off the page, fires its own rays, and has to be flawless.
