@@ -172,6 +172,7 @@ spec fn bounces_off_the_end(line: SightLine, shop: Shop, index: Int, stop: Point
 }
 
 spec fn has_mirrors_inside(shop: Shop) -> Bool {
+  opaque
   every mirror in shop.mirrors {
     every fraction: F64 {
       if 0.0 <= fraction <= 1.0 { is_on_floor(mirror.glass.at(fraction), 0.0) }
@@ -241,12 +242,19 @@ proof fn reason_stays_inside(what_if: WhatIf, miss: NearMiss, spot: Point) {
         }
       } by {
         if is_unobstructed(without_mirror(shop, index), line, spot, none) {
+          rest_are_inside(without_mirror(shop, index), shop, index)
           line_stays_inside(without_mirror(shop, index), line, spot)
         }
       }
     }
     :shelf_and_mirror | :misses_the_glass => {}
   }
+}
+
+// This keeps the search for `reason_stays_inside` short.
+proof fn rest_are_inside(emptier: Shop, real: Shop, gone: Int) {
+  require lacks_mirror(emptier, real, gone), has_mirrors_inside(real)
+  claim has_mirrors_inside(emptier)
 }
 
 proof fn line_stays_inside(shop: Shop, line: SightLine, spot: Point) {

@@ -142,12 +142,12 @@ fn check_reason(sight: Sight, place: Point, miss: NearMiss) {
   bounces = paths.size - 1
   expect paths[0].from == shop.basilisk.eye and paths[bounces].to == place
   expect degrees_apart(paths[0].step().degrees(), shop.basilisk.heading) <= 55.0
+  expect paths.all(path => 0.0 <= path.from.x <= 800.0 and 0.0 <= path.from.y <= 600.0)
   expect bounces <= sight.limit or miss.cause == :one_bounce_too_many
 
   overhang = if miss.cause == :misses_the_glass { 90.0 } else { 0.0 }
   for i in 1..paths.size {
     expect paths[i - 1].to == paths[i].from
-    expect 0.0 <= paths[i].from.x <= 800.0 and 0.0 <= paths[i].from.y <= 600.0
     expect shop.mirrors.any(mirror => {
       reflects(mirror, paths[i - 1], paths[i])
         and mirror.glass.distance_to(paths[i].from) < overhang + 0.001
