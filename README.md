@@ -21,9 +21,31 @@ A link deals the same puzzles on a slow device as on a fast one. A layout that t
 - A shift is eight pairs of sunglasses. The gaze is deadly for one bounce at first, then two, then three.
 - A shopper who's saved earns 100, a statue costs 100, and a wasted blindfold costs 50. A pair with no mistakes earns 100 more, and 10 for each second that's left.
 - After a reveal, tap a shopper to see why they were safe or exposed, or drag across the floor to try any spot. The arrow keys move that spot by 10 cm, or by 1 cm with Shift.
+- In a reveal that has statues, their lines are bold and on top, and the rest of the gaze is faint. Where the shop is drawn under 600 pixels wide, as on a phone, an outcome is a ring and a small mark in place of a word, and the review has the key.
 - Today's shift is the same for everyone on that date, and a link such as `/?shift=42` repeats any shift. You can also switch the clock off.
 
-The browser keeps your best score against the clock, and whether the sound is off. A score counts as soon as its last pair is over. A reload ends the shift that you're in, and "Leave the shop" does so without asking.
+The browser keeps your best score against the clock, your practice list, and whether the sound is off. A score counts as soon as its last pair is over. A reload ends the shift that you're in, and "Leave the shop" does so without asking.
+
+## Practice
+
+A pair that ends with a statue or a wasted blindfold joins the back of your practice list as the glasses come off, unless it's already there. The list holds 24, and a 25th pushes out the front one. A saved list that can't be read counts as empty. "Practice (3)", on the first screen and the receipt, deals the front shop, with no clock and no points.
+
+- The shop is flipped: left to right on the first try, top to bottom on the second, both ways on the third, and then round again. Shoppers are numbered from the left as it's shown, and each keeps their name, their face and their answer.
+- A try counts as soon as the glasses come off, and leaving before that changes nothing. A flawless one with no tracing takes the shop off the list, and any other sends it to the back.
+- Tabs share the list. If another tab takes a shop off while you're trying it, a try that doesn't clear it puts it back on.
+
+Until the glasses come off, you can **trace** the light. Tap a mirror, or press its letter. The letters run from the left, so they don't hint at the gaze's route. The first of these rows that applies says what happens.
+
+| The mirror that you tap | What happens |
+|-|-|
+| It's the trace's last | That step is taken back. The try still counts as traced |
+| The last fan falls on its glass, and the limit allows another bounce | The trace carries on from the lit part |
+| The wedge falls on its glass | A new trace starts from the lit part |
+| Any other | Nothing changes, and the page says "No light from there reaches this glass." |
+
+A fan is the light that would leave the lit part of the glass, out to the walls. It ignores shelves and other mirrors, and marks no shopper. Dashed lines run back from its edges toward the basilisk's image, where a ghost stands if that's inside the shop. Earlier fans stay, fainter, with their lines and ghosts.
+
+A tap within 22 pixels of any glass goes to the nearest mirror, unless it's on a shopper. Taps on mirrors are ignored for a moment after a shop appears, so that a double press doesn't spoil the try.
 
 ## Why a place is safe
 
