@@ -14,6 +14,23 @@ pub fn first_round(link: Str = sample_link) -> BrowserTab {
   tab
 }
 
+// Gets to one of a shift's pairs, with nobody blindfolded on the way.
+pub fn round_of(shift: Int, pair: Int) -> BrowserTab {
+  tab = first_round("/?shift={shift}")
+  for _ in 1..pair {
+    for label in ["Glasses off!", "Skip ahead", "Next pair"] { step(tab, label) }
+    if tab.is_visible("I’m ready") { step(tab, "I’m ready") }
+  }
+
+  tab
+}
+
+pub fn review_of(shift: Int, pair: Int) -> BrowserTab {
+  tab = round_of(shift, pair)
+  for label in ["Glasses off!", "Skip ahead"] { step(tab, label) }
+  tab
+}
+
 pub fn shopper(number: Int) -> Text { css(".shopper:nth-of-type({number})") }
 
 pub fn blindfold(tab: BrowserTab, numbers: [Int]) {

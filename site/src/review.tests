@@ -1,5 +1,7 @@
 import test_tabs { BrowserTab, css, open_blank_tab, wait }
-import ./player { blindfold, first_round, point_at_floor, sample_link, shopper, step, text_of }
+import ./player {
+  blindfold, first_round, point_at_floor, review_of, sample_link, shopper, step, text_of,
+}
 
 with test_tabs
 
@@ -57,17 +59,6 @@ test "tapping a shopper explains them alone, and tapping again brings back the r
   expect tab.count(css(".leg")) == 0 and tab.count(css(".missed")) == 1
   tab.click("1, Ada")
   expect tab.count(css(".leg")) == 3 and tab.count(css(".missed, .probe")) == 0
-}
-
-fn review_of(shift: Int, pair: Int) -> BrowserTab {
-  tab = first_round("/?shift={shift}")
-  for number in 1..=pair {
-    if number > 1 { step(tab, "Next pair") }
-    if tab.is_visible("I’m ready") { step(tab, "I’m ready") }
-    for label in ["Glasses off!", "Skip ahead"] { step(tab, label) }
-  }
-
-  tab
 }
 
 test "a shelf that comes before a mirror gets the cross, for a shopper or a spot on the floor" {

@@ -7,6 +7,8 @@
 
 .stage > svg { display: block; width: 100% }
 
+.behind-statues { opacity: 0.5 }
+
 .probe { fill: #fff2; stroke: var(--cream); stroke-width: 2 }
 
 /* A figure's picture is 72 of the drawing's 828 units wide. */

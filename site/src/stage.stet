@@ -29,6 +29,7 @@ pub view Stage(
   var is_dragging = false
   live sight = round.puzzle.sight
   live shoppers = round.puzzle.shoppers
+  live has_statues = round.count(:statue) > 0
 
   <div class="stage">
     <svg
@@ -44,14 +45,19 @@ pub view Stage(
       on.pointercancel={@is_dragging = false}
     >
       <room.Floor is_dark={shown is not none}/>
-      if shown is some(so_far) { <gaze.Beams sight={@sight} shown={so_far}/> }
+      if shown is some(so_far) {
+        <g class.behind-statues={@has_statues and examined is none}>
+          <gaze.Beams sight={@sight} shown={so_far}/>
+        </g>
+      }
       <room.Furniture shop={@sight.shop}/>
       if examined is some(place) {
         <Examination sight={@sight} place={place}/>
       } else if shown is some(so_far) {
-        for index, line in @shoppers.filter_map(shopper => shopper.line) key index {
-          <gaze.Line line={line} shown={so_far}/>
-        }
+        <g class.behind-statues={@has_statues}>
+          <Lines round={round} fate={:saved} shown={so_far}/>
+        </g>
+        <Lines round={round} fate={:statue} shown={so_far}/>
       }
       <basilisk.Overhead
         basilisk={@sight.shop.basilisk}
@@ -77,6 +83,14 @@ pub view Stage(
 fn place_under(pointer: PointerEvent) -> Point {
   scale = full_width / pointer.width
   shop.nearest_on_floor(Point { x: pointer.x * scale - wall, y: pointer.y * scale - wall })
+}
+
+view Lines(round: Round, fate: Fate, shown: Reveal) {
+  for index, shopper in round.puzzle.shoppers key index {
+    if round.fate(index) == fate and shopper.line is some(line) {
+      <gaze.Line line={line} shown={shown} is_bold={fate == :statue}/>
+    }
+  }
 }
 
 view Examination(sight: Sight, place: Point) {

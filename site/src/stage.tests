@@ -38,3 +38,17 @@ test "the statues are gone by the next pair" {
   step(tab, "Next pair")
   expect tab.count(css(".shopper")) == 5 and tab.count(css(".stone, .beam, .leg, .outcome")) == 0
 }
+
+// Bo's line has one leg, and Cleo's has two.
+test "the statues' lines are bold and drawn last, and the rest fades only if there are any" {
+  set_time_limit(120s)
+  (saved, bold_legs, faint_legs) =
+    each(([2, 4], 2, 1), ([3, 4], 1, 2), ([1, 4], 3, 0), ([2, 3], 0, 0))
+  tab = first_round()
+  blindfold(tab, saved)
+  for label in ["Glasses off!", "Skip ahead"] { step(tab, label) }
+  expect tab.count(css(".bold .leg")) == bold_legs and tab.count(css(".leg")) == 3
+  expect tab.count(css(".behind-statues .leg")) == faint_legs
+  expect (tab.count(css(".behind-statues .beam")) > 0) == (bold_legs > 0)
+  expect tab.count(css(".behind-statues .bold, .bold ~ .behind-statues")) == 0
+}

@@ -16,8 +16,8 @@ pub view Beams(sight: Sight, shown: Reveal) {
   }
 }
 
-pub view Line(line: SightLine, shown: Reveal) {
-  <g class="sight-line">
+pub view Line(line: SightLine, shown: Reveal, is_bold: Bool = false) {
+  <g class="sight-line" class.bold={is_bold}>
     for bounces, path in shown.legs(line) key bounces {
       <g class="wave-{bounces}">
         <polyline class="halo" points={svg.points([path.from, path.to])}/>
