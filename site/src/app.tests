@@ -1,6 +1,6 @@
 // Plays whole shifts as a careful person would: from the picture alone, with a ruler.
 import test_tabs { BrowserTab, css, open_tab, wait }
-import ./player { blindfold, first_round, point_at_floor, shopper, step, text_of }
+import ./player { blindfold, first_round, point_at_floor, round_of, shopper, step, text_of }
 import ./rules/geometry { Point, Segment, direction, outline, point, segment }
 import ./rules/light { Beam }
 import ./rules/rays { fire_ray }
@@ -213,6 +213,40 @@ test "the shop, the clock and the main button fit on the screen together" {
     box = tab.bounding_box(css(part))
     expect 0.0 <= box.y and box.y + box.height <= F64(height)
   }
+}
+
+// The discs that these round parts cover, as their middles and radii in the shop's centimeters.
+fn drawn_discs(tab: BrowserTab, selector: Str) -> List<(Point, F64)> {
+  frame = tab.bounding_box(css(".stage > svg"))
+  scale = 828.0 / frame.width
+  tab.bounding_boxes(css(selector)).map(box => {
+    middle = point(box.x + box.width / 2.0 - frame.x, box.y + box.height / 2.0 - frame.y)
+    (middle * scale - point(14.0, 14.0), max(box.width, box.height) / 2.0 * scale)
+  })
+}
+
+test "on a phone, no outcome covers a face or a mirror" {
+  set_time_limit(120s)
+  tab = round_of(40, 8)
+  blindfold(tab, [1, 2, 3, 4])
+  for label in ["Glasses off!", "Skip ahead"] { step(tab, label) }
+  (mirrors, faces) = (drawn_shop(tab).mirrors, drawn_shoppers(tab))
+  for (width, height) in [(320, 568), (390, 800), (844, 390), (600, 960)] {
+    tab.resize(width, height)
+    (marks, rings) = (drawn_discs(tab, ".outcome"), drawn_discs(tab, ".ring"))
+    expect marks.size == 7 and rings.size == 7
+    for (middle, radius) in marks {
+      expect radius > 12.0 and faces.all(face => face.distance_to(middle) > radius + 18.0)
+    }
+
+    // The designer leaves this much room round everyone, so other shops are clear too.
+    for (middle, radius) in marks + rings {
+      expect faces.any(face => face.distance_to(middle) + radius < 44.0)
+      expect mirrors.all(mirror => mirror.glass.distance_to(middle) > radius + 3.0)
+    }
+  }
+
+  expect text_of(tab, "dt:has(.key.wasted)") == "Wasted blindfolds × 1"
 }
 
 test "random clicks and keys break nothing" {

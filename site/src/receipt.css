@@ -37,9 +37,8 @@ figure { margin: 0 }
 figcaption { display: flex; justify-content: space-between; margin-top: 0.25rem; color: var(--muted-foreground); font-size: 0.85rem }
 .flawless { color: var(--saved) }
 
-/* A snapshot is too small for words, so an outcome is just a colored ring. */
-.shops figure :global(.outcome) { inset: -12%; border: 2px solid var(--fate); border-radius: 50%; background: none; font-size: 0; translate: none }
-.shops figure :global(.tag) { display: none }
+/* A snapshot is too small for marks and numbers, so an outcome is just its ring. */
+.shops figure :global(.outcome), .shops figure :global(.tag) { display: none }
 
 .eye-test h2 { margin: 0 0 0.5rem; font-size: 1.15rem }
 .eye-test p { display: flex; flex-wrap: wrap; justify-content: space-between; margin: 0 0 0.55rem; color: var(--wave); font-size: 0.88rem }

@@ -4,6 +4,7 @@ import ./game
 import ./keys
 import ./rules/near_miss { WhatIf }
 import ./rules/round { Fate, Round, flawless_points, points_per_second }
+import ./stage { Mark }
 import ./words
 
 pub view Review() {
@@ -49,12 +50,21 @@ view Tally(round: Round, fate: Fate, label: Str) {
   live count = round.count(fate)
 
   if @count > 0 {
-    <Entry label="{label} × {@count}" points={@count * fate.points}/>
+    <Entry label="{label} × {@count}" points={@count * fate.points} fate={fate}/>
   }
 }
 
-view Entry(label: Str, points: Int) {
-  <div><dt>{label}</dt><dd class.loss={points < 0}>{words.change(points)}</dd></div>
+// An entry for a fate is also the key to its mark.
+view Entry(label: Str, points: Int, fate: Fate? = none) {
+  <div>
+    <dt>
+      if fate is some(marked) {
+        <span class="key {marked.name}"><Mark fate={marked}/></span>
+      }
+      {label}
+    </dt>
+    <dd class.loss={points < 0}>{words.change(points)}</dd>
+  </div>
 }
 
 // This is the key to the colors. Once the reveal is over, it also winds the gaze back and forth.

@@ -40,6 +40,7 @@
   position: absolute;
   top: 66%;
   left: 0;
+  z-index: 1;
   width: 1.45em;
   border-radius: 50%;
   background: var(--ink);
@@ -64,6 +65,29 @@
   pointer-events: none;
   translate: -50% 0;
   animation: rise 0.3s ease-out;
+}
+
+.ring { display: none; position: absolute; inset: -0.7cqw; border: 2px solid var(--fate); border-radius: 50%; pointer-events: none }
+
+/* Words can't shrink with the shop any further, so they give way to a ring and a mark. Both keep
+   within 43 cm of their shopper, where the designer puts no mirror and nobody else. */
+@container (width < 600px) {
+  .ring { display: block }
+
+  .outcome {
+    inset: 5.5cqw auto auto 5.5cqw;
+    gap: 0;
+    justify-content: center;
+    width: 3cqw;
+    height: 3cqw;
+    padding: 0;
+    border-radius: 50%;
+    font-size: 0;
+    translate: none;
+    animation: none;
+  }
+
+  .outcome :global(svg) { width: 2.6cqw; height: 2.6cqw; stroke-width: 4 }
 }
 
 @keyframes rise {

@@ -121,12 +121,26 @@ view ShopperButton(
     <Figure person={person} pose={pose_of(is_blindfolded, fate == :statue)}/>
     <span class="tag">"{number}"</span>
     match fate {
-      some(:saved) => <span class="outcome saved"><Icon name={icons.check}/>"Saved"</span>
-      some(:statue) => <span class="outcome statue"><Icon name={icons.x}/>"Statue"</span>
-      some(:wasted) => <span class="outcome wasted">"Wasted"</span>
+      some(:saved) => <Outcome fate={:saved} label="Saved"/>
+      some(:statue) => <Outcome fate={:statue} label="Statue"/>
+      some(:wasted) => <Outcome fate={:wasted} label="Wasted"/>
       some(:left_alone) | none => {}
     }
   </button>
+}
+
+view Outcome(fate: Fate, label: Str) {
+  <span class="ring {fate.name}"></span>
+  <span class="outcome {fate.name}"><Mark fate={fate}/>{label}</span>
+}
+
+pub view Mark(fate: Fate) {
+  match fate {
+    :saved => <Icon name={icons.check}/>
+    :statue => <Icon name={icons.x}/>
+    :wasted => <Icon name={icons.minus}/>
+    :left_alone => {}
+  }
 }
 
 pub table pose_of(is_blindfolded: Bool, is_statue: Bool) -> Pose {

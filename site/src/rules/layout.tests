@@ -53,6 +53,16 @@ test "no sight line passes through another shopper" (fitting: Fitting, seed: u32
   }
 }
 
+// On a phone, a shopper's outcome is drawn in this room.
+test "everyone is 46 cm from the mirrors, and 88 cm from the others" (fitting: Fitting, seed: u32) {
+  puzzle = design(fitting, seed)
+  places = puzzle.shoppers.map(shopper => shopper.spot.point())
+  for i, place in places {
+    expect puzzle.sight.shop.mirrors.all(mirror => mirror.glass.distance_to(place) > 46.0)
+    expect places[..i].all(other => other.distance_to(place) > 88.0)
+  }
+}
+
 test "a seed repeats its puzzle, and another seed doesn't" {
   expect design(:stars, 7) == design(:stars, 7)
   expect design(:stars, 7) != design(:stars, 8)
