@@ -2,6 +2,7 @@
 import storage
 import ./frames { Frames }
 import ./rules/geometry { Point }
+import ./rules/practice_list { Missed, PracticeList }
 import ./rules/session { Session, Subject }
 import ./rules/shop { middle_of_floor, nearest_on_floor }
 import ./sound
@@ -40,6 +41,15 @@ task keep_best_score {
   if @final_score is some(score) {
     @saved_best.change(best => best = max(score, best else score))
   }
+}
+
+live saved_list = storage.slot("practice-list", PracticeList())
+
+// This is called as the glasses come off, since the player may leave during the reveal.
+fn update_practice_list() {
+  if @shift.round.is_flawless() { return }
+  missed = Missed { seed: @shift.seed, fitting: @shift.fitting(), flip: :left_to_right }
+  @saved_list.change(list => list.add(missed))
 }
 
 pub fn start(seed: u32, is_timed: Bool) {
@@ -104,6 +114,7 @@ pub fn advance() {
   old_limit = @limit
   @session.advance()
   @is_short = false
+  if @phase == :revealing { update_practice_list() }
   if @limit > old_limit { @notice = :stronger_gaze }
 }
 
@@ -134,6 +145,7 @@ task run_clock {
     @session.tick(elapsed)
   }
 
+  update_practice_list()
   settle()
 }
 

@@ -97,3 +97,18 @@ test "a finished round stays as it is, whatever is pressed and however long it's
   wait(1m)
   expect outcome(tab) == expected
 }
+
+const listed = `{"shops":[{"seed":7,"fitting":"rounds","flip":"left_to_right"}]}`
+
+test "a statue or a wasted blindfold lists the shop as the glasses come off, or the time runs out" {
+  set_time_limit(120s)
+  (numbers, is_missed) = each(([2, 3][..], false), ([2][..], true), ([2, 3, 4][..], true))
+  tab = first_round()
+  tab.store(:local, "is-muted", "true")
+  blindfold(tab, numbers)
+  wait(19s)
+  expect tab.stored(:local, "practice-list") is none
+  if each(true, false) { tab.click("Glasses off!") } else { wait(700ms) }
+  expect tab.is_visible("Skip ahead")
+  expect tab.stored(:local, "practice-list") == if is_missed { some(listed) } else { none }
+}
