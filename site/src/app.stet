@@ -6,8 +6,10 @@ import ./receipt { Closing }
 import ./rules/session { Session }
 import ./welcome { Welcome }
 
-// A Session keeps its finished rounds, and no handler swaps it for another but to start a shift.
+// A Session keeps its finished rounds, and no handler swaps it for another but to start a shift
+// or a practice round.
 claim never uses Session.new except [game.start, game.session]
+claim never uses Session.practicing except [game.deal_front_shop]
 
 view Page() {
   <main class="dark" on.keydown={keys.press(event)}>

@@ -2,7 +2,7 @@
 import storage
 import ./frames { Frames }
 import ./rules/geometry { Point }
-import ./rules/practice_list { Missed, PracticeList }
+import ./rules/practice_list { PracticeList }
 import ./rules/session { Session, Subject }
 import ./rules/shop { middle_of_floor, nearest_on_floor }
 import ./sound
@@ -21,7 +21,9 @@ var session = Session(0, false)
 // This is true after a blindfold has been asked for from an empty pile.
 pub var is_short = false
 
-pub live shift = @session.shift
+pub live mode = @session.mode
+pub live round = @session.mode.round()
+pub live fitting = @session.mode.fitting()
 pub live limit = @session.limit()
 pub live phase = @session.phase()
 pub live shown = @session.shown()
@@ -32,7 +34,7 @@ pub live score = @results.sum(round => round.score())
 
 live saved_best = storage.slot<Int?>("best-score", none)
 pub live best_score = @saved_best.value
-live final_score = @shift.final_score()
+live final_score = @mode.final_score()
 
 // This doesn't wait for the receipt, since the player may leave without asking for it.
 task keep_best_score {
@@ -44,12 +46,14 @@ task keep_best_score {
 }
 
 live saved_list = storage.slot("practice-list", PracticeList())
+pub live to_practice = @saved_list.value.shops
 
 // This is called as the glasses come off, since the player may leave during the reveal.
 fn update_practice_list() {
-  if @shift.round.is_flawless() { return }
-  missed = Missed { seed: @shift.seed, fitting: @shift.fitting(), flip: :left_to_right }
-  @saved_list.change(list => list.add(missed))
+  match copy @mode {
+    :shift(shift) => if shift.missed() is some(missed) { @saved_list.change(it => it.add(missed)) }
+    :practice(tried) => @saved_list.change(it => it.count_try(tried.missed, tried.is_cleared()))
+  }
 }
 
 pub fn start(seed: u32, is_timed: Bool) {
@@ -60,6 +64,21 @@ pub fn start(seed: u32, is_timed: Bool) {
   @notice = :opening
   @is_short = false
   sound.play(:door_bell)
+}
+
+pub fn practice() {
+  if settle.running { return }
+  settle()
+  deal_front_shop()
+}
+
+fn deal_front_shop() {
+  // A tab that was frozen hasn't heard what the others saved.
+  @saved_list.read_again()
+  missed = @to_practice.first() else return leave()
+  @session = Session.practicing(missed)
+  @screen = :shop
+  @is_short = false
 }
 
 pub fn leave() {
@@ -99,15 +118,15 @@ fn toggle_blindfold(index: Int) {
     return
   }
 
-  sound.play(if @shift.round.blindfolded[index] { :tie } else { :untie })
+  sound.play(if @round.blindfolded[index] { :tie } else { :untie })
 }
 
 // What the main button does.
 pub fn advance() {
   if settle.running { return }
   settle()
-  if @phase == :reviewing and @shift.next_fitting() is none {
-    @screen = :closing
+  if @phase == :reviewing and @mode.next_fitting() is none {
+    if @mode is :practice(_) { deal_front_shop() } else { @screen = :closing }
     return
   }
 
@@ -137,10 +156,10 @@ action settle() {
 pub live is_settling = settle.running
 
 task run_clock {
-  run while @is_watching and @phase == :marking and @shift.is_timed
+  run while @is_watching and @phase == :marking and @mode.is_timed()
 
   var frames = Frames()
-  while not @shift.round.is_over {
+  while not @round.is_over {
     elapsed = await frames.next()
     @session.tick(elapsed)
   }

@@ -23,7 +23,7 @@ fn walks(arrow: Arrow) -> List<Command<Move>> {
 
 var listener = shortcuts.Listener()
 
-live commands: List<Command<Move>> = List.filled_by(game.shift.round.blindfolded.size, index => {
+live commands: List<Command<Move>> = List.filled_by(game.round.blindfolded.size, index => {
   Command { id: Move.pick(index), label: "Shopper {index + 1}", keys: "{index + 1}" }
 })
   + [
@@ -56,7 +56,7 @@ pub view Hints() {
     <li>
       <shortcuts.KeyCaps keys="1"/>
       " to "
-      <shortcuts.KeyCaps keys="{game.shift.round.blindfolded.size}"/>
+      <shortcuts.KeyCaps keys="{game.round.blindfolded.size}"/>
       " give or take back"
     </li>
     <li><shortcuts.KeyCaps keys="enter"/>" glasses off"</li>

@@ -16,6 +16,7 @@ header { grid-area: header; display: flex; align-items: center; gap: 0.25rem 1.2
 h1 { margin: 0; font-size: 1.3rem; color: var(--brass); white-space: nowrap }
 .score { margin: 0 0 0 auto; color: var(--muted-foreground); white-space: nowrap }
 .score b { color: var(--cream); font-size: 1.25rem; font-variant-numeric: tabular-nums }
+.practicing { margin: 0 auto 0 0; padding: 0.15em 0.8em; border: 1px solid var(--brass); border-radius: 1em; color: var(--brass); font-weight: 600 }
 
 .tools { display: flex }
 

@@ -11,8 +11,8 @@ import ./soundtrack { Soundtrack }
 import ./stage { Stage }
 import ./words
 
-live round = game.shift.round
-live fitting = game.shift.fitting()
+live round = game.round
+live fitting = game.fitting
 
 live share_of_time_left = match @round.time_left {
   some(left) => F64(left.ms()) / F64(@fitting.seconds) / 1000.0
@@ -22,15 +22,24 @@ live share_of_time_left = match @round.time_left {
 pub live next_step: Text = match game.phase {
   :marking => "Glasses off!"
   :revealing => "Skip ahead"
-  :reviewing => if game.shift.next_fitting() is none { "Close up" } else { "Next pair" }
+  :reviewing if game.mode is :practice(_) => if game.to_practice.is_empty() {
+    "All done"
+  } else {
+    "Next shop"
+  }
+  :reviewing => if game.mode.next_fitting() is none { "Close up" } else { "Next pair" }
 }
 
 pub view Play() {
   <div class="play">
     <header>
       <h1>"Who Can See the Basilisk"</h1>
-      <Progress/>
-      <p class="score">"Score " <b>{words.points(game.score)}</b></p>
+      if game.mode is :practice(_) {
+        <p class="practicing">"Practice"</p>
+      } else {
+        <Progress/>
+        <p class="score">"Score " <b>{words.points(game.score)}</b></p>
+      }
       <div class="tools" on.keydown={keys.keep_enter(event)}>
         <Soundtrack/>
         <button class="ghost icon" aria-label="Pause and see the rules" on.click={game.pause()}>
@@ -94,7 +103,13 @@ view Brief() {
       <Portrait pair={@fitting} slip={1.0 - @share_of_time_left} is_staring={@round.is_over}/>
     </div>
     <hgroup>
-      <p class="eyebrow">"Pair {Int(@fitting) + 1} of {Fitting.all.size}"</p>
+      <p class="eyebrow">
+        if game.mode is :practice(practice) {
+          "Shift {practice.missed.seed}, pair {Int(@fitting) + 1}"
+        } else {
+          "Pair {Int(@fitting) + 1} of {Fitting.all.size}"
+        }
+      </p>
       <h2>{@fitting.title}</h2>
       <p class="limit">
         "Deadly for up to " <b>{words.bounces(game.limit)}</b>

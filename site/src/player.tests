@@ -1,5 +1,6 @@
 // Steps that the page tests share.
 import test_tabs { BrowserTab, css, open_tab, wait }
+import ./rules/fittings { Fitting }
 
 // In this shift's first shop, Bo is in the direct gaze and Cleo is one bounce away. Ada and Dev are
 // safe, and there are three blindfolds.
@@ -29,6 +30,36 @@ pub fn review_of(shift: Int, pair: Int) -> BrowserTab {
   tab = round_of(shift, pair)
   for label in ["Glasses off!", "Skip ahead"] { step(tab, label) }
   tab
+}
+
+// Sound and frames make a long test slow.
+pub fn quiet_tab(link: Str = "/") -> BrowserTab {
+  tab = open_tab(link)
+  tab.set_frame_rate(4)
+  tab.store(:local, "is-muted", "true")
+  tab
+}
+
+// Each shop is a shift and a pair, and is due for its first try.
+pub fn saved_list(shops: [(Int, Int)]) -> Text {
+  entries = shops.map(((shift, pair)) => {
+    `{"seed":` + "{shift},\"fitting\":\"{Fitting.all[pair - 1].name}\"" + `,"flip":"left_to_right"}`
+  })
+
+  `{"shops":[` + entries.join(",") + "]}"
+}
+
+pub fn practicing(shops: [(Int, Int)]) -> BrowserTab {
+  tab = quiet_tab()
+  tab.store(:local, "practice-list", saved_list(shops))
+  step(tab, "Practice ({shops.size})")
+  tab
+}
+
+// Blindfolds these shoppers, and goes on to the review.
+pub fn answer(tab: BrowserTab, numbers: [Int]) {
+  blindfold(tab, numbers)
+  for label in ["Glasses off!", "Skip ahead"] { step(tab, label) }
 }
 
 pub fn shopper(number: Int) -> Text { css(".shopper:nth-of-type({number})") }

@@ -28,8 +28,8 @@
 .receipt .total { margin-top: 0.4rem; font-size: 1.5rem; font-weight: 700 }
 
 .farewell { display: grid; grid-template-columns: 1fr 1fr; gap: 0.4rem 0.6rem; margin-top: 1rem }
-.farewell button { height: 2.9rem }
-.farewell p, .farewell .ghost { grid-column: 1 / -1 }
+.farewell :global(button) { height: 2.9rem }
+.farewell p, .farewell .ghost, .farewell :global(.practice) { grid-column: 1 / -1 }
 .farewell p { margin: 0; font-size: 0.88rem; text-align: center; white-space: pre-line }
 
 .shops { display: grid; grid-template-columns: repeat(3, minmax(0, 1fr)); gap: 0.9rem }

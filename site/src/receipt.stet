@@ -7,6 +7,7 @@ import ./rules/reveal { Reveal }
 import ./rules/round { Round }
 import ./seeds
 import ./stage { Stage }
+import ./welcome { PracticeButton }
 import ./words
 
 pub view Closing() {
@@ -27,7 +28,7 @@ pub view Closing() {
 view Receipt() {
   <section class="receipt" tabindex="-1" autofocus aria-label="Receipt">
     <p>
-      "Shift {game.shift.seed}" if not game.shift.is_timed { ", no clock" }
+      "Shift {game.mode.seed()}" if not game.mode.is_timed() { ", no clock" }
     </p>
     <h1>{report.rank(game.results)}</h1>
     <dl>
@@ -40,7 +41,7 @@ view Receipt() {
       <div><dt>"Sunglasses sold"</dt><dd>"0"</dd></div>
       <div class="total"><dt>"Score"</dt><dd>{words.points(game.score)}</dd></div>
     </dl>
-    if game.best_score is some(best) and game.shift.is_timed {
+    if game.best_score is some(best) and game.mode.is_timed() {
       <p class="best">"Your best: {words.points(best)}"</p>
     }
     <p>"“Jussst browsing, thanks.”"</p>
@@ -54,16 +55,17 @@ view Farewell() {
   action share() {
     skip if running
 
-    @message =
-      words.boast(game.results, game.shift.is_timed) + "\n{window.origin}/?shift={game.shift.seed}"
+    @message = words.boast(game.results, game.mode.is_timed())
+      + "\n{window.origin}/?shift={game.mode.seed()}"
     @was_copied = await Clipboard.write(@message)
   }
 
   <div class="farewell" inert={game.is_settling}>
-    <button class="primary" on.click={game.start(seeds.fresh(), game.shift.is_timed)}>
+    <button class="primary" on.click={game.start(seeds.fresh(), game.mode.is_timed())}>
       "Another shift"
     </button>
     <button on.click={share()}>"Challenge a friend"</button>
+    <PracticeButton/>
     <p role="status">
       match @was_copied {
         some(true) => "Copied your score, with a link to these same shops."

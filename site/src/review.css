@@ -1,12 +1,13 @@
 .review { display: grid; gap: 0.5rem; margin-top: 0.8rem; animation: appear 0.3s }
 h3 { margin: 0; font-size: 1.3rem }
+.standing { margin: 0; color: var(--brass); font-size: 0.95rem }
 
 .ledger { display: grid; gap: 0.1rem; margin: 0; font-size: 0.92rem }
 .ledger div { display: flex; justify-content: space-between }
 .ledger dt { display: flex; align-items: center; gap: 0.4rem; color: var(--muted-foreground); font: inherit }
 .ledger dd { margin: 0; color: var(--saved); font-variant-numeric: tabular-nums }
 .ledger .loss { color: var(--statue) }
-.ledger div:last-child { margin-top: 0.2rem; padding-top: 0.25rem; border-top: 1px solid var(--border); font-weight: 700 }
+.totaled div:last-child { margin-top: 0.2rem; padding-top: 0.25rem; border-top: 1px solid var(--border); font-weight: 700 }
 
 .key { display: grid; place-content: center; width: 1rem; height: 1rem; border-radius: 50%; background: var(--fate); color: var(--ink) }
 .key :global(svg) { width: 0.8rem; height: 0.8rem; stroke-width: 4 }

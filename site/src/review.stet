@@ -7,18 +7,23 @@ import ./rules/round { Fate, Round, flawless_points, points_per_second }
 import ./stage { Mark }
 import ./words
 
+live has_points = game.mode is :shift(_)
+
 pub view Review() {
   <div class="review">
-    <h3 role="status">{words.headline(game.shift.round)}</h3>
+    <h3 role="status">{words.headline(game.round)}</h3>
+    if game.mode is :practice(practice) {
+      <p class="standing" role="status">{words.standing(practice)}</p>
+    }
     <Explanation/>
-    <Ledger round={game.shift.round}/>
+    <Ledger round={game.round}/>
   </div>
 }
 
 view Explanation() {
-  live what_if = WhatIf(game.shift.round.puzzle.sight)
+  live what_if = WhatIf(game.round.puzzle.sight)
   live who: Text = match game.subject {
-    some(:shopper(index)) => person_at(game.shift.fitting(), index).title
+    some(:shopper(index)) => person_at(game.fitting, index).title
     some(:floor(_)) | none => "Someone standing here"
   }
 
@@ -32,17 +37,19 @@ view Explanation() {
 }
 
 view Ledger(round: Round) {
-  <dl class="ledger">
+  <dl class="ledger" class.totaled={@has_points}>
     <Tally round={round} fate={:saved} label="Saved"/>
     <Tally round={round} fate={:statue} label="Turned to stone"/>
     <Tally round={round} fate={:wasted} label="Wasted blindfolds"/>
-    if round.is_flawless() {
-      <Entry label="No mistakes" points={flawless_points}/>
-      if round.seconds_left() is some(seconds) and seconds > 0 {
-        <Entry label="Seconds to spare × {seconds}" points={seconds * points_per_second}/>
+    if @has_points {
+      if round.is_flawless() {
+        <Entry label="No mistakes" points={flawless_points}/>
+        if round.seconds_left() is some(seconds) and seconds > 0 {
+          <Entry label="Seconds to spare × {seconds}" points={seconds * points_per_second}/>
+        }
       }
+      <Entry label="This pair" points={round.score()}/>
     }
-    <Entry label="This pair" points={round.score()}/>
   </dl>
 }
 
@@ -63,7 +70,7 @@ view Entry(label: Str, points: Int, fate: Fate? = none) {
       }
       {label}
     </dt>
-    <dd class.loss={points < 0}>{words.change(points)}</dd>
+    if @has_points { <dd class.loss={points < 0}>{words.change(points)}</dd> }
   </div>
 }
 

@@ -3,7 +3,7 @@ import icons { Icon }
 import ./game
 import ./sound
 
-live round = game.shift.round
+live round = game.round
 live seconds_left = @round.seconds_left()
 live newest_wave = game.shown?.newest_wave()
 live statues_shown = game.shown?.statues_in(@round) else 0

@@ -16,6 +16,7 @@ h1 em { display: block; color: var(--brass); font-size: 1.9em }
 .choices { grid-area: choices; display: grid; gap: 1rem; align-content: start }
 .choices p { margin: 0 }
 .choices button { flex: 1; height: 3.25rem; font-size: 1.1rem; font-weight: 700 }
+.choices .practice { flex-basis: 100% }
 .invitation { color: var(--brass) }
 
 .demo { grid-area: demo; align-self: center }

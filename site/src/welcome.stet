@@ -37,6 +37,7 @@ pub view Welcome() {
           "Open the shop"
         </button>
         <button on.click={game.start(seeds.today(), @is_timed)}>"Today’s shift"</button>
+        <PracticeButton/>
       </div>
       <label>
         <input type="checkbox" role="switch" checked={edit @is_timed}/>"Against the clock"
@@ -44,6 +45,14 @@ pub view Welcome() {
     </div>
     <Demo/>
   </div>
+}
+
+pub view PracticeButton() {
+  if not game.to_practice.is_empty() {
+    <button class="practice" on.click={game.practice()}>
+      "Practice ({game.to_practice.size})"
+    </button>
+  }
 }
 
 // These were picked for their looks.

@@ -1,5 +1,6 @@
 // What the page says about a round.
 import ./rules/near_miss { Cause, Verdict }
+import ./rules/practice { Practice }
 import ./rules/round { Round }
 
 pub fn bounces(count: Int) -> Text { count.with_noun("bounce", "bounces") }
@@ -20,6 +21,15 @@ pub fn headline(round: Round) -> Text {
     (0, _) => "All safe, but you overdid it."
     (1, _) => "One statue. It wears off."
     (statues, _) => "{statues} statues. It wears off."
+  }
+}
+
+// What a try did to the practice list, and why.
+pub fn standing(practice: Practice) -> Str {
+  if practice.is_cleared() {
+    "No mistakes and no tracing, so this shop is off your list."
+  } else {
+    "You made a mistake, so this shop goes to the back of your list."
   }
 }
 

@@ -1,6 +1,7 @@
 // A whole game: one round for each fitting, all from one seed.
 import ./fittings { Fitting }
 import ./layout { suits }
+import ./practice_list { Missed }
 import ./round { Round }
 
 // Other files can't write a round, so they can change one only by the functions here.
@@ -12,6 +13,7 @@ pub type Shift {
 }
   claim @earlier.size < Fitting.all.size
   claim is_for(@round, Fitting.all[@earlier.size], @is_timed)
+  claim identical(@round.puzzle, layout.design(Fitting.all[@earlier.size], @seed))
   claim every i, round in @earlier { round.is_over and is_for(round, Fitting.all[i], @is_timed) }
 
 spec fn is_for(round: Round, fitting: Fitting, is_timed: Bool) -> Bool {
@@ -42,6 +44,7 @@ pub spec fn is_fresh(round: Round, fitting: Fitting) -> Bool {
 
 fn deal(fitting: Fitting, seed: u32, is_timed: Bool) -> Round {
   claim is_for(result, fitting, is_timed) and is_fresh(result, fitting)
+  claim identical(result.puzzle, layout.design(fitting, seed))
 
   Round(layout.design(fitting, seed), if is_timed { some(1s * fitting.seconds) } else { none })
 }
@@ -57,6 +60,19 @@ pub fn Shift.final_score(self) -> Int? {
 
   if not @is_timed or @next_fitting() is not none or not @round.is_over { return none }
   @earlier.sum(round => round.score()) + @round.score()
+}
+
+// The shop to practice, if the round has ended with a statue or a wasted blindfold.
+pub fn Shift.missed(self) -> Missed? {
+  claim (result is not none)
+    == (@round.is_over and @round.count(:statue) + @round.count(:wasted) > 0)
+  claim if result is some(missed) {
+    identical(layout.design(missed.fitting, missed.seed), @round.puzzle)
+      and missed.flip == :left_to_right
+  }
+
+  if not @round.is_over or @round.is_flawless() { return none }
+  Missed { seed: @seed, fitting: @fitting(), flip: :left_to_right }
 }
 
 pub fn Shift.toggle(edit self, index: Int) {

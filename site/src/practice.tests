@@ -1,0 +1,190 @@
+import test_tabs { BrowserTab, css, wait }
+import ./player { answer, blindfold, practicing, quiet_tab, round_of, saved_list, step, text_of }
+
+with test_tabs
+
+fn open_shift(tab: BrowserTab, shift: Int) {
+  tab.visit("/?shift={shift}")
+  for label in ["Open the shop", "I’m ready"] { step(tab, label) }
+}
+
+fn miss_every_pair(tab: BrowserTab) {
+  for pair in 1..=8 {
+    if tab.is_visible("I’m ready") { step(tab, "I’m ready") }
+    answer(tab, [])
+    step(tab, if pair == 8 { "Close up" } else { "Next pair" })
+  }
+}
+
+fn offer(tab: BrowserTab) -> Text { text_of(tab, "button.practice") }
+
+fn dealt(tab: BrowserTab) -> Text { text_of(tab, ".eyebrow").lower_ascii() }
+
+// Ada, Bo and Dev are exposed in shift 40, pair 1.
+fn clear_first_pair(tab: BrowserTab) { answer(tab, [1, 2, 4]) }
+
+test "a missed shop is offered once, and no shift takes it off the list" {
+  set_time_limit(120s)
+  tab = quiet_tab()
+  expect offer(tab) == ""
+  open_shift(tab, 40)
+  answer(tab, [])
+  step(tab, "Next pair")
+  answer(tab, [2, 4])
+  expect text_of(tab, ".review h3") == "Flawless!"
+  tab.reload()
+  expect offer(tab) == "Practice (1)"
+
+  replays: List<List<Int>> = [[], [1, 2, 4]]
+  for numbers in replays {
+    open_shift(tab, 40)
+    answer(tab, numbers)
+    expect (text_of(tab, ".review h3") == "Flawless!") == (numbers.size == 3)
+    tab.reload()
+    expect offer(tab) == "Practice (1)"
+  }
+}
+
+test "a shift with no clock lists its misses too" {
+  tab = quiet_tab()
+  for label in ["Against the clock", "Open the shop", "I’m ready", "Glasses off!"] {
+    step(tab, label)
+  }
+
+  tab.reload()
+  expect offer(tab) == "Practice (1)"
+}
+
+test "the list holds 24, and a missed try goes to the back" {
+  set_time_limit(300s)
+  tab = quiet_tab()
+  for shift in 0..=2 {
+    open_shift(tab, shift)
+    miss_every_pair(tab)
+    expect offer(tab) == "Practice ({8 * (shift + 1)})"
+  }
+
+  open_shift(tab, 3)
+  answer(tab, [])
+  tab.reload()
+  step(tab, "Practice (24)")
+  expect dealt(tab) == "shift 0, pair 2"
+  answer(tab, [])
+  expect text_of(tab, ".standing")
+    == "You made a mistake, so this shop goes to the back of your list."
+  step(tab, "Next shop")
+  expect dealt(tab) == "shift 0, pair 3"
+}
+
+test "a flawless try takes the shop off the list, and the last one is all done" {
+  tab = practicing([(40, 1)])
+  clear_first_pair(tab)
+  expect text_of(tab, ".standing") == "No mistakes and no tracing, so this shop is off your list."
+  step(tab, "All done")
+  expect tab.is_visible("Open the shop") and offer(tab) == ""
+}
+
+test "a practice round has its pair's limit and blindfolds, and no clock or points" {
+  set_time_limit(120s)
+  in_shift = round_of(40, 4)
+  pile = text_of(in_shift, ".pile h3")
+  in_shift.close()
+
+  tab = practicing([(40, 4)])
+  wait(5m)
+  expect text_of(tab, ".limit") == "Deadly for up to 2 bounces"
+  expect text_of(tab, ".pile h3") == pile and tab.is_visible("Glasses off!")
+  answer(tab, [])
+  expect text_of(tab, ".ledger") == "Turned to stone × 4"
+  expect tab.count(css(".clock, .score, .progress, .ledger dd")) == 0
+}
+
+test "practice from the receipt leaves the best score alone, even with a flawless last pair" {
+  set_time_limit(120s)
+  tab = quiet_tab()
+  open_shift(tab, 40)
+  miss_every_pair(tab)
+  best = tab.stored(:local, "best-score")
+  expect best == "-2900"
+  step(tab, "Practice (8)")
+  clear_first_pair(tab)
+  for _ in 2..=8 {
+    step(tab, "Next shop")
+    answer(tab, [])
+  }
+
+  expect dealt(tab) == "shift 40, pair 8" and tab.stored(:local, "best-score") == best
+  for label in ["Pause and see the rules", "Leave the shop", "Open the shop"] { step(tab, label) }
+  expect text_of(tab, ".score b") == "0"
+}
+
+test "leaving before the glasses come off changes nothing" {
+  tab = practicing([(40, 1), (40, 2)])
+  blindfold(tab, [1])
+  for label in ["Pause and see the rules", "Leave the shop", "Practice (2)"] { step(tab, label) }
+  expect tab.count(css(".stage .blindfold")) == 0
+  tab.reload()
+  expect tab.stored(:local, "practice-list") == saved_list([(40, 1), (40, 2)])
+}
+
+test "a double press of Next shop doesn't spend a try" {
+  tab = practicing([(40, 1), (40, 2)])
+  answer(tab, [])
+  tab.double_click(css(".advance"))
+  expect dealt(tab) == "shift 40, pair 2" and tab.is_visible("Glasses off!")
+}
+
+test "a saved list that can't be read counts as empty" {
+  set_time_limit(120s)
+  good = saved_list([(40, 1)])
+  tab = quiet_tab()
+  tab.store(
+    :local,
+    "practice-list",
+    each(
+      "junk",
+      "\{}",
+      good.replace("40", "-1"),
+      good.replace("rounds", "monocle"),
+      good.replace("left_to_right", "unflipped"),
+      saved_list([(40, 1), (40, 1)]),
+      saved_list(List.filled_by(25, shift => (shift, 1))),
+    ),
+  )
+  tab.reload()
+  expect offer(tab) == ""
+  open_shift(tab, 40)
+  step(tab, "Glasses off!")
+  expect tab.stored(:local, "practice-list") == good
+}
+
+test "two tabs that try the same shop at once lose none of the others" {
+  set_time_limit(120s)
+  (first, second) = (practicing([(40, 1), (40, 2)]), quiet_tab())
+  step(second, "Practice (2)")
+  for tab in [first, second] { clear_first_pair(tab) }
+
+  expect first.stored(:local, "practice-list") == saved_list([(40, 2)])
+}
+
+// A tab that's frozen, or in the back/forward cache, isn't told what the others save.
+test "what another tab saved is kept and dealt, even if this one hasn't heard of it" {
+  tab = practicing([(40, 1)])
+  tab.store(:local, "practice-list", saved_list([(7, 2), (40, 1)]), is_heard: false)
+  clear_first_pair(tab)
+  expect tab.stored(:local, "practice-list") == saved_list([(7, 2)])
+  tab.store(:local, "practice-list", saved_list([(7, 3)]), is_heard: false)
+  step(tab, "Next shop")
+  expect dealt(tab) == "shift 7, pair 3"
+}
+
+test "practice goes on in a browser that can't save" {
+  tab = quiet_tab()
+  tab.set_storage_full(true)
+  open_shift(tab, 40)
+  answer(tab, [])
+  for label in ["Pause and see the rules", "Leave the shop", "Practice (1)"] { step(tab, label) }
+  clear_first_pair(tab)
+  step(tab, "All done")
+  expect offer(tab) == ""
+}
