@@ -1,46 +1,15 @@
 // Plays whole shifts as a careful person would: from the picture alone, with a ruler.
 import test_tabs { BrowserTab, css, open_tab, wait }
-import ./player { blindfold, first_round, point_at_floor, round_of, shopper, step, text_of }
+import ./picture { as_shown, drawn_discs, drawn_piece, drawn_shop, drawn_shoppers, numbers_in }
+import ./player {
+  answer, practicing, blindfold, first_round, point_at_floor, round_of, shopper, step, text_of,
+}
 import ./rules/geometry { Point, Segment, direction, outline, point, segment }
 import ./rules/light { Beam }
 import ./rules/rays { fire_ray }
-import ./rules/shop { Basilisk, Mirror, Shelf, Shop }
+import ./rules/shop { Shop }
 
 with test_tabs
-
-fn numbers_in(tab: BrowserTab, target: Str, attribute: Str) -> List<F64> {
-  var text = tab.attribute(target, attribute) else panic("{target} has no {attribute}")
-  for mark in ["(", ")", ",", "%", ":", "M", "L"] { text = text.replace(mark, " ") }
-  text.words().list().filter_map(word => word.to_float())
-}
-
-fn drawn_piece(tab: BrowserTab, kind: Str, index: Int, part: Str) -> Segment {
-  group = ":nth-child({index + 1} of {kind})"
-  [x, y, degrees] = numbers_in(tab, css(group), "transform") else panic("it isn't placed")
-  length = numbers_in(tab, css("{group} {part}"), "width")[0]
-  segment(point(x, y), point(x, y) + direction(degrees) * length)
-}
-
-fn drawn_shop(tab: BrowserTab) -> Shop {
-  [x, y, heading] = numbers_in(tab, css(".basilisk"), "transform") else panic("it isn't placed")
-  Shop {
-    basilisk: Basilisk { eye: point(x, y), heading },
-    mirrors: List.filled_by(tab.count(css(".mirror")), i => Mirror {
-      glass: drawn_piece(tab, ".mirror", i, ".glass"),
-    }),
-    shelves: List.filled_by(tab.count(css(".shelf")), i => Shelf {
-      spine: drawn_piece(tab, ".shelf", i, ".wood"),
-    }),
-  }
-}
-
-fn drawn_shoppers(tab: BrowserTab) -> List<Point> {
-  [left, top, width, height] = numbers_in(tab, css(".stage > svg"), "viewBox") else panic("no box")
-  List.filled_by(tab.count(css(".shopper")), i => {
-    [x, y] = numbers_in(tab, shopper(i + 1), "style") else panic("they aren't placed")
-    point(left + width * x / 100.0, top + height * y / 100.0)
-  })
-}
 
 // Fires rays across the wedge that's drawn, for as many bounces as the page states.
 fn numbers_in_danger(tab: BrowserTab, shop: Shop, places: [Point]) -> List<Int> {
@@ -65,7 +34,7 @@ fn check_lines(tab: BrowserTab, shop: Shop, targets: [Point]) {
     line = ":nth-child({i + 1} of .sight-line)"
     legs = List.filled_by(tab.count(css("{line} .leg")), wave => {
       [a, b, c, d] = numbers_in(tab, css("{line} .wave-{wave} .leg"), "points") else panic("no leg")
-      segment(point(a, b), point(c, d))
+      segment(as_shown(tab, point(a, b)), as_shown(tab, point(c, d)))
     })
 
     ray = fire_ray(shop, legs[0].step().degrees(), legs.size - 1)
@@ -87,7 +56,10 @@ fn drawn_beams(tab: BrowserTab) -> List<Beam> {
 
 fn lit_places(tab: BrowserTab, places: [Point]) -> List<Point> {
   beams = drawn_beams(tab)
-  places.filter(place => beams.any(beam => beam.covers(place)))
+  places.filter(place => {
+    unflipped = as_shown(tab, place)
+    beams.any(beam => beam.covers(unflipped))
+  })
 }
 
 test "what's drawn is enough to play a flawless shift, and the sight lines agree with it" {
@@ -111,6 +83,28 @@ test "what's drawn is enough to play a flawless shift, and the sight lines agree
   }
 
   expect text_of(tab, ".receipt h1") == "Perseus of Retail"
+}
+
+test "what's drawn is right for each flip, so a try can be flawless from the picture alone" {
+  set_time_limit(120s)
+  (pair, misses) = (each(2, 5, 8), each(0..3))
+  tab = practicing([(12, pair)])
+  for _ in 0..misses {
+    answer(tab, [])
+    step(tab, "Next shop")
+  }
+
+  (shop, places) = (drawn_shop(tab), drawn_shoppers(tab))
+  numbers = numbers_in_danger(tab, shop, places)
+  for number in numbers { tab.press("{number}") }
+
+  answer(tab, [])
+  expect text_of(tab, ".review h3") == "Flawless!"
+  targets = numbers.map(number => places[number - 1])
+  expect lit_places(tab, places) == targets
+
+  // The lines keep the shift's order, which only the second try doesn't reverse.
+  check_lines(tab, shop, if misses == 1 { targets } else { targets.reversed() })
 }
 
 test "the light spreads out from the eye, and a shopper is stone only once it's on them" {
@@ -213,16 +207,6 @@ test "the shop, the clock and the main button fit on the screen together" {
     box = tab.bounding_box(css(part))
     expect 0.0 <= box.y and box.y + box.height <= F64(height)
   }
-}
-
-// The discs that these round parts cover, as their middles and radii in the shop's centimeters.
-fn drawn_discs(tab: BrowserTab, selector: Str) -> List<(Point, F64)> {
-  frame = tab.bounding_box(css(".stage > svg"))
-  scale = 828.0 / frame.width
-  tab.bounding_boxes(css(selector)).map(box => {
-    middle = point(box.x + box.width / 2.0 - frame.x, box.y + box.height / 2.0 - frame.y)
-    (middle * scale - point(14.0, 14.0), max(box.width, box.height) / 2.0 * scale)
-  })
 }
 
 test "on a phone, no outcome covers a face or a mirror" {

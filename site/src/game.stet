@@ -24,6 +24,7 @@ pub var is_short = false
 pub live mode = @session.mode
 pub live round = @session.mode.round()
 pub live fitting = @session.mode.fitting()
+pub live flip = @session.mode.flip()
 pub live limit = @session.limit()
 pub live phase = @session.phase()
 pub live shown = @session.shown()
@@ -139,8 +140,9 @@ pub fn advance() {
 
 pub fn examine(asked_about: Subject?) { @session.examine(asked_about) }
 
+// The step is across the picture, which may be flipped.
 pub fn walk(step: Point) {
-  examine(:floor(nearest_on_floor((@examined else middle_of_floor) + step)))
+  examine(:floor(nearest_on_floor((@examined else middle_of_floor) + @flip.step(step))))
 }
 
 pub fn wind_to(bounces: Int) { @session.wind_to(bounces) }

@@ -23,8 +23,11 @@ fn walks(arrow: Arrow) -> List<Command<Move>> {
 
 var listener = shortcuts.Listener()
 
-live commands: List<Command<Move>> = List.filled_by(game.round.blindfolded.size, index => {
-  Command { id: Move.pick(index), label: "Shopper {index + 1}", keys: "{index + 1}" }
+live crowd = game.round.blindfolded.size
+
+live commands: List<Command<Move>> = List.filled_by(@crowd, position => {
+  index = game.flip.index_at(position, @crowd)
+  Command { id: Move.pick(index), label: "Shopper {position + 1}", keys: "{position + 1}" }
 })
   + [
     Command { id: Move.advance, label: "Next step", keys: "enter" },
@@ -56,7 +59,7 @@ pub view Hints() {
     <li>
       <shortcuts.KeyCaps keys="1"/>
       " to "
-      <shortcuts.KeyCaps keys="{game.round.blindfolded.size}"/>
+      <shortcuts.KeyCaps keys="{@crowd}"/>
       " give or take back"
     </li>
     <li><shortcuts.KeyCaps keys="enter"/>" glasses off"</li>

@@ -73,6 +73,7 @@ view Shop() {
     <Stage
       round={@round}
       fitting={@fitting}
+      flip={game.flip}
       shown={game.shown}
       examined={game.examined}
       on.pick={game.pick(value)}

@@ -1,5 +1,9 @@
 import test_tabs { BrowserTab, css, wait }
-import ./player { answer, blindfold, practicing, quiet_tab, round_of, saved_list, step, text_of }
+import ./picture { drawn_discs, drawn_shop, drawn_shoppers, rounded }
+import ./player {
+  point_at_floor, shopper, answer, blindfold, practicing, quiet_tab, round_of, saved_list, step,
+  text_of,
+}
 
 with test_tabs
 
@@ -20,8 +24,8 @@ fn offer(tab: BrowserTab) -> Text { text_of(tab, "button.practice") }
 
 fn dealt(tab: BrowserTab) -> Text { text_of(tab, ".eyebrow").lower_ascii() }
 
-// Ada, Bo and Dev are exposed in shift 40, pair 1.
-fn clear_first_pair(tab: BrowserTab) { answer(tab, [1, 2, 4]) }
+// This is the answer to the first try at shift 40, pair 1.
+fn clear_first_pair(tab: BrowserTab) { answer(tab, [1, 3, 4]) }
 
 test "a missed shop is offered once, and no shift takes it off the list" {
   set_time_limit(120s)
@@ -82,6 +86,69 @@ test "a flawless try takes the shop off the list, and the last one is all done" 
   expect text_of(tab, ".standing") == "No mistakes and no tracing, so this shop is off your list."
   step(tab, "All done")
   expect tab.is_visible("Open the shop") and offer(tab) == ""
+}
+
+fn eye(tab: BrowserTab) -> (Int, Int) { rounded(drawn_shop(tab).basilisk.eye) }
+
+fn explain(tab: BrowserTab, number: Int) -> Text {
+  tab.click(shopper(number))
+  text_of(tab, ".explanation")
+}
+
+test "the first try is flipped left to right, and numbered from the left" {
+  tab = practicing([(40, 1)])
+  expect eye(tab) == (267, 418) and text_of(tab, ".pile h3") == "3 blindfolds left"
+  expect drawn_shoppers(tab).map(rounded) == [(259, 51), (478, 247), (645, 172), (724, 217)]
+  expect text_of(tab, ".shopper .tag") == "1 | 2 | 3 | 4"
+  answer(tab, [])
+  expect [1, 2, 3, 4].map(number => explain(tab, number)) == [
+    "Dev can see the basilisk directly.",
+    "Cleo is safe. A mirror is in the way.",
+    "Bo can see the basilisk after 1 bounce.",
+    "Ada can see the basilisk after 1 bounce.",
+  ]
+}
+
+test "a try counts though the page is reloaded in its reveal, and the flips go round" {
+  set_time_limit(120s)
+  tab = practicing([(40, 1)])
+  for (place_of_eye, safe, place) in [
+    ((533, 182), 3, (322, 353)),
+    ((267, 182), 2, (478, 353)),
+    ((267, 418), 2, (478, 247)),
+  ] {
+    step(tab, "Glasses off!")
+    tab.reload()
+    step(tab, "Practice (1)")
+    expect eye(tab) == place_of_eye and rounded(drawn_shoppers(tab)[safe - 1]) == place
+    expect tab.name_of(shopper(safe)) == "{safe}, Cleo"
+  }
+}
+
+// This goes by where the browser has put it, and not by its attributes.
+fn middle_of(tab: BrowserTab, selector: Str) -> (Int, Int) {
+  rounded(drawn_discs(tab, selector)[0].0)
+}
+
+test "in a flipped review, the spot follows the pointer and the arrows, and is explained as shown" {
+  set_time_limit(120s)
+  (misses, x, y, cross) =
+    each((0, 600, 280, (337, 247)), (1, 200, 320, (463, 353)), (2, 600, 320, (337, 353)))
+  tab = practicing([(40, 1)])
+  answer(tab, [])
+  for _ in 0..misses {
+    step(tab, "Next shop")
+    answer(tab, [])
+  }
+
+  point_at_floor(tab, F64(x), F64(y))
+  tab.pointer_down()
+  tab.pointer_up()
+  expect text_of(tab, ".explanation") == "Someone standing here is safe. A mirror is in the way."
+  expect middle_of(tab, ".probe") == (x, y) and middle_of(tab, ".stop") == cross
+  for key in ["right", "shift+down"] { tab.press(key) }
+
+  expect middle_of(tab, ".probe") == (x + 10, y + 1)
 }
 
 test "a practice round has its pair's limit and blindfolds, and no clock or points" {

@@ -6,6 +6,7 @@ import ./art/people { Figure, Person, Pose, person_at }
 import ./art/room { wall }
 import ./art/svg
 import ./rules/fittings { Fitting }
+import ./rules/flip { Flip }
 import ./rules/geometry { Point }
 import ./rules/near_miss { WhatIf }
 import ./rules/reveal { Reveal }
@@ -17,11 +18,13 @@ const full_width = shop.width + 2.0 * wall
 const full_depth = shop.depth + 2.0 * wall
 
 // `shown` is none until the glasses come off, and until then nothing on the page tells the answer.
-// `examined` is a place to explain, and `on.probe` hears of presses and drags on the floor.
+// `examined` is a place to explain, and `on.probe` hears of presses and drags on the floor. Places
+// and indexes, both in and out, are those of the unflipped shop.
 pub view Stage(
   round: Round,
   fitting: Fitting,
   shown: Reveal?,
+  flip: Flip = :unflipped,
   examined: Point? = none,
   on.pick: Int,
   on.probe: Point,
@@ -38,39 +41,43 @@ pub view Stage(
       aria-label="The shop from above"
       on.pointerdown={
         @is_dragging = event.button == 0
-        if @is_dragging { on.probe(place_under(event)) }
+        if @is_dragging { on.probe(flip.place(place_under(event))) }
       }
-      on.pointermove={if @is_dragging { on.probe(place_under(event)) }}
+      on.pointermove={if @is_dragging { on.probe(flip.place(place_under(event))) }}
       on.pointerup={@is_dragging = false}
       on.pointercancel={@is_dragging = false}
     >
-      <room.Floor is_dark={shown is not none}/>
-      if shown is some(so_far) {
-        <g class.behind-statues={@has_statues and examined is none}>
-          <gaze.Beams sight={@sight} shown={so_far}/>
-        </g>
-      }
-      <room.Furniture shop={@sight.shop}/>
-      if examined is some(place) {
-        <Examination sight={@sight} place={place}/>
-      } else if shown is some(so_far) {
-        <g class.behind-statues={@has_statues}>
-          <Lines round={round} fate={:saved} shown={so_far}/>
-        </g>
-        <Lines round={round} fate={:statue} shown={so_far}/>
-      }
-      <basilisk.Overhead
-        basilisk={@sight.shop.basilisk}
-        pair={fitting}
-        is_staring={shown is not none}
-      />
+      <g class="room" transform={svg.flipped(flip)}>
+        <room.Floor is_dark={shown is not none}/>
+        if shown is some(so_far) {
+          <g class.behind-statues={@has_statues and examined is none}>
+            <gaze.Beams sight={@sight} shown={so_far}/>
+          </g>
+        }
+        <room.Furniture shop={@sight.shop}/>
+        if examined is some(place) {
+          <Examination sight={@sight} place={place}/>
+        } else if shown is some(so_far) {
+          <g class.behind-statues={@has_statues}>
+            <Lines round={round} fate={:saved} shown={so_far}/>
+          </g>
+          <Lines round={round} fate={:statue} shown={so_far}/>
+        }
+        <basilisk.Overhead
+          basilisk={@sight.shop.basilisk}
+          pair={fitting}
+          is_staring={shown is not none}
+        />
+      </g>
     </svg>
-    for index, shopper in @shoppers key index {
+    for position in 0..@shoppers.size {
+      index = flip.index_at(position, @shoppers.size)
+      shopper = @shoppers[index]
       is_known = shown is some(so_far) and so_far.shows_fate_of(shopper, @sight.limit)
       <ShopperButton
-        number={index + 1}
+        number={position + 1}
         person={person_at(fitting, index)}
-        place={shopper.spot.point()}
+        place={flip.place(shopper.spot.point())}
         is_blindfolded={round.blindfolded[index]}
         fate={if is_known { some(round.fate(index)) } else { none }}
         is_faded={examined is some(place) and place != shopper.spot.point()}

@@ -1,5 +1,6 @@
 // What's being played: a shift, or a try at one shop from the practice list.
 import ./fittings { Fitting }
+import ./flip { Flip }
 import ./practice { Practice }
 import ./round { Round }
 import ./shift { Shift }
@@ -25,6 +26,12 @@ pub fn Mode.fitting(self) -> Fitting {
     :shift(shift) => shift.fitting()
     :practice(practice) => practice.missed.fitting
   }
+}
+
+pub fn Mode.flip(self) -> Flip {
+  claim (result == :unflipped) == (self is :shift(_))
+
+  if self is :practice(practice) { practice.missed.flip } else { :unflipped }
 }
 
 pub fn Mode.next_fitting(self) -> Fitting? {
