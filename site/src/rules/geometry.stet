@@ -63,6 +63,15 @@ pub fn Segment.ends_short_of(self, other: Segment) -> Bool {
   max(a, b) < 0.0 or min(a, b) > @step().dot(@step())
 }
 
+// The part that's on the right of an endless line along the edge, or none if no part is.
+pub fn Segment.part_right_of(self, edge: Segment) -> Segment? {
+  (start, end) = (edge.side_of(@from), edge.side_of(@to))
+  if start <= 0.0 and end <= 0.0 { return none }
+  if start >= 0.0 and end >= 0.0 { return self }
+  cut = @at(start / (start - end))
+  if start > 0.0 { segment(@from, cut) } else { segment(cut, @to) }
+}
+
 pub fn Segment.nearest_to(self, spot: Point) -> Point {
   if @from == @to { return @from }
   fraction = @step().dot(spot - @from) / @step().dot(@step())
