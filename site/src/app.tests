@@ -1,6 +1,8 @@
 // Plays whole shifts as a careful person would: from the picture alone, with a ruler.
 import test_tabs { BrowserTab, css, open_tab, wait }
-import ./picture { as_shown, drawn_discs, drawn_piece, drawn_shop, drawn_shoppers, numbers_in }
+import ./picture {
+  as_shown, drawn_discs, drawn_piece, drawn_shop, drawn_shoppers, numbers_in, points_in,
+}
 import ./player {
   answer, practicing, blindfold, first_round, point_at_floor, round_of, shopper, step, text_of,
 }
@@ -48,18 +50,14 @@ fn check_lines(tab: BrowserTab, shop: Shop, targets: [Point]) {
 
 fn drawn_beams(tab: BrowserTab) -> List<Beam> {
   List.filled_by(tab.count(css(".beam")), i => {
-    numbers = numbers_in(tab, css(":nth-child({i + 1} of .beam)"), "points")
-    corners = List.filled_by(numbers.size / 2, at => point(numbers[2 * at], numbers[2 * at + 1]))
+    corners = points_in(tab, css(":nth-child({i + 1} of .beam)"))
     Beam { source: corners[0], window: segment(corners[1], corners[0]), bounces: 0, corners }
   })
 }
 
 fn lit_places(tab: BrowserTab, places: [Point]) -> List<Point> {
   beams = drawn_beams(tab)
-  places.filter(place => {
-    unflipped = as_shown(tab, place)
-    beams.any(beam => beam.covers(unflipped))
-  })
+  places.filter(place => beams.any(beam => beam.covers(place)))
 }
 
 test "what's drawn is enough to play a flawless shift, and the sight lines agree with it" {
@@ -236,4 +234,9 @@ test "on a phone, no outcome covers a face or a mirror" {
 test "random clicks and keys break nothing" {
   set_time_limit(120s)
   first_round().run_random_steps(80)
+}
+
+test "random clicks and keys break nothing in practice" {
+  set_time_limit(120s)
+  practicing([(40, 8), (40, 4), (40, 1)]).run_random_steps(80)
 }

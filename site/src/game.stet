@@ -21,6 +21,9 @@ var session = Session(0, false)
 // This is true after a blindfold has been asked for from an empty pile.
 pub var is_short = false
 
+// This is true after a tap on a mirror that no light reaches.
+pub var is_unlit = false
+
 pub live mode = @session.mode
 pub live round = @session.mode.round()
 pub live fitting = @session.mode.fitting()
@@ -28,6 +31,7 @@ pub live flip = @session.mode.flip()
 pub live limit = @session.limit()
 pub live phase = @session.phase()
 pub live shown = @session.shown()
+pub live trace = @session.trace()
 pub live subject = @session.subject
 pub live examined = @session.examined()
 pub live results = @session.results()
@@ -80,6 +84,7 @@ fn deal_front_shop() {
   @session = Session.practicing(missed)
   @screen = :shop
   @is_short = false
+  @is_unlit = false
 }
 
 pub fn leave() {
@@ -120,6 +125,11 @@ fn toggle_blindfold(index: Int) {
   }
 
   sound.play(if @round.blindfolded[index] { :tie } else { :untie })
+}
+
+pub fn tap_mirror(mirror: Int) {
+  @is_unlit = not @session.tap_mirror(mirror)
+  if @is_unlit { sound.play(:refusal) }
 }
 
 // What the main button does.

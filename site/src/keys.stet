@@ -1,9 +1,10 @@
-// Playing by keyboard. A shopper's key is the number that they wear.
+// Playing by keyboard. A shopper's key is the number that they wear, and a mirror's is its letter.
 import widgets/shortcuts { Command }
 import ./game
 import ./rules/geometry { Point, point }
+import ./rules/trace { lettered }
 
-type Move = pick(index: Int) | walk(step: Point) | advance | pause
+type Move = pick(index: Int) | tap(mirror: Int) | walk(step: Point) | advance | pause
 
 table Arrow | x: F64 | y: F64 {
   left      | -1.0   | 0.0
@@ -25,6 +26,12 @@ var listener = shortcuts.Listener()
 
 live crowd = game.round.blindfolded.size
 
+live mirrors = if game.trace is none {
+  []
+} else {
+  lettered(game.round.puzzle.sight.shop, game.flip)
+}
+
 live commands: List<Command<Move>> = List.filled_by(@crowd, position => {
   index = game.flip.index_at(position, @crowd)
   Command { id: Move.pick(index), label: "Shopper {position + 1}", keys: "{position + 1}" }
@@ -33,6 +40,11 @@ live commands: List<Command<Move>> = List.filled_by(@crowd, position => {
     Command { id: Move.advance, label: "Next step", keys: "enter" },
     Command { id: Move.pause, label: "Pause", keys: "p" },
   ]
+  + @mirrors.map(it => Command {
+    id: Move.tap(it.mirror),
+    label: "Mirror {it.letter}",
+    keys: it.letter.lower_ascii(),
+  })
   + if game.phase == :reviewing { Arrow.all.flat_map(walks) } else { [] }
 
 pub fn press(key: KeyEvent) {
@@ -43,6 +55,7 @@ pub fn press(key: KeyEvent) {
   if key.repeat and move is not :walk(_) { return }
   match move {
     :pick(index) => game.pick(index)
+    :tap(mirror) => game.tap_mirror(mirror)
     :walk(step) => game.walk(step)
     :advance => game.advance()
     :pause => game.pause()
@@ -62,6 +75,14 @@ pub view Hints() {
       <shortcuts.KeyCaps keys="{@crowd}"/>
       " give or take back"
     </li>
+    if @mirrors.last() is some(last) {
+      <li>
+        <shortcuts.KeyCaps keys="a"/>
+        " to "
+        <shortcuts.KeyCaps keys={last.letter.lower_ascii()}/>
+        " trace a mirror"
+      </li>
+    }
     <li><shortcuts.KeyCaps keys="enter"/>" glasses off"</li>
     <li><shortcuts.KeyCaps keys="p"/>" pause"</li>
   </ul>

@@ -10,6 +10,11 @@ pub fn numbers_in(tab: BrowserTab, target: Str, attribute: Str) -> List<F64> {
   text.words().list().filter_map(word => word.to_float())
 }
 
+pub fn points_in(tab: BrowserTab, target: Str) -> List<Point> {
+  numbers = numbers_in(tab, target, "points")
+  List.filled_by(numbers.size / 2, at => as_shown(tab, point(numbers[2 * at], numbers[2 * at + 1])))
+}
+
 // Where a point of the drawing ends up, once the room has been flipped.
 pub fn as_shown(tab: BrowserTab, spot: Point) -> Point {
   [x, y, across, down] = numbers_in(tab, css(".room"), "transform") else panic("it isn't placed")

@@ -16,7 +16,7 @@ header { grid-area: header; display: flex; align-items: center; gap: 0.25rem 1.2
 h1 { margin: 0; font-size: 1.3rem; color: var(--brass); white-space: nowrap }
 .score { margin: 0 0 0 auto; color: var(--muted-foreground); white-space: nowrap }
 .score b { color: var(--cream); font-size: 1.25rem; font-variant-numeric: tabular-nums }
-.practicing { margin: 0 auto 0 0; padding: 0.15em 0.8em; border: 1px solid var(--brass); border-radius: 1em; color: var(--brass); font-weight: 600 }
+.practicing { margin: 0 auto 0 0; color: var(--cream); font-size: 1.1rem; font-weight: 600 }
 
 .tools { display: flex }
 
@@ -65,6 +65,12 @@ h2 { font-size: 1.3rem }
 
 .details { grid-area: details; contain: size; min-height: 4rem; overflow-y: auto }
 .advance { grid-area: advance; height: 3.25rem; font-size: 1.15rem; font-weight: 700 }
+
+.tracing { padding: 0.5rem 0.9rem; border: 1px dashed var(--border); border-radius: var(--radius); font-size: 0.9rem }
+.tracing p { margin: 0; line-height: 1.35 }
+.tracing [role="status"] { align-content: center; min-height: 2.7em }
+.tracing .unlit { color: var(--wasted); font-weight: 700 }
+.tracing .caveat { margin-top: 0.25rem; color: var(--muted-foreground) }
 
 .pile { padding: 0.5rem 0.9rem }
 .pile h3 { margin: 0; font-size: 1.2rem }

@@ -7,6 +7,7 @@ import ./game
 import ./keys
 import ./review { Review, Waves }
 import ./rules/fittings { Fitting }
+import ./rules/practice { Practice }
 import ./soundtrack { Soundtrack }
 import ./stage { Stage }
 import ./words
@@ -51,6 +52,7 @@ pub view Play() {
     <div class="shop" class.in-review={game.phase == :reviewing}><Shop/></div>
     <section class="details">
       if game.phase == :marking {
+        if game.mode is :practice(practice) { <Tracing practice={practice}/> }
         <Pile/>
         <keys.Hints/>
       } else {
@@ -65,7 +67,8 @@ pub view Play() {
   if game.notice is some(notice) { <Briefing notice={notice}/> }
 }
 
-// The shutter is down during a pause, so that it can't be used to study the mirrors.
+// The shutter is down during a pause, so that it can't be used to study the mirrors. A mirror may
+// appear under a finger that's pressing twice, and that mustn't spoil the try.
 view Shop() {
   if game.notice is not none and game.phase == :marking {
     <div class="shutter"></div>
@@ -76,7 +79,9 @@ view Shop() {
       flip={game.flip}
       shown={game.shown}
       examined={game.examined}
+      trace={game.trace}
       on.pick={game.pick(value)}
+      on.tap_mirror={if not game.is_settling { game.tap_mirror(value) }}
       on.probe={game.examine(:floor(value))}
     />
   }
@@ -128,6 +133,27 @@ view Brief() {
       </div>
     }
   </section>
+}
+
+view Tracing(practice: Practice) {
+  <div class="tracing">
+    <p role="status" class.unlit={game.is_unlit}>
+      if game.is_unlit {
+        "No light from there reaches this glass."
+      } else if not practice.was_traced {
+        "Stuck? Tap a mirror to trace its light. The shop will then stay on your list."
+      } else if practice.route.is_empty() {
+        "Tap a mirror to trace its light. This try already counts as traced."
+      } else if practice.route.size < game.limit {
+        "Tap another mirror to carry the trace on, or the last one to take it back."
+      } else {
+        "That’s the limit. Tap another mirror to start again, or the last one to take it back."
+      }
+    </p>
+    <p class="caveat">
+      "A fan ignores shelves and other mirrors. Spotting what’s in the way is still your job."
+    </p>
+  </div>
 }
 
 view Pile() {

@@ -11,6 +11,40 @@
 
 .probe { fill: #fff2; stroke: var(--cream); stroke-width: 2 }
 
+.targets, .targets svg { position: absolute; inset: 0; width: 100%; height: 100%; pointer-events: none }
+
+/* A band is as wide as a finger, however small the shop is drawn. */
+.band {
+  fill: none;
+  stroke: transparent;
+  stroke-width: 44px;
+  stroke-linecap: round;
+  vector-effect: non-scaling-stroke;
+  pointer-events: stroke;
+  cursor: pointer;
+  -webkit-tap-highlight-color: transparent;
+}
+
+.letter {
+  position: absolute;
+  display: block;
+  width: 1.5em;
+  height: 1.5em;
+  min-height: 0;
+  padding: 0;
+  border-radius: 0.3em;
+  background: #0d5f8c;
+  color: white;
+  font: 700 max(10px, 1.7cqw) / 1.5 var(--font-sans);
+  text-align: center;
+  translate: -50% -50%;
+  pointer-events: auto;
+  cursor: pointer;
+}
+
+.letter[aria-pressed="true"] { background: white; color: #0d5f8c; box-shadow: 0 0 0 2px #0d5f8c }
+.letter:focus-visible { outline: 3px solid #2b7fff }
+
 /* A figure's picture is 72 of the drawing's 828 units wide. */
 .shopper {
   position: absolute;

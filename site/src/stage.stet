@@ -1,6 +1,7 @@
 // The shop from above. The shoppers are buttons that lie over the drawing.
 import icons { Icon }
 import ./art/basilisk
+import ./art/fans { Fans }
 import ./art/gaze
 import ./art/people { Figure, Person, Pose, person_at }
 import ./art/room { wall }
@@ -11,22 +12,26 @@ import ./rules/geometry { Point }
 import ./rules/near_miss { WhatIf }
 import ./rules/reveal { Reveal }
 import ./rules/round { Fate, Round }
-import ./rules/shop
+import ./rules/shop { Shop }
 import ./rules/sight { Sight }
+import ./rules/trace { lettered, nearest_mirror }
 
 const full_width = shop.width + 2.0 * wall
 const full_depth = shop.depth + 2.0 * wall
 
 // `shown` is none until the glasses come off, and until then nothing on the page tells the answer.
-// `examined` is a place to explain, and `on.probe` hears of presses and drags on the floor. Places
-// and indexes, both in and out, are those of the unflipped shop.
+// `examined` is a place to explain, and `on.probe` hears of presses and drags on the floor.
+// `trace` is the mirrors that have been traced, or none if they can't be. Places and indexes, both
+// in and out, are those of the unflipped shop.
 pub view Stage(
   round: Round,
   fitting: Fitting,
   shown: Reveal?,
   flip: Flip = :unflipped,
   examined: Point? = none,
+  trace: List<Int>? = none,
   on.pick: Int,
+  on.tap_mirror: Int,
   on.probe: Point,
 ) {
   var is_dragging = false
@@ -54,6 +59,9 @@ pub view Stage(
             <gaze.Beams sight={@sight} shown={so_far}/>
           </g>
         }
+        if trace is some(route) {
+          <Fans shop={@sight.shop} route={route} pair={fitting}/>
+        }
         <room.Furniture shop={@sight.shop}/>
         if examined is some(place) {
           <Examination sight={@sight} place={place}/>
@@ -70,6 +78,14 @@ pub view Stage(
         />
       </g>
     </svg>
+    if trace is some(route) {
+      <MirrorTargets
+        furnished={@sight.shop}
+        flip={flip}
+        route={route}
+        on.tap={on.tap_mirror(value)}
+      />
+    }
     for position in 0..@shoppers.size {
       index = flip.index_at(position, @shoppers.size)
       shopper = @shoppers[index]
@@ -90,6 +106,39 @@ pub view Stage(
 fn place_under(pointer: PointerEvent) -> Point {
   scale = full_width / pointer.width
   shop.nearest_on_floor(Point { x: pointer.x * scale - wall, y: pointer.y * scale - wall })
+}
+
+fn from_left(place: Point) -> F64 { (place.x + wall) / full_width * 100.0 }
+fn from_top(place: Point) -> F64 { (place.y + wall) / full_depth * 100.0 }
+
+// These lie under the shoppers, and so take no taps from them. Two mirrors' bands may overlap, so a
+// tap goes to the nearer glass, whichever band it lands on.
+view MirrorTargets(furnished: Shop, flip: Flip, route: [Int], on.tap: Int) {
+  <div class="targets">
+    <svg
+      viewBox="{-wall} {-wall} {full_width} {full_depth}"
+      role="presentation"
+      on.click={on.tap(nearest_mirror(furnished, flip.place(place_under(event))))}
+    >
+      for i, mirror in furnished.mirrors key i {
+        ends = [flip.place(mirror.glass.from), flip.place(mirror.glass.to)]
+        <polyline class="band" points={svg.points(ends)}/>
+      }
+    </svg>
+    for it in lettered(furnished, flip) {
+      middle = flip.place(furnished.mirrors[it.mirror].glass.middle())
+      <button
+        class="plain letter"
+        style.left="{from_left(middle)}%"
+        style.top="{from_top(middle)}%"
+        aria-label="Mirror {it.letter}"
+        aria-pressed={route.has(it.mirror)}
+        on.click={on.tap(it.mirror)}
+      >
+        {it.letter}
+      </button>
+    }
+  </div>
 }
 
 view Lines(round: Round, fate: Fate, shown: Reveal) {
@@ -119,8 +168,8 @@ view ShopperButton(
   <button
     class="plain shopper"
     class.faded={is_faded}
-    style.left="{(place.x + wall) / full_width * 100.0}%"
-    style.top="{(place.y + wall) / full_depth * 100.0}%"
+    style.left="{from_left(place)}%"
+    style.top="{from_top(place)}%"
     aria-label="{number}, {person.title}"
     aria-pressed={is_blindfolded}
     on.click={on.pick()}

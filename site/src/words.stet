@@ -28,6 +28,8 @@ pub fn headline(round: Round) -> Text {
 pub fn standing(practice: Practice) -> Str {
   if practice.is_cleared() {
     "No mistakes and no tracing, so this shop is off your list."
+  } else if practice.round.is_flawless() {
+    "You traced, so this shop goes to the back of your list. Get it right without tracing to clear it."
   } else {
     "You made a mistake, so this shop goes to the back of your list."
   }

@@ -16,6 +16,8 @@
 .eye { fill: #f1ff66; stroke: #174d33; stroke-width: 3 }
 .pupil { fill: #10200f }
 
+.phantom { opacity: 0.45 }
+
 .portrait { display: block; width: 100%; overflow: visible }
 .portrait .tongue { animation: flick 3.2s infinite }
 .staring .glasses { rotate: -7deg; transition: translate 0.5s, rotate 0.5s }

@@ -14,14 +14,27 @@ pub view Overhead(basilisk: Basilisk, pair: Fitting, is_staring: Bool) {
       for radius in [56, 72, 88] { <path class="wedge" d={wedge(F64(radius))}/> }
       <path class="wedge-edges" d={wedge_edges(88.0)}/>
     }
-    <path class="coil-edge" d={coils}/>
-    <path class="coil" d={coils}/>
-    <path class="tail" d="M-78.5 3Q-79 28 -64 46Q-66 26 -59.5 3"/>
-    <path class="spots" d={coils}/>
-    <g transform="rotate(-90) scale(0.36)">
-      <Head/>
-      if not is_staring { <Sunglasses pair={pair}/> }
+    <Body pair={pair} is_staring={is_staring}/>
+  </g>
+}
+
+// The basilisk as a mirror shows it.
+pub view Ghost(image: Basilisk, pair: Fitting, bounces: Int) {
+  <g class="phantom" transform={svg.placed(image.eye, image.heading)}>
+    <g transform={if bounces % 2 == 1 { some("scale(1,-1)") } else { none }}>
+      <Body pair={pair} is_staring={false}/>
     </g>
+  </g>
+}
+
+view Body(pair: Fitting, is_staring: Bool) {
+  <path class="coil-edge" d={coils}/>
+  <path class="coil" d={coils}/>
+  <path class="tail" d="M-78.5 3Q-79 28 -64 46Q-66 26 -59.5 3"/>
+  <path class="spots" d={coils}/>
+  <g transform="rotate(-90) scale(0.36)">
+    <Head/>
+    if not is_staring { <Sunglasses pair={pair}/> }
   </g>
 }
 

@@ -70,6 +70,17 @@ pub fn Session.shown(self) -> Reveal? {
   if @mode.round().is_over { @wound_back else @unfolded } else { none }
 }
 
+// The mirrors of the trace to draw. It's none where there's no tracing, as in a shift.
+pub fn Session.trace(self) -> List<Int>? {
+  claim if @mode is :practice(practice) and not practice.round.is_over {
+    result == some(practice.route)
+  } else {
+    result is none
+  }
+
+  if @mode is :practice(practice) and not practice.round.is_over { practice.route } else { none }
+}
+
 // The place to explain.
 pub fn Session.examined(self) -> Point? {
   claim never panics
@@ -121,6 +132,15 @@ pub fn Session.toggle(edit self, index: Int) {
     :shift(shift) => shift.toggle(index)
     :practice(practice) => practice.toggle(index)
   }
+}
+
+// Returns false if the tap was refused for want of light.
+pub fn Session.tap_mirror(edit self, mirror: Int) -> Bool {
+  claim @continues(old self) and identical(@mode.round(), old @mode.round())
+  claim if old @trace() is none { result and identical(self, old self) }
+
+  if @phase() != :marking { return true }
+  if edit @mode is :practice(practice) { practice.tap_mirror(mirror) } else { true }
 }
 
 pub fn Session.tick(edit self, elapsed: Duration) {

@@ -1,5 +1,7 @@
 // The mirrors that the player has traced the light through.
 import ./fan { Fan, fan_after }
+import ./flip { Flip }
+import ./geometry { Point }
 import ./shop { Shop }
 
 // The route after a tap on a mirror, or none if no light from there reaches its glass.
@@ -37,4 +39,20 @@ pub fn fans_along(shop: Shop, route: [Int]) -> List<Fan> {
   List.filled_by(route.size, i => {
     fan_after(shop, route[..i + 1]) else panic("a lit route is lit all the way")
   })
+}
+
+pub data Lettered { key mirror: Int, letter: Text }
+
+// The letters run from the left, since the shop's own order would hint at the gaze's route.
+pub fn lettered(shop: Shop, flip: Flip) -> List<Lettered> {
+  var order = List.filled_by(shop.mirrors.size, mirror => mirror)
+  order.sort_by(mirror => flip.place(shop.mirrors[mirror].glass.middle()).x.to_int_clamped())
+  List.filled_by(order.size, i => Lettered { mirror: order[i], letter: "{Char(u8('A' + i))}" })
+}
+
+pub fn nearest_mirror(shop: Shop, place: Point) -> Int {
+  List
+      .filled_by(shop.mirrors.size, mirror => mirror)
+      .min_by(mirror => shop.mirrors[mirror].glass.distance_to(place))
+    else panic("the shop has no mirrors")
 }
