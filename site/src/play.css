@@ -90,6 +90,12 @@ h2 { font-size: 1.3rem }
   h1 { position: absolute; clip-path: inset(50%) }
 }
 
+/* On a phone that's on its side, this leaves room for the pile under the words about tracing. */
+@media (max-height: 30rem) {
+  .play:has(.practicing) .brief { grid-template-columns: 2.8rem 1fr; padding-block: 0.3rem }
+  .play:has(.practicing) h2 { position: absolute; clip-path: inset(50%) }
+}
+
 @media (max-width: 40rem), (orientation: portrait) {
   .play {
     grid-template: "header" "brief" "shop" "advance" "details" / minmax(0, 50rem);

@@ -166,7 +166,7 @@ test "a practice round has its pair's limit and blindfolds, and no clock or poin
   expect tab.count(css(".clock, .score, .progress, .ledger dd")) == 0
 }
 
-test "practice from the receipt leaves the best score alone, even with a flawless last pair" {
+test "practice from the receipt leaves the best score alone, through all eight pairs" {
   set_time_limit(120s)
   tab = quiet_tab()
   open_shift(tab, 40)

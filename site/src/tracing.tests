@@ -252,12 +252,15 @@ test "a finger anywhere on a shopper gives them a blindfold, however near a mirr
   expect tab.has_text(css(".tracing"), "Stuck?")
 }
 
-test "on a phone, the shop, the main button and what the page says of a tap show together" {
+test "on a phone, the shop, the main button, the pile and the words on tracing show together" {
   tab = on_phone(8)
   (width, height) = each((360, 640), (844, 390))
   tab.resize(width, height)
-  for part in [".stage", ".advance", ".tracing"] {
+  for part in [".stage", ".advance", ".tracing", ".pile h3"] {
     box = tab.bounding_box(css(part))
     expect 0.0 <= box.y and box.y + box.height <= F64(height)
   }
+
+  (pile, panel) = (tab.bounding_box(css(".pile h3")), tab.bounding_box(css(".details")))
+  expect pile.y + pile.height <= panel.y + panel.height
 }
