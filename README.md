@@ -28,7 +28,7 @@ The browser keeps your best score against the clock, your practice list, and whe
 
 ## Practice
 
-A pair that ends with a statue or a wasted blindfold joins the back of your practice list as the glasses come off, unless it's already there. The list holds 24, and a 25th pushes out the front one. A saved list that can't be read counts as empty. "Practice (3)", on the first screen and the receipt, deals the front shop, with no clock and no points.
+A pair that ends with a statue or a wasted blindfold joins the back of your practice list as the glasses come off, unless it's already there. The list holds 24, and a 25th pushes out the front one. A saved list that can't be read counts as empty. If the browser can't save, a notice says so, and the list lasts until a reload. "Practice (3)", on the first screen and the receipt, deals the front shop, with no clock and no points.
 
 - The shop is flipped: left to right on the first try, top to bottom on the second, both ways on the third, and then round again. Shoppers are numbered from the left as it's shown, and each keeps their name, their face and their answer.
 - A try counts as soon as the glasses come off, and leaving before that changes nothing. A flawless one with no tracing takes the shop off the list, and any other sends it to the back.
@@ -86,10 +86,20 @@ A layout is rejected if a tiny shift would change an answer, and also if that's 
 - **A blindfold goes to the shopper who's picked,** or comes back from them, and nothing else changes. It's refused only if the round is over or the pile is empty. Taking the glasses off leaves the blindfolds and the clock as they were.
 - **The clock** loses just the time that it's told has passed, shows 0 only when none is left, and ends the round then.
 - **A shift takes the pairs in order,** and each starts with its full time and nobody blindfolded. It moves on only from a round that's over.
-- **A finished round stays as it is,** with its blindfolds and its time, whatever step comes next. The compiler checks that only starting a shift makes a new one.
+- **A finished round stays as it is,** with its blindfolds and its time, whatever step comes next. The compiler checks that only starting a shift or a practice round makes a new one.
 - **No answer is released early.** Until a round is over, the page is given no gaze to draw. Until the reveal has ended, it's given no place to explain, and the round isn't among those that the score counts. The views can still read the puzzle, so that they draw nothing else from it is only tested.
 - **The reveal never goes past the limit on bounces.** That it gets that far is only tested, unless it's skipped.
 - **Only a whole shift against the clock has a score that can set a record.** Adding it up and saving it are only tested.
+
+What's said there of fates, blindfolds, finished rounds and the reveal is proved of a practice round too.
+
+**These are proved** of practice:
+
+- **A try has the very puzzle that the shift had,** with the same shoppers, answers, limit and blindfolds, and no clock. It's flipped only as it's drawn. That the answers are right for the flipped picture is only tested, in random shops and by playing each flip from the picture alone.
+- **A shift's round gives a shop to practice exactly when it's over with a statue or a wasted blindfold.** The list never has more than 24, or a shop twice. A shop joins the back, pushes out the front one only from a full list, and changes nothing if it's already there.
+- **A try clears its shop exactly when it's flawless and untraced.** Otherwise the shop goes to the back, with a flip that differs from the shift's and from that try's. The others keep their order. A try that has had a fan counts as traced from then on. The order of the flips, and that the list is updated and saved as the glasses come off, are only tested.
+- **Practice gives the page no round to score, and no score for a record.** A shift gives it no trace to draw, and nor does a round that's over.
+- **A tap on a mirror does what the table says,** and goes by the furniture, the limit and the trace alone, so it's the same wherever the shoppers stand. No trace passes the limit, and a fan spreads from the same image of the eye as the real sight lines do. Which glass a fan falls on, which the claim shares with the code, and which floor it covers are only tested, against a plain model and the real sight lines.
 
 **These are proved** of the explanations:
 
@@ -106,6 +116,7 @@ A layout is rejected if a tiny shift would change an answer, and also if that's 
 - That the designer always finds a layout and doesn't panic on the way, that it needs every bounce that's allowed, and that shifts 0 to 99, 6240 and 20270108 deal what they always have. It chooses safe shoppers by its own version of the first four reasons, `Decoy`, so that a better explanation needn't change a deal.
 - The order of reasons 2 to 5, and which line is chosen for the fifth. Every reason is also checked against the real shop from its drawn line alone, in random shops.
 - The time between frames, pauses, the pace of the reveal, the shift's totals, the best score, and that each button, key, finger and frame is passed on to the session as it should be. A double press takes one step, on every screen.
+- On a phone, an outcome stays within 44 cm of its shopper and off their face, and the designer leaves that much room. A finger on a shopper is never taken by a mirror.
 - The wording and all that's drawn. Furniture looks solid just where it stops the gaze, to within 3 cm. Before the reveal, exposed and safe shoppers are drawn alike, and the rest of the page is the same for right and wrong blindfolds. One test plays whole shifts from the picture alone: it reads the furniture, the wedge and the stated limit off the page, fires its own rays, and has to be flawless.
 
 The tests run the code for the sounds, but nobody has listened to them.
@@ -114,7 +125,7 @@ The tests run the code for the sounds, but nobody has listened to them.
 
 | In site/src | What it has |
 |-|-|
-| rules/ | No vars or views. sight.stet decides who's exposed, puzzle.stet accepts or rejects a layout, round.stet plays it, session.stet says when its answers may show, and near_miss.stet says why a place is safe. floor_plan.stet and layout.stet propose the layouts. spans.stet and sweep.stet check a whole head at once, and optics.stet and put_back.stet are only proofs |
+| rules/ | No vars or views. sight.stet decides who's exposed, puzzle.stet accepts or rejects a layout, round.stet plays it, session.stet says when its answers may show, and near_miss.stet says why a place is safe. mode.stet is either a shift or a try from practice.stet, which goes with practice_list.stet, flip.stet, trace.stet and fan.stet. floor_plan.stet and layout.stet propose the layouts. spans.stet and sweep.stet check a whole head at once, and optics.stet and put_back.stet are only proofs |
 | game.stet | The state of the game, and what the player can do to it |
 | welcome.stet, play.stet, receipt.stet | The three screens, with their parts in the files beside them |
 | art/ | The SVG drawings |
@@ -123,6 +134,6 @@ It uses Stet's look, icons, dialog and shortcuts, and leaves out these parts:
 
 - extra/data_table, since the score and the receipt are just labels with their figures, and have no columns or records.
 - Tabs, since the buttons for each bounce add up on one picture, and don't switch panels.
-- Toasts, since the one notice may hold text to copy by hand, and so stays beside its button.
+- Toasts, since the notice about a challenge may hold text to copy by hand, and so stays beside its button, and the one about a mirror takes the place of the hint on tracing.
 - Tooltips, since an explanation is drawn across the shop, and has to work by touch.
 - extra/zoomable, since the game depends on seeing the whole shop at once.
