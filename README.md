@@ -93,7 +93,7 @@ A layout is rejected if a tiny shift would change an answer, and also if that's 
 
 What's said there of fates, blindfolds, finished rounds and the reveal is proved of a practice round too.
 
-**These are proved** of practice:
+**These are proved** of practice, given that the designer finds the layout:
 
 - **A try has the very puzzle that the shift had,** with the same shoppers, answers, limit and blindfolds, and no clock. It's flipped only as it's drawn. That the answers are right for the flipped picture is only tested, in random shops and by playing each flip from the picture alone.
 - **A shift's round gives a shop to practice exactly when it's over with a statue or a wasted blindfold.** The list never has more than 24, or a shop twice. A shop joins the back, pushes out the front one only from a full list, and changes nothing if it's already there.

@@ -7,6 +7,7 @@ import ./practice_list { Missed }
 import ./reveal { Reveal }
 import ./round { Round, wastes_none }
 import ./shift { Shift, is_fresh }
+import ./trace { after_tap }
 
 pub type Phase = marking | revealing | reviewing
 
@@ -138,6 +139,14 @@ pub fn Session.toggle(edit self, index: Int) {
 pub fn Session.tap_mirror(edit self, mirror: Int) -> Bool {
   claim @continues(old self) and identical(@mode.round(), old @mode.round())
   claim if old @trace() is none { result and identical(self, old self) }
+  spec sight = old @mode.round().puzzle.sight
+  claim if old @trace() is some(route) {
+    if after_tap(sight.shop, sight.limit, route, mirror) is some(traced) {
+      result and @trace() == some(traced)
+    } else {
+      not result and identical(self, old self)
+    }
+  }
 
   if @phase() != :marking { return true }
   if edit @mode is :practice(practice) { practice.tap_mirror(mirror) } else { true }
