@@ -47,6 +47,18 @@ A fan is the light that would leave the lit part of the glass, out to the walls.
 
 A tap within 22 pixels of any glass goes to the nearest mirror, unless it's on a shopper. Taps on mirrors are ignored for a moment after a shop appears, so that a double press doesn't spoil the try.
 
+## One more bounce
+
+The review of a try that clears its shop may have a second button, "One more bounce". It deals an extra round in the same shop, flipped as it just was, with the same shoppers and the limit one higher. It's offered unless one of these applies:
+
+- The limit is already three.
+- Nobody's answer would change.
+- At the higher limit, a tiny shift of some shopper would change their answer, or that's too close to call. The shoppers can't be moved, and no round may break that rule.
+
+It's never offered in a shift, after a try that leaves its shop on the list, or after an extra round.
+
+The extra round plays like a try, tracing included, and everything goes by the new limit. The pile is the same size as before, unless more shoppers are now exposed than it holds, and then it has one for each of them. It never changes the practice list, a score or the best score, and leaving or reloading forgets it.
+
 ## Why a place is safe
 
 A safe shopper, or spot on the floor, gets the first of these reasons that applies. The whole line that the gaze would have taken is dashed, with a cross where it goes wrong.
