@@ -1,5 +1,6 @@
-// A shop with its shoppers, and the right answer for each. `Puzzle.checked` is the only way to make
-// one, so the code that designs layouts can propose anything, and needs no proof of its own.
+// A shop with its shoppers, and the right answer for each. Only this file can make one, and it
+// checks each, so the code that designs layouts can propose anything, and needs no proof of its
+// own.
 import ./geometry { Point, point }
 import ./shop { Shop }
 import ./sight { Sight, SightLine, is_unobstructed, reaches }
@@ -79,6 +80,40 @@ pub fn Puzzle.checked(take sight: Sight, spots: [Spot], spare_blindfolds: u8) ->
 
   blindfolds = shoppers.count(shopper => shopper.is_exposed()) + spare_blindfolds
   Puzzle { sight, shoppers, blindfolds }
+}
+
+// The shoppers were placed for the old limit, so the new bounce's light may have an edge across one
+// of their heads. This returns none then, or if that's too close to call.
+pub fn Puzzle.with_one_more_bounce(self) -> Puzzle? {
+  claim if result is some(harder) { harder.is_one_bounce_past(self) }
+
+  // Nothing but the sweep of a shopper who was safe can turn it down.
+  spec further = Sight(@sight.shop, @sight.limit + 1)
+  claim (result is not none) == every shopper in @shoppers {
+    shopper.is_exposed() or is_surely_steady(further, shopper.spot)
+  }
+
+  claim Region.halves.calls.size <= 10_000 * @shoppers.size
+
+  sight = Sight(@sight.shop, @sight.limit + 1)
+  var shoppers = List<Shopper>()
+  for shopper in @shoppers {
+    spot = shopper.spot
+    if not shopper.is_exposed() and not is_surely_steady(sight, spot) { return none }
+    shoppers.push(Shopper { spot, line: sight.line_to(spot.point()) })
+  }
+
+  blindfolds = max(@blindfolds, shoppers.count(shopper => shopper.is_exposed()))
+  Puzzle { sight, shoppers, blindfolds }
+}
+
+// Nothing has moved, the limit is one higher, and the pile has grown only as far as it had to.
+pub spec fn Puzzle.is_one_bounce_past(self, before: Puzzle) -> Bool {
+  identical(@sight.shop, before.sight.shop)
+    and @sight.limit == before.sight.limit + 1
+    and @shoppers.size == before.shoppers.size
+    and (every i, shopper in @shoppers { shopper.spot == before.shoppers[i].spot })
+    and @blindfolds == max(before.blindfolds, @shoppers.count(shopper => shopper.is_exposed()))
 }
 
 // Where one thing's shadow only just overlaps another's, it takes many small regions to show that

@@ -91,3 +91,26 @@ test "every spot of a bare shop is accepted, unless its head is on the wedge's e
 test "an empty shop needs no blindfolds" {
   expect Puzzle.checked(Sight(periscope(), 2), [], 0)?.blindfolds == 0
 }
+
+test "one more bounce exposes whoever was just past the limit, and uses up a spare blindfold" {
+  harder = periscope_puzzle().with_one_more_bounce() else panic("it was turned down")
+  expect harder.shoppers.map(shopper => shopper.line?.bounces()) == [0, 1, 2, 3, none, none]
+  expect harder.sight.limit == 3 and harder.blindfolds == 4
+}
+
+fn in_periscope(spots: [Spot], spares: u8) -> Puzzle {
+  Puzzle.checked(Sight(periscope(), 2), spots, spares) else panic("the sample is borderline")
+}
+
+test "with one more bounce, the pile grows only if it would be too small" {
+  (spares, pile) = each((0, 2), (1, 2), (2, 3))
+  puzzle = in_periscope([Spot { x: 450, y: 100 }, Spot { x: 100, y: 200 }], u8(spares))
+  expect puzzle.with_one_more_bounce()?.blindfolds == pile
+}
+
+// The third bounce spreads from (100, 1700), and its left edge passes through (51.6, 200).
+test "one more bounce is turned down if the edge of its light crosses someone's head" {
+  x = each(25..=80)
+  puzzle = in_periscope([Spot { x: u16(x), y: 200 }], 0)
+  expect (puzzle.with_one_more_bounce() is none) == (34 <= x <= 69)
+}
