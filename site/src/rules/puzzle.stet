@@ -90,7 +90,7 @@ pub fn Puzzle.with_one_more_bounce(self) -> Puzzle? {
   // Nothing but the sweep of a shopper who was safe can turn it down.
   spec further = Sight(@sight.shop, @sight.limit + 1)
   claim (result is not none) == every shopper in @shoppers {
-    shopper.is_exposed() or is_surely_steady(further, shopper.spot)
+    shopper.is_exposed() or has_one_answer(further, shopper.spot)
   }
 
   claim Region.halves.calls.size <= 10_000 * @shoppers.size
@@ -99,7 +99,7 @@ pub fn Puzzle.with_one_more_bounce(self) -> Puzzle? {
   var shoppers = List<Shopper>()
   for shopper in @shoppers {
     spot = shopper.spot
-    if not shopper.is_exposed() and not is_surely_steady(sight, spot) { return none }
+    if not shopper.is_exposed() and not has_one_answer(sight, spot) { return none }
     shoppers.push(Shopper { spot, line: sight.line_to(spot.point()) })
   }
 
@@ -204,4 +204,53 @@ fn settles(
   (first, second) = shifts.halves()
   settles(shop, route, middle, first, answer, cuts - 1, edit regions_left)
     and settles(shop, route, middle, second, answer, cuts - 1, edit regions_left)
+}
+
+// The designer puts each exposed head wholly in one beam, but a higher limit may light one from two
+// sides. So unlike `is_surely_steady`, this lets each part of it have its own route.
+fn has_one_answer(sight: Sight, spot: Spot) -> Bool {
+  claim if result { is_steady(sight, spot) }
+  claim Region.halves.calls.size <= 10_000
+
+  if sight.line_to(spot.point()) is none { return is_surely_steady(sight, spot) }
+  across = Span { low: -tiny_shift, high: tiny_shift }
+  shifts = Region { x: across, y: across }
+  var regions_left: Size = most_regions
+  is_all_lit(sight.shop, sight.routes, spot.point(), shifts, most_cuts, edit regions_left)
+}
+
+// Cuts the region in two until each part is wholly in reach of one of the routes.
+fn is_all_lit(
+  shop: Shop,
+  routes: [List<Int>],
+  middle: Point,
+  shifts: Region,
+  cuts: Size,
+  edit regions_left: Size,
+) -> Bool {
+  claim if result {
+    every shift: Point {
+      if is_tiny(shift) and shifts.has(shift) {
+        any route in routes { reaches(shop, route, middle + shift, none) }
+      }
+    }
+  }
+
+  claim Region.halves.calls.size <= old regions_left / 2
+  claim regions_left == old regions_left - 2 * Region.halves.calls.size
+
+  if shifts.dot(shifts).exceeds(Span.just(tiny_shift * tiny_shift)) == true { return true }
+  places = Region.just(middle).plus(shifts)
+  var unsettled = List<List<Int>>()
+  for route in routes {
+    found = reaches_all(shop, route, places, none)
+    if found == true { return true }
+    if found is none { unsettled.push(route) }
+  }
+
+  if unsettled.is_empty() or cuts == 0 or regions_left < 2 { return false }
+  regions_left -= 2
+  (first, second) = shifts.halves()
+  is_all_lit(shop, unsettled, middle, first, cuts - 1, edit regions_left)
+    and is_all_lit(shop, unsettled, middle, second, cuts - 1, edit regions_left)
 }

@@ -1,4 +1,6 @@
+import ./fittings { Fitting }
 import ./geometry { direction, segment }
+import ./layout { design }
 import ./samples { periscope, periscope_puzzle }
 import ./shop { Basilisk, Shelf, Shop }
 
@@ -113,4 +115,35 @@ test "one more bounce is turned down if the edge of its light crosses someone's 
   x = each(25..=80)
   puzzle = in_periscope([Spot { x: u16(x), y: 200 }], 0)
   expect (puzzle.with_one_more_bounce() is none) == (34 <= x <= 69)
+}
+
+// The answers round the rim of a head, which any edge of the light that's across it has to cross.
+fn answers_round(sight: Sight, spot: Spot) -> Set<Bool> {
+  Set.of(List.filled_by(7200, turn => {
+    sight.line_to(spot.point() + direction(F64(turn) / 20.0) * 17.999999) is not none
+  }))
+}
+
+fn one_higher(puzzle: Puzzle) -> Sight { Sight(puzzle.sight.shop, puzzle.sight.limit + 1) }
+
+test "one more bounce may light a head with two beams, neither of which covers it" {
+  (puzzle, spot) = (design(:aviators, 424), Spot { x: 133, y: 247 })
+  expect not is_surely_steady(one_higher(puzzle), spot)
+  expect puzzle.with_one_more_bounce()?.shoppers[0].is_exposed() == true
+}
+
+test "one more bounce is turned down if its two beams leave a sliver of a head in shadow" {
+  (puzzle, spot) = (design(:aviators, 3814), Spot { x: 539, y: 407 })
+  expect answers_round(one_higher(puzzle), spot).size == 2
+  expect puzzle.with_one_more_bounce() is none
+}
+
+// The claims would let the check turn down anything that it found hard.
+test "one more bounce is turned down only if a tiny shift does change an answer" {
+  set_time_limit(120s)
+  puzzle = design(Fitting.all[each(0..6)], u32(each(0..25)))
+  further = one_higher(puzzle)
+  safe = puzzle.shoppers.filter(shopper => not shopper.is_exposed())
+  expect (puzzle.with_one_more_bounce() is none)
+    == safe.any(shopper => answers_round(further, shopper.spot).size == 2)
 }
