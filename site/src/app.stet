@@ -6,10 +6,11 @@ import ./receipt { Closing }
 import ./rules/session { Session }
 import ./welcome { Welcome }
 
-// A Session keeps its finished rounds, and no handler swaps it for another but to start a shift
-// or a practice round.
+// A Session keeps its finished rounds, and no handler swaps it for another but to start a shift,
+// a try or an extra round.
 claim never uses Session.new except [game.start, game.session]
 claim never uses Session.practicing except [game.deal_front_shop]
+claim never uses Session.extra except [game.deal_extra_round]
 
 view Page() {
   <main class="dark" on.keydown={keys.press(event)}>

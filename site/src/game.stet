@@ -57,6 +57,7 @@ pub live to_practice = @saved_list.value.shops
 fn update_practice_list() {
   match copy @mode {
     :shift(shift) => if shift.missed() is some(missed) { @saved_list.change(it => it.add(missed)) }
+    :practice(extra) if extra.is_extra => {}
     :practice(tried) => @saved_list.change(it => it.count_try(tried.missed, tried.is_cleared()))
   }
 }
@@ -84,6 +85,24 @@ fn deal_front_shop() {
   @session = Session.practicing(missed)
   @screen = :shop
   @is_short = false
+  @is_unlit = false
+}
+
+// This waits for the review, since it shows that the try was flawless. It follows the mode and not
+// the session, so that dragging across the floor doesn't check the layout again.
+live extra_round = if @phase == :reviewing and @mode is :practice(tried) {
+  tried.extra_round()
+} else {
+  none
+}
+
+pub live has_extra_round = @extra_round is not none
+
+pub fn deal_extra_round() {
+  if settle.running { return }
+  extra = copy @extra_round else return
+  settle()
+  @session = Session.extra(extra)
   @is_unlit = false
 }
 

@@ -53,6 +53,7 @@ h1 { margin: 0; font-size: 1.3rem; color: var(--brass); white-space: nowrap }
 
 hgroup > * { margin: 0 }
 h2 { font-size: 1.3rem }
+.unbroken { white-space: nowrap }
 .limit { margin-top: 0.25rem; color: var(--cream); font-size: 0.92rem }
 .limit b { padding: 0.15em 0.45em; border-radius: 6px; background: var(--cream); color: var(--ink); white-space: nowrap }
 
@@ -64,7 +65,9 @@ h2 { font-size: 1.3rem }
 .fuse div { height: 8px; background: currentColor }
 
 .details { grid-area: details; contain: size; min-height: 4rem; overflow-y: auto }
-.advance { grid-area: advance; height: 3.25rem; font-size: 1.15rem; font-weight: 700 }
+.steps { grid-area: advance; display: flex; gap: 0.6rem }
+.steps button { height: 3.25rem }
+.advance { flex: 1; font-size: 1.15rem; font-weight: 700 }
 
 .tracing { padding: 0.5rem 0.9rem; border: 1px dashed var(--border); border-radius: var(--radius); font-size: 0.9rem }
 .tracing p { margin: 0; line-height: 1.35 }

@@ -60,9 +60,16 @@ pub view Play() {
       }
       if game.phase == :reviewing { <Review/> }
     </section>
-    <button class="primary advance" autofocus={game.notice is none} on.click={game.advance()}>
-      {@next_step}
-    </button>
+    <div class="steps">
+      <button class="primary advance" autofocus={game.notice is none} on.click={game.advance()}>
+        {@next_step}
+      </button>
+      if game.has_extra_round {
+        <button on.click={game.deal_extra_round()} on.keydown={keys.keep_enter(event)}>
+          "One more bounce"
+        </button>
+      }
+    </div>
   </div>
   if game.notice is some(notice) { <Briefing notice={notice}/> }
 }
@@ -112,6 +119,7 @@ view Brief() {
       <p class="eyebrow">
         if game.mode is :practice(practice) {
           "Shift {practice.missed.seed}, pair {Int(@fitting) + 1}"
+          if practice.is_extra { ", " <span class="unbroken">"one more bounce"</span> }
         } else {
           "Pair {Int(@fitting) + 1} of {Fitting.all.size}"
         }
@@ -140,6 +148,8 @@ view Tracing(practice: Practice) {
     <p role="status" class.unlit={game.is_unlit}>
       if game.is_unlit {
         "No light from there reaches this glass."
+      } else if practice.is_extra and practice.route.is_empty() {
+        "Stuck? Tap a mirror to trace its light."
       } else if not practice.was_traced {
         "Stuck? Tap a mirror to trace its light. The shop will then stay on your list."
       } else if practice.route.is_empty() {

@@ -12,7 +12,7 @@ live has_points = game.mode is :shift(_)
 pub view Review() {
   <div class="review">
     <h3 role="status">{words.headline(game.round)}</h3>
-    if game.mode is :practice(practice) {
+    if game.mode is :practice(practice) and not practice.is_extra {
       <p class="standing" role="status">{words.standing(practice)}</p>
     }
     <Explanation/>

@@ -98,6 +98,21 @@ test "a second mirror carries the trace on, and another tap takes that back" {
   expect drawing(tab) == after_first
 }
 
+test "in an extra round, a trace goes one bounce further" {
+  set_time_limit(120s)
+  tab = practicing([(3, 2)])
+  for letter in ["B", "A"] { tab.click("Mirror {letter}") }
+
+  expect tab.count(css(".fan")) == 1 and covered(tab, 1) == [5]
+  tab.reload()
+  step(tab, "Practice (1)")
+  answer(tab, [4, 5])
+  step(tab, "One more bounce")
+  for letter in ["B", "A"] { tab.click("Mirror {letter}") }
+
+  expect tab.count(css(".fan")) == 2 and covered(tab, 2) == [3]
+}
+
 test "a mirror that no light reaches says so, and isn't tracing" {
   tab = practicing([(40, 2)])
   tap_at(tab, 60.0, 430.0)

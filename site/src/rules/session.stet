@@ -46,6 +46,13 @@ pub fn Session.practicing(missed: Missed) -> Session {
   Session { mode: :practice(Practice(missed)) }
 }
 
+pub fn Session.extra(take practice: Practice) -> Session {
+  require practice.is_extra, not practice.round.is_over
+  claim result.phase() == :marking and identical(result.mode, Mode.practice(old practice))
+
+  Session { mode: :practice(practice) }
+}
+
 pub fn Session.limit(self) -> Int { @mode.round().puzzle.sight.limit }
 
 pub fn Session.phase(self) -> Phase {
