@@ -105,6 +105,28 @@ test "what's drawn is right for each flip, so a try can be flawless from the pic
   check_lines(tab, shop, if misses == 1 { targets } else { targets.reversed() })
 }
 
+// In all but the last of these the pile has to grow by one, and the last has two beams on one head.
+test "an extra round can be flawless from the picture alone, in each flip" {
+  set_time_limit(120s)
+  (shift, pair, misses, pile) = each((3, 3, 0, 3), (3, 3, 1, 3), (7, 6, 2, 4), (424, 2, 0, 4))
+  tab = practicing([(shift, pair)])
+  for _ in 0..misses {
+    answer(tab, [])
+    step(tab, "Next shop")
+  }
+
+  answer(tab, numbers_in_danger(tab, drawn_shop(tab), drawn_shoppers(tab)))
+  step(tab, "One more bounce")
+  (shop, places) = (drawn_shop(tab), drawn_shoppers(tab))
+  numbers = numbers_in_danger(tab, shop, places)
+  expect text_of(tab, ".pile h3") == "{pile} blindfolds left"
+  answer(tab, numbers)
+  expect text_of(tab, ".review h3") == "Flawless!"
+  targets = numbers.map(number => places[number - 1])
+  expect lit_places(tab, places) == targets
+  check_lines(tab, shop, if misses == 1 { targets } else { targets.reversed() })
+}
+
 test "the light spreads out from the eye, and a shopper is stone only once it's on them" {
   tab = first_round()
   places = drawn_shoppers(tab)

@@ -151,3 +151,68 @@ test "the hint on tracing has nothing at stake in an extra round" {
   at_limit = "That’s the limit. Tap another mirror to start again, or the last one to take it back."
   expect hints == [start, carry_on, at_limit, carry_on, start]
 }
+
+test "however an extra round ends, it leaves the best score and another tab's list alone" {
+  set_time_limit(120s)
+  tab = extra_round()
+  tab.store(:local, "best-score", "-5")
+
+  // The other tab misses this very shop, and then another.
+  other = round_of(3, 2)
+  for label in ["Glasses off!", "Skip ahead", "Next pair", "Glasses off!"] { step(other, label) }
+  listed = saved_list([(3, 1), (3, 2), (3, 3)])
+  expect tab.stored(:local, "practice-list") == listed
+
+  (is_traced, is_right) = each((false, true), (true, true), (false, false))
+  if is_traced { tab.press("b") }
+  answer(tab, if is_right { [3, 4, 5] } else { [1, 2, 3] })
+  expect tab.stored(:local, "practice-list") == listed and tab.stored(:local, "best-score") == "-5"
+  expect buttons(tab) == "Next shop"
+}
+
+test "a try's message about an unlit mirror doesn't carry over" {
+  set_time_limit(120s)
+  tab = practicing([(0, 4)])
+  tab.press("c")
+  expect tab.count(css(".unlit")) == 1
+  answer(tab, [2, 3, 4])
+  step(tab, "One more bounce")
+  expect tab.count(css(".tracing")) == 1 and tab.count(css(".unlit")) == 0
+}
+
+test "a double press neither deals an extra round nor spends it" {
+  set_time_limit(120s)
+  tab = practicing([(3, 2)])
+  blindfold(tab, [4, 5])
+  step(tab, "Glasses off!")
+  for label in ["Skip ahead", "One more bounce"] { tab.click(label) }
+
+  expect buttons(tab) == "All done | One more bounce"
+  wait(500ms)
+  tab.double_click("One more bounce")
+  expect text_of(tab, ".limit b") == "2 bounces" and buttons(tab) == "Glasses off!"
+}
+
+fn is_on_screen(tab: BrowserTab, part: Str, height: Int) -> Bool {
+  tab.bounding_boxes(css(part)).all(box => 0.0 <= box.y and box.y + box.height <= F64(height))
+}
+
+test "on a phone, both buttons fit, and so does an extra round that has a long name" {
+  set_time_limit(120s)
+  (width, height) = each((360, 640), (844, 390))
+  tab = practicing([(20270108, 5)])
+  tab.resize(width, height)
+  answer(tab, [2, 3, 4, 6])
+  expect tab.count(css(".steps button")) == 2 and is_on_screen(tab, ".steps button", height)
+  expect not tab.overflows_horizontally(css("html"))
+  step(tab, "One more bounce")
+  expect is_on_screen(tab, ".stage, .advance, .tracing, .pile h3", height)
+  expect not tab.overflows_horizontally(css("html"))
+  (pile, panel) = (tab.bounding_box(css(".pile h3")), tab.bounding_box(css(".details")))
+  expect pile.y + pile.height <= panel.y + panel.height
+}
+
+test "random clicks and keys break nothing in an extra round" {
+  set_time_limit(120s)
+  extra_round().run_random_steps(40)
+}

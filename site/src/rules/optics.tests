@@ -1,11 +1,20 @@
 import ./fittings { Fitting }
 import ./layout { design }
+import ./puzzle { Puzzle }
 
 test "each bounce of a dealt sight line is one that the proof covers" (
   fitting: Fitting,
   seed: u32,
 ) {
-  puzzle = design(fitting, seed)
+  check_bounces(design(fitting, seed))
+}
+
+test "so is each bounce of an extra round's sight lines" {
+  puzzle = design(Fitting.all[each(0..6)], u32(each(0..40)))
+  if puzzle.with_one_more_bounce() is some(harder) { check_bounces(harder) }
+}
+
+fn check_bounces(puzzle: Puzzle) {
   shop = puzzle.sight.shop
   for line in puzzle.shoppers.filter_map(shopper => shopper.line) {
     expect line.legs.all(leg => leg.path.length() >= 40.0)
