@@ -73,7 +73,9 @@ pub fn Puzzle.checked(take sight: Sight, spots: [Spot], spare_blindfolds: u8) ->
   }
 
   var shoppers = List<Shopper>()
-  for spot in spots {
+  for at, spot in spots {
+    invariant Region.halves.calls.size <= 10_000 * at
+
     if not is_surely_steady(sight, spot) { return none }
     shoppers.push(Shopper { spot, line: sight.line_to(spot.point()) })
   }
@@ -97,14 +99,40 @@ pub fn Puzzle.with_one_more_bounce(self) -> Puzzle? {
 
   sight = Sight(@sight.shop, @sight.limit + 1)
   var shoppers = List<Shopper>()
-  for shopper in @shoppers {
+  for at, shopper in @shoppers {
+    invariant shoppers.size == at
+      and every i, placed in shoppers { placed.spot == @shoppers[i].spot }
+
+    invariant every placed in shoppers {
+      has_right_answer(sight, placed) and is_steady(sight, placed.spot)
+    }
+
+    invariant every passed in @shoppers[..at] {
+      passed.is_exposed() or has_one_answer(sight, passed.spot)
+    }
+
+    invariant Region.halves.calls.size <= 10_000 * at
+
     spot = shopper.spot
+    proof if shopper.is_exposed() { stays_exposed(@sight, sight, spot) }
     if not shopper.is_exposed() and not has_one_answer(sight, spot) { return none }
     shoppers.push(Shopper { spot, line: sight.line_to(spot.point()) })
   }
 
   blindfolds = max(@blindfolds, shoppers.count(shopper => shopper.is_exposed()))
   Puzzle { sight, shoppers, blindfolds }
+}
+
+// A higher limit takes no light away, so a head that was wholly lit needs no second sweep.
+proof fn stays_exposed(before: Sight, after: Sight, spot: Spot) {
+  require identical(after.shop, before.shop), after.limit >= before.limit
+  require before.exposes(spot.point()), is_steady(before, spot)
+
+  claim after.exposes(spot.point()) and is_steady(after, spot)
+
+  prove every place: Point {
+    if before.exposes(place) { after.exposes(place) }
+  }
 }
 
 // Nothing has moved, the limit is one higher, and the pile has grown only as far as it had to.
@@ -215,6 +243,10 @@ fn has_one_answer(sight: Sight, spot: Spot) -> Bool {
   if sight.line_to(spot.point()) is none { return is_surely_steady(sight, spot) }
   across = Span { low: -tiny_shift, high: tiny_shift }
   shifts = Region { x: across, y: across }
+  prove every shift: Point {
+    if is_tiny(shift) { shifts.has(shift) }
+  }
+
   var regions_left: Size = most_regions
   is_all_lit(sight.shop, sight.routes, spot.point(), shifts, most_cuts, edit regions_left)
 }
@@ -243,6 +275,8 @@ fn is_all_lit(
   places = Region.just(middle).plus(shifts)
   var unsettled = List<List<Int>>()
   for route in routes {
+    invariant every kept in unsettled { routes.has(kept) }
+
     found = reaches_all(shop, route, places, none)
     if found == true { return true }
     if found is none { unsettled.push(route) }
