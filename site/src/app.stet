@@ -3,6 +3,8 @@ import ./game
 import ./keys
 import ./play { Play }
 import ./receipt { Closing }
+import ./rules/practice { Practice }
+import ./rules/practice_list { PracticeList }
 import ./rules/session { Session }
 import ./welcome { Welcome }
 
@@ -11,6 +13,9 @@ import ./welcome { Welcome }
 claim never uses Session.new except [game.start, game.session]
 claim never uses Session.practicing except [game.deal_front_shop]
 claim never uses Session.extra except [game.deal_extra_round]
+
+// No handler goes round the rule that an extra round isn't counted as a try.
+claim never uses PracticeList.count_try except [Practice.count_on]
 
 view Page() {
   <main class="dark" on.keydown={keys.press(event)}>

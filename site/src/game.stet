@@ -57,8 +57,7 @@ pub live to_practice = @saved_list.value.shops
 fn update_practice_list() {
   match copy @mode {
     :shift(shift) => if shift.missed() is some(missed) { @saved_list.change(it => it.add(missed)) }
-    :practice(extra) if extra.is_extra => {}
-    :practice(tried) => @saved_list.change(it => it.count_try(tried.missed, tried.is_cleared()))
+    :practice(tried) => if not tried.is_extra { @saved_list.change(it => tried.count_on(edit it)) }
   }
 }
 

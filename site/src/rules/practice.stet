@@ -1,6 +1,6 @@
 // One try at a shop that was missed, or the extra round that can follow once it's cleared.
 import ./layout { suits }
-import ./practice_list { Missed }
+import ./practice_list { Missed, PracticeList }
 import ./puzzle { Puzzle }
 import ./round { Round }
 import ./trace { after_tap, is_lit }
@@ -85,6 +85,13 @@ pub fn Practice.is_cleared(self) -> Bool {
     })
 
   @round.is_flawless() and not @was_traced and not @is_extra
+}
+
+// Nothing is at stake in an extra round, so every caller has to prove that this isn't one.
+pub fn Practice.count_on(self, edit list: PracticeList) {
+  proved require not @is_extra
+
+  list.count_try(@missed, @is_cleared())
 }
 
 // The round that "One more bounce" would deal, or none if that isn't offered.
