@@ -21,14 +21,30 @@ DEALS = [
     (10182, 8, 9),  # It takes 400 attempts.
 ]
 
-lines = [f"design(Fitting.all[{pair - 1}], {shift}).shoppers.size" for shift, pair, _ in DEALS]
+# Checking these with one more bounce takes the longest, and turns each of them down.
+EXTRA_ROUNDS = [(17168, 4), (14895, 6), (17998, 4)]
+
+# What's being timed, its line of Stet and that line's result.
+checks = [
+    (f"shift {shift}, pair {pair}", f"design(Fitting.all[{pair - 1}], {shift}).shoppers.size", str(shoppers))
+    for shift, pair, shoppers in DEALS
+] + [
+    (
+        f"shift {shift}, pair {pair}, one more bounce",
+        f"design(Fitting.all[{pair - 1}], {shift}).with_one_more_bounce() is none",
+        "true",
+    )
+    for shift, pair in EXTRA_ROUNDS
+]
+
+lines = [line for _, line, _ in checks]
 command = ["stet", "eval", "site/src/rules/layout.stet", "--cost", "--json", "--for", "5m", *lines]
 report = json.loads(subprocess.run(command, stdout=subprocess.PIPE, check=True).stdout)
 
 is_ok = True
-for (shift, pair, shoppers), line in zip(DEALS, report["lines"], strict=True):
+for (name, _, result), line in zip(checks, report["lines"], strict=True):
     [case] = line["cases"]
-    print(f"shift {shift}, pair {pair}: {case['results']} shoppers, {case['work']:,} units of work")
-    is_ok &= case["results"] == [str(shoppers)] and case["work"] <= MOST_WORK
+    print(f"{name}: {case['results']}, {case['work']:,} units of work")
+    is_ok &= case["results"] == [result] and case["work"] <= MOST_WORK
 
-sys.exit(0 if is_ok else f"A deal has the wrong crowd, or takes over {MOST_WORK:,} units of work.")
+sys.exit(0 if is_ok else f"A deal has the wrong result, or takes over {MOST_WORK:,} units of work.")
