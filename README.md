@@ -13,7 +13,7 @@ It's written in Stet, and drawn in HTML and SVG. Stet's pages are experimental, 
 
 A link deals the same puzzles on a slow device as on a fast one. A layout that takes too long to check is rejected, and that goes by a count of the work, never by the clock. The limit is `most_regions` in puzzle.stet, and a change to it changes what some links deal.
 
-**The slowest deal that was measured took 0.7 seconds,** for pair 8 of shift 18510. That's of every pair of shifts 0 to 19,999 and of the daily shifts of 2027 to 2030, in Chromium on a 4-core server. In shifts 0 to 19,999, half took under 5 ms, and 999 in 1,000 under 0.2 seconds. Dealing takes nothing off the clock.
+**The slowest deal that was measured took 0.7 seconds,** for pair 8 of shift 18510. That's of every pair of shifts 0 to 19,999 and of the daily shifts of 2027 to 2030, in Chromium on a 4-core server. In shifts 0 to 19,999, half took under 5 ms, and 999 in 1,000 under 0.2 seconds. Dealing takes nothing off the clock. The check for one more bounce runs once, as a cleared try's review opens. The one that takes the most work in those 20,000 shifts, pair 4 of shift 17168, took about 0.4 seconds.
 
 ## How to play
 
@@ -55,9 +55,9 @@ The review of a try that clears its shop may have a second button, "One more bou
 - Nobody's answer would change.
 - At the higher limit, a tiny shift of some shopper would change their answer, or that's too close to call. The shoppers can't be moved, and no round may break that rule.
 
-It's never offered in a shift, after a try that leaves its shop on the list, or after an extra round.
+It's never offered in a shift, after a try that leaves its shop on the list, or after an extra round. In shifts 0 to 19,999, one more bounce changes an answer in 42% of the shops whose limit is under three, and it's offered in 54% of those. Each of the rest has someone whose answer a tiny shift does change, so none was lost as too close to call.
 
-The extra round plays like a try, tracing included, and everything goes by the new limit. The pile is the same size as before, unless more shoppers are now exposed than it holds, and then it has one for each of them. It never changes the practice list, a score or the best score, and leaving or reloading forgets it.
+The extra round plays like a try, tracing included, and everything goes by the new limit. The pile is the same size as before, unless more shoppers are now exposed than it holds, and then it has one for each of them. Unlike in a shift, everyone may be exposed, and a new sight line may pass through a body. The round never changes the practice list, a score or the best score, and leaving or reloading forgets it. Enter still takes the main step, unless you've tabbed to the second button.
 
 ## Why a place is safe
 
@@ -78,7 +78,7 @@ Reason 4 tries just one line for each mirror, which is one with the fewest bounc
 
 The gaze is a wedge of 110 degrees. A mirror's glass reflects it, shelves and the backs of mirrors stop it, and bodies don't. Shoppers may look in any direction, from the middle of their heads. A sight line counts however narrowly it clears the furniture. A mirror has no thickness in the rules, so about one line in 1,000 brushes the 3 cm back that's drawn.
 
-A layout is rejected if a tiny shift would change an answer, and also if that's too close to call. The check sweeps each head, cutting it into smaller parts until each has one answer. It can't settle an exposed head that's wholly in no one beam, and it may give up where two shadows overlap by a hair.
+A layout is rejected if a tiny shift would change an answer, and also if that's too close to call. The check sweeps each head, cutting it into smaller parts until each has one answer. It may give up where two shadows overlap by a hair. An exposed head has to be wholly in one beam, except in an extra round, where several may cover it between them.
 
 **These are proved** of every puzzle that the page can deal:
 
@@ -86,7 +86,7 @@ A layout is rejected if a tiny shift would change an answer, and also if that's 
 - **Every exposure comes with an unobstructed path.** It starts at the basilisk's eye, inside the wedge, and runs to the shopper with no gaps and within the limit. It follows a sequence of mirrors that reaches them, turns only where the glass of those mirrors reflects the gaze, and leaves each on its silvered side. It touches no shelf, and no other mirror.
 - **A bounce is at equal angles,** to within a thousandth of a degree for legs of 40 cm or more. This is proved for one bounce at a time, from the eye or its image in the mirror before. It covers mirrors of 1 to 4 m and images within 90 m, unless the light comes from within 0.2 mm of the glass's line. That dealt lines are in those ranges is only tested.
 - **No tiny shift changes an answer.** A shopper has the same answer after any shift of up to 18 cm, which is the size of their head, in any direction and by any fraction of a centimeter. Each layout is checked before it's dealt, and the proof is that this check never passes a bad one, however soon it gives up.
-- **A layout is refused only on account of a shopper whom the sweep couldn't settle.** For a safe shopper that's on some sequence of mirrors, and for an exposed one on all of them. The sweep gives up only at one of its limits, or on finding a part that has the other answer. That it's handed the right head and limits, and that it does settle good places within them, is only tested: at every whole centimeter of a bare shop, and at the designer's places in 40 furnished ones.
+- **A designer's layout is refused only on account of a shopper whom the sweep couldn't settle.** For a safe shopper that's on some sequence of mirrors, and for an exposed one on all of them. The sweep gives up only at one of its limits, or on finding a part that has the other answer. That it's handed the right head and limits, and that it does settle good places within them, is only tested: at every whole centimeter of a bare shop, and at the designer's places in 40 furnished ones.
 - **The check cuts a head at most 10,000 times,** and the compiler checks that the designer never reads the clock. No limit on a whole deal's time is proved. test/deal_work.py counts the work of the slowest deals that are known.
 - **There are always enough blindfolds.** Until the round is over, a player who has wasted none is never refused one for someone who's exposed. No more can be handed out than the pile holds.
 - **The designer's search ends,** and a puzzle that it finds has its pair's limit and number of shoppers. After 2,000 attempts it would panic. The most that any of shifts 0 to 19,999 needs is 400.
@@ -98,7 +98,7 @@ A layout is rejected if a tiny shift would change an answer, and also if that's 
 - **A blindfold goes to the shopper who's picked,** or comes back from them, and nothing else changes. It's refused only if the round is over or the pile is empty. Taking the glasses off leaves the blindfolds and the clock as they were.
 - **The clock** loses just the time that it's told has passed, shows 0 only when none is left, and ends the round then.
 - **A shift takes the pairs in order,** and each starts with its full time and nobody blindfolded. It moves on only from a round that's over.
-- **A finished round stays as it is,** with its blindfolds and its time, whatever step comes next. The compiler checks that only starting a shift or a practice round makes a new one.
+- **A finished round stays as it is,** with its blindfolds and its time, whatever step comes next. The compiler checks that only starting a shift, a try or an extra round makes a new one.
 - **No answer is released early.** Until a round is over, the page is given no gaze to draw. Until the reveal has ended, it's given no place to explain, and the round isn't among those that the score counts. The views can still read the puzzle, so that they draw nothing else from it is only tested.
 - **The reveal never goes past the limit on bounces.** That it gets that far is only tested, unless it's skipped.
 - **Only a whole shift against the clock has a score that can set a record.** Adding it up and saving it are only tested.
@@ -112,6 +112,13 @@ What's said there of fates, blindfolds, finished rounds and the reveal is proved
 - **A try clears its shop exactly when it's flawless and untraced.** Otherwise the shop goes to the back, with a flip that differs from the shift's and from that try's. The others keep their order. A try that has had a fan counts as traced from then on. The order of the flips, and that the list is updated and saved as the glasses come off, are only tested.
 - **Practice gives the page no round to score, and no score for a record.** A shift gives it no trace to draw, and nor does a round that's over.
 - **A tap on a mirror does what the table says,** and goes by the furniture, the limit and the trace alone, so it's the same wherever the shoppers stand. No trace passes the limit, and a fan spreads from the same image of the eye as the real sight lines do. Which glass a fan falls on, which the claim shares with the code, and which floor it covers are only tested, against a plain model and the real sight lines.
+
+**These are proved** of the extra round, on the same terms:
+
+- **Its answers are right for its limit, no tiny shift changes one, and there are enough blindfolds,** as in any other puzzle. What's said above of scores, traces, fates and the reveal holds too. That the picture and the stated limit agree with the answers is only tested, by playing each flip from the picture alone.
+- **It has the try's furniture, basilisk, shoppers' places and flip, with a limit that's one higher,** and never over three. It starts with nobody blindfolded, and its pile grows only as far as it has to.
+- **A try has one exactly when** it has cleared its shop, its limit is under three, an answer would change, and the sweep settles each shopper who was safe. That the sweep gives up on no good head, and that the button shows just then, are only tested.
+- **It's never counted as a try,** so it can't take a shop off the list or send one to the back. That nothing else in it touches the saved list is only tested.
 
 **These are proved** of the explanations:
 
@@ -137,7 +144,7 @@ The tests run the code for the sounds, but nobody has listened to them.
 
 | In site/src | What it has |
 |-|-|
-| rules/ | No vars or views. sight.stet decides who's exposed, puzzle.stet accepts or rejects a layout, round.stet plays it, session.stet says when its answers may show, and near_miss.stet says why a place is safe. mode.stet is either a shift or a try from practice.stet, which goes with practice_list.stet, flip.stet, trace.stet and fan.stet. floor_plan.stet and layout.stet propose the layouts. spans.stet and sweep.stet check a whole head at once, and optics.stet and put_back.stet are only proofs |
+| rules/ | No vars or views. sight.stet decides who's exposed, puzzle.stet accepts or rejects a layout, round.stet plays it, session.stet says when its answers may show, and near_miss.stet says why a place is safe. mode.stet is either a shift, or a try or an extra round from practice.stet, which goes with practice_list.stet, flip.stet, trace.stet and fan.stet. floor_plan.stet and layout.stet propose the layouts. spans.stet and sweep.stet check a whole head at once, and optics.stet and put_back.stet are only proofs |
 | game.stet | The state of the game, and what the player can do to it |
 | welcome.stet, play.stet, receipt.stet | The three screens, with their parts in the files beside them |
 | art/ | The SVG drawings |
