@@ -74,6 +74,7 @@ pub fn Puzzle.checked(take sight: Sight, spots: [Spot], spare_blindfolds: u8) ->
 
   var shoppers = List<Shopper>()
   for at, spot in spots {
+    // Each head has its own allowance of cuts.
     invariant Region.halves.calls.size <= 10_000 * at
 
     if not is_surely_steady(sight, spot) { return none }
@@ -129,10 +130,6 @@ proof fn stays_exposed(before: Sight, after: Sight, spot: Spot) {
   require before.exposes(spot.point()), is_steady(before, spot)
 
   claim after.exposes(spot.point()) and is_steady(after, spot)
-
-  prove every place: Point {
-    if before.exposes(place) { after.exposes(place) }
-  }
 }
 
 // Nothing has moved, the limit is one higher, and the pile has grown only as far as it had to.
