@@ -80,13 +80,15 @@ The gaze is a wedge of 110 degrees. A mirror's glass reflects it, shelves and th
 
 A layout is rejected if a tiny shift would change an answer, and also if that's too close to call. The check sweeps each head, cutting it into smaller parts until each has one answer. It may give up where two shadows overlap by a hair. An exposed head has to be wholly in one beam, except in an extra round, where several may cover it between them.
 
+The proofs below share two gaps. They take the basic geometry on trust, such as whether a line touches a shelf. And they're about the rules, so that the page draws the right thing and passes each tap on is only tested. The last list has the details.
+
 **These are proved** of every puzzle that the page can deal:
 
 - **Each shopper is safe or exposed under the limit on bounces.** They're exposed exactly when some sequence of mirrors within the limit brings the gaze to them. The search misses no sequence.
 - **Every exposure comes with an unobstructed path.** It starts at the basilisk's eye, inside the wedge, and runs to the shopper with no gaps and within the limit. It follows a sequence of mirrors that reaches them, turns only where the glass of those mirrors reflects the gaze, and leaves each on its silvered side. It touches no shelf, and no other mirror.
 - **A bounce is at equal angles,** to within a thousandth of a degree for legs of 40 cm or more. This is proved for one bounce at a time, from the eye or its image in the mirror before. It covers mirrors of 1 to 4 m and images within 90 m, unless the light comes from within 0.2 mm of the glass's line. That dealt lines are in those ranges is only tested.
-- **No tiny shift changes an answer.** A shopper has the same answer after any shift of up to 18 cm, which is the size of their head, in any direction and by any fraction of a centimeter. Each layout is checked before it's dealt, and the proof is that this check never passes a bad one, however soon it gives up.
-- **A designer's layout is refused only on account of a shopper whom the sweep couldn't settle.** For a safe shopper that's on some sequence of mirrors, and for an exposed one on all of them. The sweep gives up only at one of its limits, or on finding a part that has the other answer. That it's handed the right head and limits, and that it does settle good places within them, is only tested: at every whole centimeter of a bare shop, and at the designer's places in 40 furnished ones.
+- **No tiny shift changes an answer.** A shopper has the same answer after any shift of up to 18 cm, which is the radius of their head, in any direction and by any fraction of a centimeter. Each layout is checked before it's dealt, and the proof is that this check never passes a bad one, however soon it gives up.
+- **That check refuses a shift's layout only if it can't show that some head is wholly in one beam, or clear of them all.** It gives up only when it reaches a limit on its work, or finds a part of the head that doesn't fit. That it's given the right head and enough work to pass good places is only tested: at every whole centimeter of a bare shop, and at the designer's places in 40 furnished ones. The designer also drops layouts for reasons of its own, such as being too easy.
 - **The check cuts a head at most 10,000 times,** and the compiler checks that the designer never reads the clock. No limit on a whole deal's time is proved. test/deal_work.py counts the work of the slowest deals that are known.
 - **There are always enough blindfolds.** Until the round is over, a player who has wasted none is never refused one for someone who's exposed. No more can be handed out than the pile holds.
 - **The designer's search ends,** and a puzzle that it finds has its pair's limit and number of shoppers. After 2,000 attempts it would panic. The most that any of shifts 0 to 19,999 needs is 400.
@@ -99,7 +101,7 @@ A layout is rejected if a tiny shift would change an answer, and also if that's 
 - **The clock** loses just the time that it's told has passed, shows 0 only when none is left, and ends the round then.
 - **A shift takes the pairs in order,** and each starts with its full time and nobody blindfolded. It moves on only from a round that's over.
 - **A finished round stays as it is,** with its blindfolds and its time, whatever step comes next. The compiler checks that only starting a shift, a try or an extra round makes a new one.
-- **No answer is released early.** Until a round is over, the page is given no gaze to draw. Until the reveal has ended, it's given no place to explain, and the round isn't among those that the score counts. The views can still read the puzzle, so that they draw nothing else from it is only tested.
+- **No sight line, explanation or score is released early.** Until a round is over, the page is given no gaze to draw. Until the reveal has ended, it's given no place to explain, and the round isn't among those that the score counts. The views can still read the puzzle, so it's only tested that they give nothing else away. An extra round's pile does give something away: if it has grown, its size is the number who are exposed.
 - **The reveal never goes past the limit on bounces.** That it gets that far is only tested, unless it's skipped.
 - **Only a whole shift against the clock has a score that can set a record.** Adding it up and saving it are only tested.
 
@@ -109,15 +111,16 @@ What's said there of fates, blindfolds, finished rounds and the reveal is proved
 
 - **A try has the very puzzle that the shift had,** with the same shoppers, answers, limit and blindfolds, and no clock. It's flipped only as it's drawn. That the answers are right for the flipped picture is only tested, in random shops and by playing each flip from the picture alone.
 - **A shift's round gives a shop to practice exactly when it's over with a statue or a wasted blindfold.** The list never has more than 24, or a shop twice. A shop joins the back, pushes out the front one only from a full list, and changes nothing if it's already there.
-- **A try clears its shop exactly when it's flawless and untraced.** Otherwise the shop goes to the back, with a flip that differs from the shift's and from that try's. The others keep their order. A try that has had a fan counts as traced from then on. The order of the flips, and that the list is updated and saved as the glasses come off, are only tested.
+- **A try counts as cleared exactly when it's flawless and untraced.** One that has had a fan counts as traced from then on.
+- **The list drops a shop that's cleared, and sends one that isn't to the back,** with a flip that differs from the shift's and from that try's. The others keep their order. It's only tested that the list is told the right outcome of each pair and try, that it's saved as the glasses come off, and that the flips come in the stated order.
 - **Practice gives the page no round to score, and no score for a record.** A shift gives it no trace to draw, and nor does a round that's over.
-- **A tap on a mirror does what the table says,** and goes by the furniture, the limit and the trace alone, so it's the same wherever the shoppers stand. No trace passes the limit, and a fan spreads from the same image of the eye as the real sight lines do. Which glass a fan falls on, which the claim shares with the code, and which floor it covers are only tested, against a plain model and the real sight lines.
+- **A tap on a mirror does what the table says,** and goes by the furniture, the limit and the trace alone, so it's the same wherever the shoppers stand. No trace passes the limit, and a fan spreads from the same image of the eye as the real sight lines do. Which glass a fan falls on and which floor it covers are only tested, against a plain model and the real sight lines.
 
-**These are proved** of the extra round, on the same terms:
+**These are proved** of the extra round, again given that the designer finds the layout:
 
 - **Its answers are right for its limit, no tiny shift changes one, and there are enough blindfolds,** as in any other puzzle. What's said above of scores, traces, fates and the reveal holds too. That the picture and the stated limit agree with the answers is only tested, by playing each flip from the picture alone.
 - **It has the try's furniture, basilisk, shoppers' places and flip, with a limit that's one higher,** and never over three. It starts with nobody blindfolded, and its pile grows only as far as it has to.
-- **A try has one exactly when** it has cleared its shop, its limit is under three, an answer would change, and the sweep settles each shopper who was safe. That the sweep gives up on no good head, and that the button shows just then, are only tested.
+- **A try has an extra round exactly when** it has cleared its shop, its limit is under three, an answer would change, and each shopper who was safe passes the check for tiny shifts at the new limit. A check that refused everyone would meet this, so it's only tested that good shops pass, and that the button shows for them.
 - **It's never counted as a try,** so it can't take a shop off the list or send one to the back. That nothing else in it touches the saved list is only tested.
 
 **These are proved** of the explanations:
