@@ -33,3 +33,44 @@ README.md names the first four, and none breaks a rule.
 - Two tabs, of which one clears a shop and plays its extra round while the other misses it. Practice and an extra round with storage full, and with it blocked.
 
 No real phone or other browser was tried, and nobody listened to the sounds.
+
+## 2027-01-08, of 1951ca3
+
+The code is the same as in the review above, so its bug is still open. All of this was the built site in Chromium, with emulated touch and the real clock.
+
+### Bug: on a small phone that's on its side, every pair starts with most of the shop off the screen
+
+**Input.** On a touch screen of 640 × 360, open `/?shift=7`, and tap "Open the shop" and then "I'm ready".
+
+**The right answer.** The shop, the limit and the clock are in view when the clock starts, as they are at 360 × 640 and at 667 × 331. SPEC.md gives the player seconds to glance at the shop, and README.md says "the game depends on seeing the whole shop at once".
+
+**What it did.** The page scrolled itself down, and started the 20 seconds with the top 60% of the shop off the screen. The basilisk, both mirrors, shoppers 1 and 4, the limit and the clock were all out of sight, leaving two shoppers on a bare floor. No scrolling shows the whole shop, since it's 473 pixels tall.
+
+- All eight pairs started like that, and so did a practice try. After scrolling up, a pause and "Carry on" scrolled the page down again.
+- It's the same at 640 × 280 and 568 × 270, and with a mouse at 640 × 360, which is the size of a 1280 × 720 window that's zoomed to 200%.
+- At 320 × 454 and 640 × 600, the pair starts with the clock and the limit off the screen, though every shopper is on it.
+
+### Bug: on that phone, a review can leave the player with no button, and a finger can't scroll to one
+
+**Input.** Start as above. Swipe down by about 245 pixels, so that the shop fills the screen and the basilisk is in view. Let the time run out, and wait for the reveal to end. Then swipe up, to get to "Next pair".
+
+**The right answer.** The player can get to the review and to "Next pair", and finish the shift.
+
+**What it did.** The screen had only the shop, with no words from the review and no main or pause button. Swipes up and down across it didn't scroll the page at all, in four runs of four, though the same swipe had scrolled it during the round. The ways out that worked were a swipe with two fingers, and one that starts in the 8-pixel margin beside the shop. Nothing on the page suggests either, and a reload ends the shift.
+
+### For the owner to decide
+
+- **A link with a stray character deals another shift, and doesn't say so.** `/?shift=42.` opens the plain first screen, and "Open the shop" deals a random shift, whose number isn't shown until the receipt. `42)` and `42/` are ignored too. A friend who's been challenged could play the wrong eight shops.
+- **On a short phone that's upright (375 × 553), a pair starts with the pause button and the score scrolled off the top.** The shop and the clock are in view.
+- **The gap that README.md names in reason 4 is real, but rare.** In shift 2147483659, pair 5, shopper 5 gets only "No sight line gets here within 2 bounces.", though a longer mirror would expose them. That happened to 3 of about 53,000 safe shoppers, and their answers were right.
+
+### What else was tried, with no bug found
+
+- All 16,000 pairs of 2,000 shifts, 500 each from 0, from 20270101, around 2^31 and just under 2^32, against a separate model of README.md's table of reasons. It checked the answer, the reason and the cross of every shopper, and of six spots on each floor. It differed four times, each for the gap in reason 4.
+- In those shops, every fan that can be traced covered just the shoppers and spots that the model said. Nothing panicked on a half-drawn beam, or on a spot at the basilisk's eye or at a mirror's end or middle.
+- 120 of those shops, as five full practice lists in Chromium. Each had the same places and answers as the native build, and each list emptied.
+- A saved list that's cut short, has a shop twice, has 25 shops or has a bad flip, and a 25th miss. A best score and a sound setting of the wrong type.
+- Two timed shifts in a row, with their receipts and best score, and "Challenge a friend". Today's shift at UTC+14, +9 and −11, in Thai, Arabic and Persian locales. Links to shifts 0, 007 and 4294967295.
+- Double taps on "Open the shop", "Another shift", "Practice", pause and "Leave the shop". Escape on a notice, a held Enter on the first screen, and keys after a click on the background. Turning the phone in a round, going away and back in a round, and forced colors.
+
+No real phone, other browser or screen reader was tried.
