@@ -58,3 +58,9 @@ test "a link that names no shift is ignored" {
   tab.click("Open the shop")
   expect text_of(tab, ".brief h2") == "The little round ones"
 }
+
+const unreadable = "This link's shift number can't be read, so you'll get a random shift."
+
+test "a link with a stray full stop says that it can't be read" {
+  expect open_tab("/?shift=42.").is_visible(unreadable)
+}
