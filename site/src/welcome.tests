@@ -1,5 +1,5 @@
 import test_tabs { BrowserTab, css, open_blank_tab, open_tab, wait }
-import ./player { step, text_of }
+import ./player { quiet_tab, saved_list, step, text_of }
 
 with test_tabs
 
@@ -49,18 +49,49 @@ test "a link repeats its shops, and so does a day" {
   expect today != first_shop(tab, "/", "Today’s shift")
 }
 
-test "a link that names no shift is ignored" {
-  set_time_limit(120s)
-  (shift, invitations) =
-    each(("42", 1), ("4294967295", 1), ("4294967296", 0), ("-1", 0), ("x", 0), ("", 0))
-  tab = open_tab("/?shift={shift}")
-  expect tab.count(css(".invitation")) == invitations
-  tab.click("Open the shop")
-  expect text_of(tab, ".brief h2") == "The little round ones"
-}
-
 const unreadable = "This link's shift number can't be read, so you'll get a random shift."
 
 test "a link with a stray full stop says that it can't be read" {
   expect open_tab("/?shift=42.").is_visible(unreadable)
+}
+
+fn invitation(shift: Int) -> Text {
+  "This link is for shift {shift}, which has the same eight shops for everyone."
+}
+
+test "a link's number is announced, and any damage to it is too" (shift: u32, place: u8, mark: u8) {
+  set_time_limit(120s)
+  digits = "{shift}"
+  tab = open_tab("/?shift={digits}")
+  expect text_of(tab, ".choices p") == invitation(shift)
+
+  // A digit or a sign may make another number.
+  if mark is '0'..='9' | '+' | '-' { return }
+  at = Int(place) % (digits.size + 1)
+  tab.visit("/?shift={digits[..at]}%{Int(mark).hex(2)}{digits[at..]}")
+  expect text_of(tab, ".choices p") == unreadable
+}
+
+test "a link that can't be read says so, and the shop still opens" {
+  set_time_limit(120s)
+  tab = open_tab(
+    "/?shift{each("=42.", "=42)", "=abc", "=x", "=-1", "=4294967296", "=42%", "=", "")}"
+  )
+  expect text_of(tab, ".choices p") == unreadable
+  tab.click("Open the shop")
+  expect text_of(tab, ".brief h2") == "The little round ones"
+}
+
+test "a link that can be read deals the shift that it announces" {
+  set_time_limit(120s)
+  (written, shift) =
+    each(("42", 42), ("007", 7), ("4294967295", 4294967295), ("%2B42", 42), ("-0", 0))
+  tab = quiet_tab(link: "/?shift={written}")
+  expect text_of(tab, ".choices p") == invitation(shift)
+  for label in ["Open the shop", "I’m ready", "Glasses off!"] { step(tab, label) }
+  expect tab.stored(:local, "practice-list") == saved_list([(shift, 1)])
+}
+
+test "a link that gives no shift says nothing of one" {
+  expect text_of(open_tab(each("/", "/?from=42.")), ".choices p") == ""
 }
