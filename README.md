@@ -23,6 +23,7 @@ A link deals the same puzzles on a slow device as on a fast one. A layout that t
 - After a reveal, tap a shopper to see why they were safe or exposed, or drag across the floor to try any spot. The arrow keys move that spot by 10 cm, or by 1 cm with Shift.
 - In a reveal that has statues, their lines are bold and on top, and the rest of the gaze is faint. Where the shop is drawn under 600 pixels wide, as on a phone, an outcome is a ring and a small mark in place of a word, and the review has the key.
 - Today's shift is the same for everyone on that date, and a link such as `/?shift=42` repeats any shift. You can also switch the clock off.
+- A link's shift can be read if it's a whole number from 0 to 4294967295, in the digits 0 to 9. It may have zeros in front, or a sign that doesn't change it, as in `007`, `-0` and `%2B42`. For anything else, such as `42.` or nothing at all, the first screen says that you'll get a random shift.
 
 The browser keeps your best score against the clock, your practice list, and whether the sound is off. A score counts as soon as its last pair is over. A reload ends the shift that you're in, and "Leave the shop" does so without asking.
 

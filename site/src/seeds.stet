@@ -12,3 +12,5 @@ pub fn today() -> u32 {
 
 // A link such as /?shift=42 names the shift to play.
 pub fn linked() -> u32? { u32.of(try (try router.query("shift")).to_int()) }
+
+pub fn is_link_damaged() -> Bool { router.query("shift") is not none and linked() is none }

@@ -27,6 +27,10 @@ pub view Welcome() {
         <p class="invitation">
           "This link is for shift {seed}, which has the same eight shops for everyone."
         </p>
+      } else if seeds.is_link_damaged() {
+        <p class="invitation">
+          "This link's shift number can't be read, so you'll get a random shift."
+        </p>
       }
       <div class="row">
         <button
