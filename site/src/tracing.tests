@@ -1,5 +1,7 @@
 import test_tabs { BrowserTab, css, open_blank_tab, wait }
-import ./picture { as_shown, drawn_shop, drawn_shoppers, numbers_in, points_in, rounded }
+import ./picture {
+  as_shown, drawn_discs, drawn_shop, drawn_shoppers, numbers_in, points_in, rounded,
+}
 import ./player { answer, blindfold, practicing, saved_list, step, text_of }
 import ./rules/fan { covers }
 import ./rules/geometry { Point, direction, point }
@@ -265,6 +267,20 @@ test "a finger anywhere on a shopper gives them a blindfold, however near a mirr
   }
 
   expect tab.has_text(css(".tracing"), "Stuck?")
+}
+
+test "a letter that's beside a shopper goes to its mirror, and their face goes to them" {
+  set_time_limit(120s)
+  (width, height, is_touch) = each((1280, 760, false), (390, 800, true))
+  tab = practicing([(6, 3)])
+  tab.resize(width, height)
+  for (part, left) in [(".letter:nth-of-type(3)", 5), (".shopper:nth-of-type(3) .head", 4)] {
+    (middle, _) = drawn_discs(tab, part)[0]
+    if is_touch { touch(tab, middle) } else { tap_at(tab, middle.x, middle.y) }
+    expect text_of(tab, ".pile h3") == "{left} blindfolds left" and tab.is_visible(no_light)
+  }
+
+  expect text_of(tab, ".shopper[aria-pressed=true]") == "3"
 }
 
 test "on a phone, the shop, the main button, the pile and the words on tracing show together" {
