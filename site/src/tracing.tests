@@ -4,7 +4,9 @@ import ./picture {
 }
 import ./player { answer, blindfold, practicing, saved_list, step, text_of }
 import ./rules/fan { covers }
+import ./rules/fittings { Fitting }
 import ./rules/geometry { Point, direction, point }
+import ./rules/layout
 
 with test_tabs
 
@@ -281,6 +283,44 @@ test "a letter that's beside a shopper goes to its mirror, and their face goes t
   }
 
   expect text_of(tab, ".shopper[aria-pressed=true]") == "3"
+}
+
+// How near a shopper stands to a mirror's letter, at the closest.
+fn least_gap(shift: Int, pair: Int) -> Int {
+  puzzle = layout.design(Fitting.all[pair - 1], u32(shift))
+  gaps = puzzle.sight.shop.mirrors.flat_map(
+    mirror => puzzle.shoppers.map(
+      shopper => shopper.spot.point().distance_to(mirror.glass.middle()).to_int_clamped()
+    )
+  )
+
+  gaps.min() else panic("the shop is empty")
+}
+
+test "in the most crowded shops, all of a letter does what its key does, and so does a face" {
+  set_time_limit(120s)
+  pair = each(2, 4, 6)
+  (width, height) = each((1280, 760), (320, 568))
+  shift = List.filled_by(20, i => i).min_by(it => least_gap(it, pair)) else panic("there are 20")
+  tab = practicing([(shift, pair)])
+  tab.resize(width, height)
+  for i, (middle, radius) in drawn_discs(tab, ".letter") {
+    key = "{Char(u8('a' + i))}"
+    for (x, y) in [(0.0, 0.0), (-0.7, -0.7), (-0.7, 0.7), (0.7, -0.7), (0.7, 0.7)] {
+      // The tap takes back the key's trace, or is refused as the key was.
+      tab.press(key)
+      is_unlit = traced(tab) == ""
+      tap_at(tab, middle.x + x * radius, middle.y + y * radius)
+      expect text_of(tab, ".stage [aria-pressed=true]") == ""
+        and tab.is_visible(no_light) == is_unlit
+    }
+  }
+
+  for i, face in drawn_shoppers(tab) {
+    tap_at(tab, face.x, face.y)
+    expect text_of(tab, ".stage [aria-pressed=true]") == "{i + 1}"
+    tab.press("{i + 1}")
+  }
 }
 
 test "on a phone, the shop, the main button, the pile and the words on tracing show together" {
