@@ -46,7 +46,7 @@ Until the glasses come off, you can **trace** the light. Tap a mirror, or press 
 
 A fan is the light that would leave the lit part of the glass, out to the walls. It ignores shelves and other mirrors, and marks no shopper. Dashed lines run back from its edges toward the basilisk's image, where a ghost stands if that's inside the shop. Earlier fans stay, fainter, with their lines and ghosts.
 
-A tap within 22 pixels of any glass goes to the nearest mirror, unless it's on a shopper. Taps on mirrors are ignored for a moment after a shop appears, so that a double press doesn't spoil the try.
+A tap on a letter goes to its mirror, and a letter is drawn on top of any shopper that it overlaps. Any other tap within 22 pixels of any glass goes to the nearest mirror, unless it's on a shopper. Taps on mirrors are ignored for a moment after a shop appears, so that a double press doesn't spoil the try.
 
 ## One more bounce
 
@@ -139,7 +139,7 @@ What's said there of fates, blindfolds, finished rounds and the reveal is proved
 - That the designer always finds a layout and doesn't panic on the way, that it needs every bounce that's allowed, and that shifts 0 to 99, 6240 and 20270108 deal what they always have. It chooses safe shoppers by its own version of the first four reasons, `Decoy`, so that a better explanation needn't change a deal.
 - The order of reasons 2 to 5, and which line is chosen for the fifth. Every reason is also checked against the real shop from its drawn line alone, in random shops.
 - The time between frames, pauses, the pace of the reveal, the shift's totals, the best score, and that each button, key, finger and frame is passed on to the session as it should be. A double press takes one step, on every screen.
-- On a phone, an outcome stays within 44 cm of its shopper and off their face, and the designer leaves that much room. A finger on a shopper is never taken by a mirror.
+- On a phone, an outcome stays within 44 cm of its shopper and off their face, and the designer leaves that much room. A finger on a shopper is never taken by a mirror, unless it's on that mirror's letter.
 - The wording and all that's drawn. Furniture looks solid just where it stops the gaze, to within 3 cm. Before the reveal, exposed and safe shoppers are drawn alike, and the rest of the page is the same for right and wrong blindfolds. One test plays whole shifts from the picture alone: it reads the furniture, the wedge and the stated limit off the page, fires its own rays, and has to be flawless.
 
 The tests run the code for the sounds, but nobody has listened to them.

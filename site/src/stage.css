@@ -25,8 +25,10 @@
   -webkit-tap-highlight-color: transparent;
 }
 
+/* A letter lies over the shoppers, whose unseen margins would otherwise take its taps. */
 .letter {
   position: absolute;
+  z-index: 1;
   display: block;
   width: 1.5em;
   height: 1.5em;

@@ -111,8 +111,8 @@ fn place_under(pointer: PointerEvent) -> Point {
 fn from_left(place: Point) -> F64 { (place.x + wall) / full_width * 100.0 }
 fn from_top(place: Point) -> F64 { (place.y + wall) / full_depth * 100.0 }
 
-// These lie under the shoppers, and so take no taps from them. Two mirrors' bands may overlap, so a
-// tap goes to the nearer glass, whichever band it lands on.
+// The bands lie under the shoppers, and so take no taps from them. Two bands may overlap, so a tap
+// goes to the nearer glass, whichever band it lands on.
 view MirrorTargets(furnished: Shop, flip: Flip, route: [Int], on.tap: Int) {
   <div class="targets">
     <svg
