@@ -34,6 +34,34 @@ test "Enter still presses the other buttons" {
   expect tab.is_focused("Next pair")
 }
 
+fn tab_back_to(tab: BrowserTab, target: Str) {
+  for _ in 0..20 {
+    tab.press("shift+tab")
+    if tab.is_focused(target) { break }
+  }
+
+  expect tab.is_focused(target)
+}
+
+fn press_enter(tab: BrowserTab) {
+  tab.press("enter")
+  wait(500ms)
+}
+
+test "Enter takes the main step after a click on the sound or a wave, but not after a Tab" {
+  tab = first_round()
+  tab.click("Turn sound off")
+  press_enter(tab)
+  expect tab.is_visible("Turn sound on") and tab.is_visible("Skip ahead")
+  for label in ["Skip ahead", "Direct"] { step(tab, label) }
+  press_enter(tab)
+  expect text_of(tab, ".brief h2") == "The aviators"
+  tab.press("tab")
+  if not tab.is_focused("Turn sound on") { tab_back_to(tab, "Turn sound on") }
+  press_enter(tab)
+  expect tab.is_visible("Turn sound off") and tab.is_visible("Glasses off!")
+}
+
 test "a held key counts once" {
   tab = first_round()
   for key in ["2", "enter"] {
