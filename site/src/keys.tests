@@ -1,5 +1,8 @@
 import test_tabs { BrowserTab, css, open_tab, wait }
-import ./player { blindfold, first_round, point_at_floor, sample_link, step, text_of }
+import ./player {
+  answer, blindfold, first_round, point_at_floor, practicing, quiet_tab, sample_link, saved_list,
+  shopper, step, text_of,
+}
 
 with test_tabs
 
@@ -60,6 +63,78 @@ test "Enter takes the main step after a click on the sound or a wave, but not af
   if not tab.is_focused("Turn sound on") { tab_back_to(tab, "Turn sound on") }
   press_enter(tab)
   expect tab.is_visible("Turn sound off") and tab.is_visible("Glasses off!")
+}
+
+fn click_or_tap(tab: BrowserTab, target: Str) {
+  if each(false, true) { tab.tap(target) } else { tab.click(target) }
+}
+
+test "whatever was clicked or tapped in a round, Enter takes the glasses off" {
+  set_time_limit(120s)
+  tab = practicing([(3, 2)])
+  tab_back_to(tab, "Turn sound on")
+  click_or_tap(tab, each("Turn sound on", "Mirror A", shopper(1), css(".limit")))
+  press_enter(tab)
+  expect text_of(tab, ".advance") == "Skip ahead"
+}
+
+test "whatever was clicked or tapped in a review, Enter moves on" {
+  set_time_limit(120s)
+  tab = first_review()
+  tab.focus("Direct")
+  click_or_tap(tab, each("Turn sound off", "Direct", shopper(1), css(".stage")))
+  press_enter(tab)
+  expect text_of(tab, ".brief h2") == "The aviators"
+}
+
+test "Enter moves on after a press that was dragged off a button, or a pause that was clicked" {
+  tab = first_round()
+  tab.hover("Turn sound off")
+  tab.pointer_down()
+  point_at_floor(tab, 400.0, 220.0)
+  tab.pointer_up()
+  press_enter(tab)
+  expect text_of(tab, ".advance") == "Skip ahead"
+  step(tab, "Pause and see the rules")
+  tab.press("escape")
+  wait(500ms)
+  press_enter(tab)
+  expect text_of(tab, ".advance") == "Next pair"
+}
+
+test "whatever was clicked or tapped on the first screen or a notice, Enter moves on" {
+  set_time_limit(120s)
+  tab = quiet_tab()
+  click_or_tap(tab, each("Against the clock", css(".choices label"), css(".story")))
+  press_enter(tab)
+  expect tab.is_visible("I’m ready")
+  tab.click(css(".reach"))
+  press_enter(tab)
+  expect tab.count(css("dialog")) == 0 and text_of(tab, ".advance") == "Glasses off!"
+}
+
+test "Enter presses any button that's been tabbed to, even one that was clicked before" {
+  set_time_limit(120s)
+  target = each(css(".tools :first-child:is(button)"), "Mirror B", shopper(1))
+  tab = practicing([(3, 2)])
+  tab.click(target)
+  tab.press("tab")
+  tab_back_to(tab, target)
+  press_enter(tab)
+  expect tab.is_visible("Turn sound on") and tab.count(css("[aria-pressed=true]")) == 0
+  expect text_of(tab, ".advance") == "Glasses off!"
+}
+
+test "Enter presses a button that's been tabbed to on the first screen or a notice" {
+  tab = quiet_tab()
+  tab.store(:local, "practice-list", saved_list([(3, 2)]))
+  step(tab, "Open the shop")
+  tab_back_to(tab, "Leave the shop")
+  press_enter(tab)
+  tab.click("Against the clock")
+  tab_back_to(tab, "Practice (1)")
+  press_enter(tab)
+  expect text_of(tab, ".practicing") == "Practice"
 }
 
 test "a held key counts once" {
