@@ -17,7 +17,7 @@ A link deals the same puzzles on a slow device as on a fast one. A layout that t
 
 ## How to play
 
-- Tap a shopper, or press their number, to give them a blindfold or take it back. Enter takes the next step, and P pauses.
+- Tap a shopper, or press their number, to give them a blindfold or take it back. Enter takes the main step, whatever you last clicked or tapped, and P pauses. If you've tabbed to a button, which may be a shopper or a letter, Enter presses that instead. The receipt has no step for Enter.
 - A shift is eight pairs of sunglasses. The gaze is deadly for one bounce at first, then two, then three.
 - A shopper who's saved earns 100, a statue costs 100, and a wasted blindfold costs 50. A pair with no mistakes earns 100 more, and 10 for each second that's left.
 - After a reveal, tap a shopper to see why they were safe or exposed, or drag across the floor to try any spot. The arrow keys move that spot by 10 cm, or by 1 cm with Shift.

@@ -17,8 +17,9 @@ claim never uses Session.extra except [game.deal_extra_round]
 // No handler goes round the rule that an extra round isn't counted as a try.
 claim never uses PracticeList.count_try except [Practice.count_on]
 
+// A tap moves the focus only after its pointerup, and a finger's drag has no mouseup.
 view Page() {
-  <main class="dark" on.keydown={keys.press(event)}>
+  <main class="dark" on.keydown={keys.press(event)} on.pointerup={keys.note_click()} on.mouseup={keys.note_click()}>
     match game.screen {
       :welcome => <Welcome/>
       :shop => <Play/>

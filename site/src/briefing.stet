@@ -2,6 +2,7 @@
 import widgets/dialog
 import ./art/lessons { Example, Zigzag }
 import ./game { Notice }
+import ./keys
 import ./words
 
 pub view Briefing(notice: Notice) {
@@ -11,7 +12,12 @@ pub view Briefing(notice: Notice) {
     :paused => "Paused"
   }
 
-  <dialog.AlertDialog class="briefing" aria-label={@title} on.close={game.dismiss_notice()}>
+  <dialog.AlertDialog
+    class="briefing"
+    aria-label={@title}
+    on.close={game.dismiss_notice()}
+    on.keydown={if keys.take_enter(event) { game.carry_on() }}
+  >
     <h2>{@title}</h2>
     <div class="lessons">
       if notice != :stronger_gaze {

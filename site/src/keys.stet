@@ -1,10 +1,11 @@
 // Playing by keyboard. A shopper's key is the number that they wear, and a mirror's is its letter.
+import browser
 import widgets/shortcuts { Command }
 import ./game
 import ./rules/geometry { Point, point }
 import ./rules/trace { lettered }
 
-type Move = pick(index: Int) | tap(mirror: Int) | walk(step: Point) | advance | pause
+type Move = pick(index: Int) | tap(mirror: Int) | walk(step: Point) | pause
 
 table Arrow | x: F64 | y: F64 {
   left      | -1.0   | 0.0
@@ -36,10 +37,7 @@ live commands: List<Command<Move>> = List.filled_by(@crowd, position => {
   index = game.flip.index_at(position, @crowd)
   Command { id: Move.pick(index), label: "Shopper {position + 1}", keys: "{position + 1}" }
 })
-  + [
-    Command { id: Move.advance, label: "Next step", keys: "enter" },
-    Command { id: Move.pause, label: "Pause", keys: "p" },
-  ]
+  + [Command { id: Move.pause, label: "Pause", keys: "p" }]
   + @mirrors.map(it => Command {
     id: Move.tap(it.mirror),
     label: "Mirror {it.letter}",
@@ -49,22 +47,36 @@ live commands: List<Command<Move>> = List.filled_by(@crowd, position => {
 
 pub fn press(key: KeyEvent) {
   if game.screen != :shop or game.notice is not none { return }
+  if take_enter(key) { return game.advance() }
   move = @listener.press(key, @commands) else return
 
-  // A held key would flicker a blindfold, or race through the shift.
+  // A held key would flicker a blindfold or a trace.
   if key.repeat and move is not :walk(_) { return }
   match move {
     :pick(index) => game.pick(index)
     :tap(mirror) => game.tap_mirror(mirror)
     :walk(step) => game.walk(step)
-    :advance => game.advance()
     :pause => game.pause()
   }
 }
 
-// This is for buttons that Enter should press, in place of taking the next step.
-pub fn keep_enter(key: KeyEvent) {
-  if key.key == "Enter" { key.stop_propagation() }
+// What the last click or tap left with the focus, unless Tab has been pressed since.
+var clicked: Element? = none
+
+pub fn note_click() { @clicked = document.active_element }
+
+// A screen that has a main step passes each key to this, and takes that step if it returns true.
+// Enter is left to another button only if the player moved the focus there without a pointer.
+pub fn take_enter(key: KeyEvent) -> Bool {
+  if key.key == "Tab" { @clicked = none }
+  if shortcuts.keys_of(key) != "enter" or is_on_tabbed_button() { return false }
+  key.prevent_default()
+  not key.repeat
+}
+
+fn is_on_tabbed_button() -> Bool {
+  focused = document.active_element else return false
+  focused.matches("button:not(.primary)") and not focused.is_same_node(@clicked)
 }
 
 pub view Hints() {

@@ -41,7 +41,7 @@ pub view Play() {
         <Progress/>
         <p class="score">"Score " <b>{words.points(game.score)}</b></p>
       }
-      <div class="tools" on.keydown={keys.keep_enter(event)}>
+      <div class="tools">
         <Soundtrack/>
         <button class="ghost icon" aria-label="Pause and see the rules" on.click={game.pause()}>
           <Icon name={icons.pause}/>
@@ -65,7 +65,7 @@ pub view Play() {
         {@next_step}
       </button>
       if game.has_extra_round {
-        <button on.click={game.deal_extra_round()} on.keydown={keys.keep_enter(event)}>
+        <button on.click={game.deal_extra_round()}>
           "One more bounce"
         </button>
       }

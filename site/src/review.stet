@@ -1,7 +1,6 @@
 // How a round went, and the controls for finding out why.
 import ./art/people { person_at }
 import ./game
-import ./keys
 import ./rules/near_miss { WhatIf }
 import ./rules/round { Fate, Round, flawless_points, points_per_second }
 import ./stage { Mark }
@@ -76,12 +75,7 @@ view Entry(label: Str, points: Int, fate: Fate? = none) {
 
 // This is the key to the colors. Once the reveal is over, it also winds the gaze back and forth.
 pub view Waves() {
-  <div
-    class="waves"
-    role="group"
-    aria-label="Show the gaze as far as"
-    on.keydown={keys.keep_enter(event)}
-  >
+  <div class="waves" role="group" aria-label="Show the gaze as far as">
     for wave in 0..=game.limit {
       <button
         class="plain wave-{wave}"

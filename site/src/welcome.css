@@ -5,6 +5,7 @@
   place-content: center;
   min-height: 100dvh;
   padding: 1.5rem 2.5rem;
+  outline: none;
 }
 
 .pitch { grid-area: pitch; align-self: end }

@@ -2,6 +2,7 @@
 import ./art/basilisk { Portrait }
 import ./frames { Frames }
 import ./game
+import ./keys
 import ./rules/fittings { Fitting }
 import ./rules/layout
 import ./rules/reveal { Reveal }
@@ -11,8 +12,10 @@ import ./stage { Stage }
 
 var is_timed = true
 
+fn open_shop() { game.start(seeds.linked() else seeds.fresh(), @is_timed) }
+
 pub view Welcome() {
-  <div class="welcome">
+  <div class="welcome" tabindex="-1" on.keydown={if keys.take_enter(event) { open_shop() }}>
     <div class="pitch">
       <div class="mascot"><Portrait pair={:hearts} slip={0.0} is_staring={false}/></div>
       <h1>"Who Can See the " <em>"Basilisk"</em></h1>
@@ -33,13 +36,7 @@ pub view Welcome() {
         </p>
       }
       <div class="row">
-        <button
-          class="primary"
-          autofocus
-          on.click={game.start(seeds.linked() else seeds.fresh(), @is_timed)}
-        >
-          "Open the shop"
-        </button>
+        <button class="primary" autofocus on.click={open_shop()}>"Open the shop"</button>
         <button on.click={game.start(seeds.today(), @is_timed)}>"Today’s shift"</button>
         <PracticeButton/>
       </div>
