@@ -18,6 +18,7 @@ A link deals the same puzzles on a slow device as on a fast one. A layout that t
 ## How to play
 
 - Tap a shopper, or press their number, to give them a blindfold or take it back. Enter takes the main step, whatever you last clicked or tapped, and P pauses. If you've tabbed to a button, which may be a shopper or a letter, Enter presses that instead. The receipt has no step for Enter.
+- A double press takes one step, however slow the device. A step ignores any press that's made before its screen has been drawn for 0.45 seconds, and the second half of a double tap on a step presses nothing at all.
 - A shift is eight pairs of sunglasses. The gaze is deadly for one bounce at first, then two, then three.
 - A shopper who's saved earns 100, a statue costs 100, and a wasted blindfold costs 50. A pair with no mistakes earns 100 more, and 10 for each second that's left.
 - After a reveal, tap a shopper to see why they were safe or exposed, or drag across the floor to try any spot. The arrow keys move that spot by 10 cm, or by 1 cm with Shift.
@@ -138,7 +139,7 @@ What's said there of fates, blindfolds, finished rounds and the reveal is proved
 - **The rest of the geometry under those proofs:** what's in the wedge, whether a path touches a shelf or a mirror, and that a mirror misses no bounce that it should make. The claims use the same functions as the code for these, and the same constants for the 18 cm and the 90 cm. So sight lines are compared, in random shops, with a plain model that fires rays, and with the beams that are drawn.
 - That the designer always finds a layout and doesn't panic on the way, that it needs every bounce that's allowed, and that shifts 0 to 99, 6240 and 20270108 deal what they always have. It chooses safe shoppers by its own version of the first four reasons, `Decoy`, so that a better explanation needn't change a deal.
 - The order of reasons 2 to 5, and which line is chosen for the fifth. Every reason is also checked against the real shop from its drawn line alone, in random shops.
-- The time between frames, pauses, the pace of the reveal, the shift's totals, the best score, and that each button, key, finger and frame is passed on to the session as it should be. A double press takes one step, on every screen.
+- The time between frames, pauses, the pace of the reveal, the shift's totals, the best score, and that each button, key, finger and frame is passed on to the session as it should be. A double press takes one step, on every screen. test/double_tap.mjs tries that with the CPU slowed down, and test/late_press.mjs with a second press that the page hears late.
 - On a phone, an outcome stays within 44 cm of its shopper and off their face, and the designer leaves that much room. A finger on a shopper is never taken by a mirror, unless it's on that mirror's letter.
 - The wording and all that's drawn. Furniture looks solid just where it stops the gaze, to within 3 cm. Before the reveal, exposed and safe shoppers are drawn alike, and the rest of the page is the same for right and wrong blindfolds. One test plays whole shifts from the picture alone: it reads the furniture, the wedge and the stated limit off the page, fires its own rays, and has to be flawless.
 
@@ -150,6 +151,7 @@ The tests run the code for the sounds, but nobody has listened to them.
 |-|-|
 | rules/ | No vars or views. sight.stet decides who's exposed, puzzle.stet accepts or rejects a layout, round.stet plays it, session.stet says when its answers may show, and near_miss.stet says why a place is safe. mode.stet is either a shift, or a try or an extra round from practice.stet, which goes with practice_list.stet, flip.stet, trace.stet and fan.stet. floor_plan.stet and layout.stet propose the layouts. spans.stet and sweep.stet check a whole head at once, and optics.stet and put_back.stet are only proofs |
 | game.stet | The state of the game, and what the player can do to it |
+| presses.stet, keys.stet | Which presses count, and what each key does |
 | welcome.stet, play.stet, receipt.stet | The three screens, with their parts in the files beside them |
 | art/ | The SVG drawings |
 

@@ -2,6 +2,7 @@
 import ./game
 import ./keys
 import ./play { Play }
+import ./presses
 import ./receipt { Closing }
 import ./rules/practice { Practice }
 import ./rules/practice_list { PracticeList }
@@ -19,7 +20,16 @@ claim never uses PracticeList.count_try except [Practice.count_on]
 
 // A tap moves the focus only after its pointerup, and a finger's drag has no mouseup.
 view Page() {
-  <main class="dark" on.keydown={keys.press(event)} on.pointerup={keys.note_click()} on.mouseup={keys.note_click()}>
+  <main
+    class="dark"
+    on.mount={presses.drop_second_taps()}
+    on.keydown={keys.press(event)}
+    on.pointerup={
+      presses.note_tap(event)
+      keys.note_click()
+    }
+    on.mouseup={keys.note_click()}
+  >
     match game.screen {
       :welcome => <Welcome/>
       :shop => <Play/>

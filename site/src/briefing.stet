@@ -16,7 +16,7 @@ pub view Briefing(notice: Notice) {
     class="briefing"
     aria-label={@title}
     on.close={game.dismiss_notice()}
-    on.keydown={if keys.take_enter(event) { game.carry_on() }}
+    on.keydown={if keys.take_enter(event) { game.carry_on(event.time_stamp) }}
   >
     <h2>{@title}</h2>
     <div class="lessons">
@@ -46,9 +46,9 @@ pub view Briefing(notice: Notice) {
     </div>
     <footer>
       if notice != :stronger_gaze {
-        <button class="ghost" on.click={game.leave()}>"Leave the shop"</button>
+        <button class="ghost" on.click={game.leave(event.time_stamp)}>"Leave the shop"</button>
       }
-      <button class="primary" autofocus on.click={game.carry_on()}>
+      <button class="primary" autofocus on.click={game.carry_on(event.time_stamp)}>
         if notice == :paused { "Carry on" } else { "I’m ready" }
       </button>
     </footer>

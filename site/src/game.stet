@@ -1,6 +1,7 @@
 // The game in progress, and everything that the player can do to it.
 import storage
 import ./frames { Frames }
+import ./presses
 import ./rules/geometry { Point }
 import ./rules/practice_list { PracticeList }
 import ./rules/session { Session, Subject }
@@ -61,9 +62,8 @@ fn update_practice_list() {
   }
 }
 
-pub fn start(seed: u32, is_timed: Bool) {
-  if settle.running { return }
-  settle()
+pub fn start(seed: u32, is_timed: Bool, pressed_at: F64) {
+  if not presses.take_step(pressed_at) { return }
   @session = Session(seed, is_timed)
   @screen = :shop
   @notice = :opening
@@ -71,16 +71,19 @@ pub fn start(seed: u32, is_timed: Bool) {
   sound.play(:door_bell)
 }
 
-pub fn practice() {
-  if settle.running { return }
-  settle()
+pub fn practice(pressed_at: F64) {
+  if not presses.take_step(pressed_at) { return }
   deal_front_shop()
 }
 
 fn deal_front_shop() {
   // A tab that was frozen hasn't heard what the others saved.
   @saved_list.read_again()
-  missed = @to_practice.first() else return leave()
+  missed = @to_practice.first() else {
+    @screen = :welcome
+    return
+  }
+
   @session = Session.practicing(missed)
   @screen = :shop
   @is_short = false
@@ -97,33 +100,33 @@ live extra_round = if @phase == :reviewing and @mode is :practice(tried) {
 
 pub live has_extra_round = @extra_round is not none
 
-pub fn deal_extra_round() {
-  if settle.running { return }
+pub fn deal_extra_round(pressed_at: F64) {
   extra = copy @extra_round else return
-  settle()
+  if not presses.take_step(pressed_at) { return }
   @session = Session.extra(extra)
   @is_unlit = false
 }
 
-pub fn leave() {
+pub fn leave(pressed_at: F64) {
+  if not presses.take_step(pressed_at) { return }
   @screen = :welcome
   @notice = none
-  settle()
 }
 
+// It's never too soon to stop the clock.
 pub fn pause() {
   @notice = :paused
-  settle()
+  presses.note_step()
 }
 
 // What a notice's main button does.
-pub fn carry_on() {
-  if not settle.running { dismiss_notice() }
+pub fn carry_on(pressed_at: F64) {
+  if presses.take_step(pressed_at) { @notice = none }
 }
 
 pub fn dismiss_notice() {
   @notice = none
-  settle()
+  presses.note_step()
 }
 
 pub fn pick(index: Int) {
@@ -151,9 +154,8 @@ pub fn tap_mirror(mirror: Int) {
 }
 
 // What the main button does.
-pub fn advance() {
-  if settle.running { return }
-  settle()
+pub fn advance(pressed_at: F64) {
+  if not presses.take_step(pressed_at) { return }
   if @phase == :reviewing and @mode.next_fitting() is none {
     if @mode is :practice(_) { deal_front_shop() } else { @screen = :closing }
     return
@@ -175,16 +177,6 @@ pub fn walk(step: Point) {
 
 pub fn wind_to(bounces: Int) { @session.wind_to(bounces) }
 
-// Each step puts another under the player's finger or key. The main buttons ignore presses for a
-// moment each time, so that a double press, or one just as the time runs out, doesn't take both.
-action settle() {
-  restart if running
-
-  await sleep(450ms)
-}
-
-pub live is_settling = settle.running
-
 task run_clock {
   run while @is_watching and @phase == :marking and @mode.is_timed()
 
@@ -195,7 +187,7 @@ task run_clock {
   }
 
   update_practice_list()
-  settle()
+  presses.settle()
 }
 
 task unfold {
@@ -207,5 +199,5 @@ task unfold {
     @session.unfold(elapsed)
   }
 
-  settle()
+  presses.settle()
 }

@@ -47,7 +47,7 @@ live commands: List<Command<Move>> = List.filled_by(@crowd, position => {
 
 pub fn press(key: KeyEvent) {
   if game.screen != :shop or game.notice is not none { return }
-  if take_enter(key) { return game.advance() }
+  if take_enter(key) { return game.advance(key.time_stamp) }
   move = @listener.press(key, @commands) else return
 
   // A held key would flicker a blindfold or a trace.

@@ -5,6 +5,7 @@ import ./art/sunglasses { Sunglasses }
 import ./briefing { Briefing }
 import ./game
 import ./keys
+import ./presses
 import ./review { Review, Waves }
 import ./rules/fittings { Fitting }
 import ./rules/practice { Practice }
@@ -61,13 +62,15 @@ pub view Play() {
       if game.phase == :reviewing { <Review/> }
     </section>
     <div class="steps">
-      <button class="primary advance" autofocus={game.notice is none} on.click={game.advance()}>
+      <button
+        class="primary advance"
+        autofocus={game.notice is none}
+        on.click={game.advance(event.time_stamp)}
+      >
         {@next_step}
       </button>
       if game.has_extra_round {
-        <button on.click={game.deal_extra_round()}>
-          "One more bounce"
-        </button>
+        <button on.click={game.deal_extra_round(event.time_stamp)}>"One more bounce"</button>
       }
     </div>
   </div>
@@ -88,7 +91,7 @@ view Shop() {
       examined={game.examined}
       trace={game.trace}
       on.pick={game.pick(value)}
-      on.tap_mirror={if not game.is_settling { game.tap_mirror(value) }}
+      on.tap_mirror={if presses.had_settled(value.pressed_at) { game.tap_mirror(value.mirror) }}
       on.probe={game.examine(:floor(value))}
     />
   }

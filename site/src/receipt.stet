@@ -60,8 +60,11 @@ view Farewell() {
     @was_copied = await Clipboard.write(@message)
   }
 
-  <div class="farewell" inert={game.is_settling}>
-    <button class="primary" on.click={game.start(seeds.fresh(), game.mode.is_timed())}>
+  <div class="farewell">
+    <button
+      class="primary"
+      on.click={game.start(seeds.fresh(), game.mode.is_timed(), event.time_stamp)}
+    >
       "Another shift"
     </button>
     <button on.click={share()}>"Challenge a friend"</button>
@@ -73,7 +76,7 @@ view Farewell() {
         none => {}
       }
     </p>
-    <button class="ghost" on.click={game.leave()}>"Leave the shop"</button>
+    <button class="ghost" on.click={game.leave(event.time_stamp)}>"Leave the shop"</button>
   </div>
 }
 

@@ -19,6 +19,8 @@ import ./rules/trace { lettered, nearest_mirror }
 const full_width = shop.width + 2.0 * wall
 const full_depth = shop.depth + 2.0 * wall
 
+pub data MirrorTap { mirror: Int, pressed_at: F64 }
+
 // `shown` is none until the glasses come off, and until then nothing on the page tells the answer.
 // `examined` is a place to explain, and `on.probe` hears of presses and drags on the floor.
 // `trace` is the mirrors that have been traced, or none if they can't be. Places and indexes, both
@@ -31,7 +33,7 @@ pub view Stage(
   examined: Point? = none,
   trace: List<Int>? = none,
   on.pick: Int,
-  on.tap_mirror: Int,
+  on.tap_mirror: MirrorTap,
   on.probe: Point,
 ) {
   var is_dragging = false
@@ -113,12 +115,15 @@ fn from_top(place: Point) -> F64 { (place.y + wall) / full_depth * 100.0 }
 
 // The bands lie under the shoppers, and so take no taps from them. Two bands may overlap, so a tap
 // goes to the nearer glass, whichever band it lands on.
-view MirrorTargets(furnished: Shop, flip: Flip, route: [Int], on.tap: Int) {
+view MirrorTargets(furnished: Shop, flip: Flip, route: [Int], on.tap: MirrorTap) {
   <div class="targets">
     <svg
       viewBox="{-wall} {-wall} {full_width} {full_depth}"
       role="presentation"
-      on.click={on.tap(nearest_mirror(furnished, flip.place(place_under(event))))}
+      on.click={
+        mirror = nearest_mirror(furnished, flip.place(place_under(event)))
+        on.tap(MirrorTap { mirror, pressed_at: event.time_stamp })
+      }
     >
       for i, mirror in furnished.mirrors key i {
         ends = [flip.place(mirror.glass.from), flip.place(mirror.glass.to)]
@@ -133,7 +138,7 @@ view MirrorTargets(furnished: Shop, flip: Flip, route: [Int], on.tap: Int) {
         style.top="{from_top(middle)}%"
         aria-label="Mirror {it.letter}"
         aria-pressed={route.has(it.mirror)}
-        on.click={on.tap(it.mirror)}
+        on.click={on.tap(MirrorTap { mirror: it.mirror, pressed_at: event.time_stamp })}
       >
         {it.letter}
       </button>

@@ -12,10 +12,16 @@ import ./stage { Stage }
 
 var is_timed = true
 
-fn open_shop() { game.start(seeds.linked() else seeds.fresh(), @is_timed) }
+fn open_shop(pressed_at: F64) {
+  game.start(seeds.linked() else seeds.fresh(), @is_timed, pressed_at)
+}
 
 pub view Welcome() {
-  <div class="welcome" tabindex="-1" on.keydown={if keys.take_enter(event) { open_shop() }}>
+  <div
+    class="welcome"
+    tabindex="-1"
+    on.keydown={if keys.take_enter(event) { open_shop(event.time_stamp) }}
+  >
     <div class="pitch">
       <div class="mascot"><Portrait pair={:hearts} slip={0.0} is_staring={false}/></div>
       <h1>"Who Can See the " <em>"Basilisk"</em></h1>
@@ -36,8 +42,12 @@ pub view Welcome() {
         </p>
       }
       <div class="row">
-        <button class="primary" autofocus on.click={open_shop()}>"Open the shop"</button>
-        <button on.click={game.start(seeds.today(), @is_timed)}>"Today’s shift"</button>
+        <button class="primary" autofocus on.click={open_shop(event.time_stamp)}>
+          "Open the shop"
+        </button>
+        <button on.click={game.start(seeds.today(), @is_timed, event.time_stamp)}>
+          "Today’s shift"
+        </button>
         <PracticeButton/>
       </div>
       <label>
@@ -50,7 +60,7 @@ pub view Welcome() {
 
 pub view PracticeButton() {
   if not game.to_practice.is_empty() {
-    <button class="practice" on.click={game.practice()}>
+    <button class="practice" on.click={game.practice(event.time_stamp)}>
       "Practice ({game.to_practice.size})"
     </button>
   }
