@@ -1,6 +1,6 @@
 // What's in view in small windows.
 import test_tabs { BoundingBox, BrowserTab, css, open_blank_tab, wait }
-import ./player { sample_link, saved_list, shopper, step, text_of }
+import ./player { answer, sample_link, saved_list, shopper, step, text_of }
 
 with test_tabs
 
@@ -28,8 +28,11 @@ fn Phone.tap(self, targets: [Text]) {
 fn Phone.swipe(self, part: Str, down: F64) {
   (box, height) = (@tab.bounding_box(css(part)), F64(@height))
   start = if down > 0.0 { max(box.y, 0.0) + 20.0 } else { min(box.y + box.height, height) - 20.0 }
-  @tab.finger_down(css(part), 20.0, start - box.y)
-  @tab.finger_move(css(part), 20.0, (start + down).clamp(1.0, height - 1.0) - box.y)
+
+  // A step that named the part itself would first scroll it into view.
+  top = @tab.bounding_box(css("main")).y
+  @tab.finger_down(css("main"), box.x + 20.0, start - top)
+  @tab.finger_move(css("main"), box.x + 20.0, (start + down).clamp(1.0, height - 1.0) - top)
   @tab.finger_up()
 }
 
@@ -114,4 +117,98 @@ test "on a phone that's on its side, a review is all in view when the time runs 
   phone.swipe(".stage", 200.0)
   expect text_of(phone.tab, ".explanation").starts_with("Someone standing here")
   expect phone.faults(of_a_review) == []
+}
+
+fn Phone.resized(self, size: (Int, Int)) -> Phone {
+  @tab.resize(size.0, size.1)
+  Phone { tab: @tab, width: size.0, height: size.1 }
+}
+
+// These are the smallest sizes, some common ones, and those on each side of a change of layout.
+fn windows() -> List<(Int, Int)> {
+  heights = [270, 360, 454, 481, 567, 576, 577, 624, 625, 768, 960, 961]
+  [320, 375, 416, 454, 567, 568, 640, 768, 769, 960, 961, 1280]
+    .flat_map(width => heights.map(height => (width, height)))
+    .filter(((width, height)) => width >= 568 or height >= 454)
+}
+
+// This shop has a long name, two bounces and an extra round.
+fn cleared_try(size: (Int, Int)) -> Phone {
+  phone = phone_of(size, to_practice: [(20270108, 5)])
+  step(phone.tab, "Practice (1)")
+  answer(phone.tab, [2, 3, 4, 6])
+  phone
+}
+
+test "a pair and an extra round fit each window that they're turned to, and leave nothing to scroll" {
+  set_time_limit(300s)
+  is_extra = each(false, true)
+  phone = if is_extra { cleared_try((320, 454)) } else { phone_of((320, 454)) }
+  phone.tap(if is_extra { ["One more bounce"] } else { ["Open the shop", "I’m ready"] })
+  for size in windows() {
+    expect phone.resized(size).faults((if is_extra { of_a_try } else { of_a_pair }) + [".details"])
+      == []
+    expect (size, phone.tab.bounding_box(css("main")).height) == (size, F64(size.1))
+  }
+}
+
+test "the longest review fits each window that's on its side, from 640 × 360 up" {
+  set_time_limit(300s)
+  phone = cleared_try((640, 360))
+  for _ in 0..40 {
+    if not phone.tab.has_text(css(".explanation"), "falls off") { phone.tab.press("left") }
+  }
+
+  expect phone.tab.has_text(css(".explanation"), "here is safe. From this angle, the reflection")
+  for size in windows().filter(((width, height)) => width >= 640 and 360 <= height < width) {
+    expect phone.resized(size).faults(of_a_review) == []
+  }
+}
+
+test "no swipe hides the shop while the clock runs, nor does one in the review before" {
+  set_time_limit(120s)
+  phone = phone_of(each((568, 270), (320, 454), (360, 640)))
+  phone.tap(["Open the shop", "I’m ready", "Glasses off!", "Skip ahead"])
+  phone.swipe(".details", -200.0)
+  phone.tap(["Next pair"])
+  expect phone.faults(of_a_pair + [".pile h3"]) == []
+  for part in [".stage", ".details", ".details"] {
+    phone.swipe(part, -200.0)
+    expect phone.faults(of_a_pair) == []
+  }
+}
+
+// The finger swipes the lowest thing in view but the shop, where a drag may be trying spots.
+fn Phone.can_reach(self, part: Str) -> Bool {
+  for _ in 0..30 {
+    if @shows(part) { return true }
+    handle = [".details", ".steps", ".brief"].first_where(
+      it => @tab.bounding_box(css(it)).y < F64(@height) - 22.0
+    ) else return false
+    @swipe(handle, -35.0)
+  }
+
+  false
+}
+
+test "one finger can reach whatever doesn't fit, even in a window that's too small" {
+  set_time_limit(300s)
+  phone = phone_of(each((568, 270), (320, 454), (480, 270), (640, 200), (320, 240)))
+  phone.tap(["Open the shop", "I’m ready"])
+  expect phone.can_reach(".folds")
+  phone.tap(["Glasses off!", "Skip ahead"])
+  phone.tab.focus("Turn sound on")
+  for part in [".review h3", ".ledger > :last-child"] { expect phone.can_reach(part) }
+}
+
+test "the shop is no smaller than this, where there's room for it" {
+  phone = phone_of((360, 640))
+  phone.tap(["Open the shop", "I’m ready"])
+  for (size, least) in [
+    ((320, 490), 304.0), ((375, 553), 359.0), ((390, 800), 374.0), ((700, 780), 684.0),
+    ((820, 1180), 800.0), ((667, 331), 243.0), ((844, 390), 387.0), ((932, 340), 352.0),
+    ((1280, 570), 624.0), ((1280, 760), 856.0),
+  ] {
+    expect phone.resized(size).tab.bounding_box(css(".stage")).width >= least
+  }
 }
