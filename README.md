@@ -28,6 +28,12 @@ A link deals the same puzzles on a slow device as on a fast one. A layout that t
 
 The browser keeps your best score against the clock, your practice list, and whether the sound is off. A score counts as soon as its last pair is over. A reload ends the shift that you're in, and "Leave the shop" does so without asking.
 
+## Small screens
+
+**The smallest windows are 568 × 270 and 320 × 454.** In any that's at least one of those, a pair, a try or an extra round shows the whole shop, the limit, any clock, the main button and pause together, and the page can't be scrolled. The pile and the hints scroll in the room that's left. On a phone that's on its side, from 640 × 360 up, a review shows the shop, its headline, the explanation and its buttons together.
+
+One finger reaches whatever else doesn't fit, at any size. In a review, swipe anywhere but on the shop, where a drag tries spots.
+
 ## Practice
 
 A pair that ends with a statue or a wasted blindfold joins the back of your practice list as the glasses come off, unless it's already there. The list holds 24, and a 25th pushes out the front one. A saved list that can't be read counts as empty. If the browser can't save, a notice says so, and the list lasts until a reload. "Practice (3)", on the first screen and the receipt, deals the front shop, with no clock and no points.
@@ -140,6 +146,7 @@ What's said there of fates, blindfolds, finished rounds and the reveal is proved
 - That the designer always finds a layout and doesn't panic on the way, that it needs every bounce that's allowed, and that shifts 0 to 99, 6240 and 20270108 deal what they always have. It chooses safe shoppers by its own version of the first four reasons, `Decoy`, so that a better explanation needn't change a deal.
 - The order of reasons 2 to 5, and which line is chosen for the fifth. Every reason is also checked against the real shop from its drawn line alone, in random shops.
 - The time between frames, pauses, the pace of the reveal, the shift's totals, the best score, and that each button, key, finger and frame is passed on to the session as it should be. A double press takes one step, on every screen. test/double_tap.mjs tries that with the CPU slowed down, and test/late_press.mjs with a second press that the page hears late.
+- What fits a small screen, in about 130 sizes of window, with the browser's usual size of text.
 - On a phone, an outcome stays within 44 cm of its shopper and off their face, and the designer leaves that much room. A finger on a shopper is never taken by a mirror, unless it's on that mirror's letter.
 - The wording and all that's drawn. Furniture looks solid just where it stops the gaze, to within 3 cm. Before the reveal, exposed and safe shoppers are drawn alike, and the rest of the page is the same for right and wrong blindfolds. One test plays whole shifts from the picture alone: it reads the furniture, the wedge and the stated limit off the page, fires its own rays, and has to be flawless.
 

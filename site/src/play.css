@@ -1,14 +1,19 @@
-/* The shop is as large as the window's height allows, so that nothing scrolls during a round. */
+/* The shop is as large as the window allows, and the details scroll in what's left. So the page
+   can't scroll during a round, in any window of at least 568 × 270 or 320 × 454. */
 .play {
+  --shop-width: calc((100dvh - 6rem) * 828 / 628);
+  --panel-width: 22rem;
+
   display: grid;
   grid-template:
     "header header" auto
     "shop brief" auto
     "shop details" 1fr
     "shop advance" auto
-    / minmax(0, max(22rem, (100dvh - 6rem) * 828 / 628)) 22rem;
+    / minmax(0, var(--shop-width)) var(--panel-width);
   gap: 0.75rem 1.5rem;
   justify-content: center;
+  min-height: min(100dvh, 36rem);
   padding: 0.75rem 1.5rem 1.25rem;
 }
 
@@ -93,21 +98,68 @@ h2 { font-size: 1.3rem }
   h1 { position: absolute; clip-path: inset(50%) }
 }
 
-/* On a phone that's on its side, this leaves room for the pile under the words about tracing. */
+/* On a short screen, this leaves room for the pile under the words about tracing. */
 @media (max-height: 30rem) {
-  .play:has(.practicing) .brief { grid-template-columns: 2.8rem 1fr; padding-block: 0.3rem }
+  .play:has(.practicing) { --rest-height: 11.5rem }
   .play:has(.practicing) h2 { position: absolute; clip-path: inset(50%) }
 }
 
-@media (max-width: 40rem), (orientation: portrait) {
+@media (width < 35.5rem), (orientation: portrait) {
   .play {
-    grid-template: "header" "brief" "shop" "advance" "details" / minmax(0, 50rem);
+    --rest-height: 13.5rem;
+
+    grid-template: "header" "brief" "shop" "advance" "details" 1fr / minmax(0, 50rem);
     gap: 0.6rem;
+    min-height: 100dvh;
     padding: 0.25rem 0.5rem 1rem;
   }
 
   header { gap: 0.6rem }
   .progress { gap: 0.2rem }
   .brief { grid-template-columns: 4.2rem 1fr; padding-block: 0.5rem }
+  .details { min-height: 1rem }
+
+  /* The shop never fills the window, since a finger on it can't scroll a review. */
+  .shop { justify-self: center; width: min(100%, max(100dvh - var(--rest-height), min(14rem, 60dvh)) * 828 / 628) }
+
+  /* A review scrolls with the page, which is back at its top as soon as the next round fits it. */
+  .in-review + .details { contain: none }
+}
+
+/* Where room is short, everything else tightens before the shop does. */
+@media (height <= 36rem),
+  (width <= 60rem) and (height <= 39rem),
+  (width <= 60rem) and (height <= 60rem) and (aspect-ratio >= 2 / 3) {
+  .play {
+    --shop-width: max(12rem, (100dvh - 3.5rem) * 828 / 628);
+    --panel-width: clamp(15rem, 44vw, 22rem);
+
+    gap: 0.3rem 0.5rem;
+    padding: 0 0.5rem 0.3rem;
+  }
+
+  .brief { display: flex; gap: 0.4rem; padding: 0.2rem 0.5rem }
+  .face { flex: 0 0 2.5rem }
+  hgroup { flex: 1 }
+  .eyebrow { letter-spacing: 0.04em; line-height: 1.2 }
+  h2 { font-size: 0.95rem; line-height: 1.2 }
+  .limit { margin-top: 0; font-size: 0.85rem }
+  .clock { flex-direction: column-reverse; align-items: stretch; gap: 0.2rem }
+  .fuse { flex: none }
+  .steps { gap: 0.3rem }
+  .steps button { height: 2.75rem; padding-inline: 0.5rem }
+  .advance { font-size: 1rem }
+  .tracing, .pile { padding: 0.2rem 0.5rem }
+  .pile h3 { font-size: 1.05rem }
+  .folds { margin-block: 0.2rem }
+}
+
+/* The narrowest panel has room for the limit and the clock, but not for the portrait too. */
+@media (35.5rem <= width < 44rem) and (orientation: landscape) {
+  .face { display: none }
+}
+
+/* No round fits a window that's this small, so the whole page scrolls. */
+@media (width < 35.5rem) and (height < 28rem) {
   .details { contain: none }
 }

@@ -51,7 +51,8 @@ pub view Play() {
     </header>
     <Brief/>
     <div class="shop" class.in-review={game.phase == :reviewing}><Shop/></div>
-    <section class="details">
+    // With the key, each round and each review starts with its details scrolled to the top.
+    <section class="details" key={@round.is_over}>
       if game.phase == :marking {
         if game.mode is :practice(practice) { <Tracing practice={practice}/> }
         <Pile/>

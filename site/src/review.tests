@@ -139,9 +139,10 @@ test "the spot follows a finger in any direction, and the shop stays where it is
   }
 }
 
-test "a finger on the floor scrolls the page while there's nothing to explain" {
+test "a finger on the floor scrolls a page that doesn't fit, while there's nothing to explain" {
   tab = review_on_phone()
   step(tab, "Next pair")
+  tab.resize(360, 400)
   top = tab.bounding_box(css(".stage")).y
   drag_finger(tab, 450.0, 50.0)
   expect tab.bounding_box(css(".stage")).y < top
