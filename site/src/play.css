@@ -111,7 +111,7 @@ h2 { font-size: 1.3rem }
     grid-template: "header" "brief" "shop" "advance" "details" 1fr / minmax(0, 50rem);
     gap: 0.6rem;
     min-height: 100dvh;
-    padding: 0.25rem 0.5rem 1rem;
+    padding: 0.25rem 0.5rem 0;
   }
 
   header { gap: 0.6rem }
@@ -123,7 +123,7 @@ h2 { font-size: 1.3rem }
   .shop { justify-self: center; width: min(100%, max(100dvh - var(--rest-height), min(14rem, 60dvh)) * 828 / 628) }
 
   /* A review scrolls with the page, which is back at its top as soon as the next round fits it. */
-  .in-review + .details { contain: none }
+  .in-review + .details { contain: none; padding-bottom: 1rem }
 }
 
 /* Where room is short, everything else tightens before the shop does. */
