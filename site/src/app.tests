@@ -1,10 +1,11 @@
 // Plays whole shifts as a careful person would: from the picture alone, with a ruler.
-import test_tabs { BrowserTab, css, open_tab, wait }
+import test_tabs { BrowserTab, css, wait }
 import ./picture {
   as_shown, drawn_discs, drawn_piece, drawn_shop, drawn_shoppers, numbers_in, points_in,
 }
 import ./player {
-  answer, practicing, blindfold, first_round, point_at_floor, round_of, shopper, step, text_of,
+  answer, first_round, next_pair, point_at_floor, practicing, quiet_tab, review_of, round_of, step,
+  steps, text_of,
 }
 import ./rules/geometry { Point, Segment, direction, outline, point, segment }
 import ./rules/light { Beam }
@@ -62,22 +63,17 @@ fn lit_places(tab: BrowserTab, places: [Point]) -> List<Point> {
 
 test "what's drawn is enough to play a flawless shift, and the sight lines agree with it" {
   set_time_limit(120s)
-  tab = open_tab("/?shift={each(12, 20270108)}")
-  tab.set_frame_rate(4)
-  tab.store(:local, "is-muted", "true")
-  step(tab, "Open the shop")
+  tab = quiet_tab(link: "/?shift={each(12, 20270108)}")
+  steps(tab, ["Open the shop", "I’m ready"])
   for pair in 1..=8 {
-    if tab.is_visible("I’m ready") { step(tab, "I’m ready") }
     (shop, places) = (drawn_shop(tab), drawn_shoppers(tab))
     numbers = numbers_in_danger(tab, shop, places)
-    blindfold(tab, numbers)
-    step(tab, "Glasses off!")
-    step(tab, "Skip ahead")
+    answer(tab, numbers)
     expect text_of(tab, ".review h3") == "Flawless!"
     targets = numbers.map(number => places[number - 1])
     check_lines(tab, shop, targets)
     expect lit_places(tab, places) == targets
-    step(tab, if pair == 8 { "Close up" } else { "Next pair" })
+    if pair == 8 { step(tab, "Close up") } else { next_pair(tab) }
   }
 
   expect text_of(tab, ".receipt h1") == "Perseus of Retail"
@@ -139,16 +135,10 @@ test "the light spreads out from the eye, and a shopper is stone only once it's 
 }
 
 test "the cross is drawn on the mirror that's in the way" {
-  tab = first_round()
-  for label in ["Glasses off!", "Skip ahead", "1, Ada"] { step(tab, label) }
+  tab = review_of(7, 1)
+  tab.click("1, Ada")
   [x, y, _] = numbers_in(tab, css(".stop"), "transform") else panic("it isn't placed")
   expect drawn_shop(tab).mirrors.any(mirror => mirror.glass.distance_to(point(x, y)) < 0.5)
-}
-
-fn first_review(shift: Int) -> BrowserTab {
-  tab = first_round(link: "/?shift={shift}")
-  for label in ["Glasses off!", "Skip ahead"] { step(tab, label) }
-  tab
 }
 
 fn drawn_back(tab: BrowserTab, index: Int) -> List<Segment> {
@@ -162,7 +152,7 @@ fn drawn_back(tab: BrowserTab, index: Int) -> List<Segment> {
 
 // Dev's line runs close behind a mirror, and almost parallel to it.
 test "a sight line that passes behind a mirror isn't drawn through its wooden back" {
-  tab = first_review(7461)
+  tab = review_of(7461, 1)
   tab.click("4, Dev")
   [a, b, c, d] = numbers_in(tab, css(".leg"), "points") else panic("there's no line")
   for index in 0..tab.count(css(".mirror")) {
@@ -183,7 +173,7 @@ fn drawn_cross(tab: BrowserTab) -> Point {
 }
 
 test "a reflection that a mirror stops is drawn, for a shopper or a spot on the floor" {
-  tab = first_review(40)
+  tab = review_of(40, 1)
   tab.click("3, Cleo")
   expect text_of(tab, ".explanation") == "Cleo is safe. A mirror is in the way."
   expect dashed_legs(tab) == [[533.0, 418.0, 700.0, 209.0], [700.0, 209.0, 322.0, 247.0]]
@@ -197,7 +187,7 @@ test "a reflection that a mirror stops is drawn, for a shopper or a spot on the 
 }
 
 test "a safe place that has no reason gets just the limit, and no line" {
-  tab = first_review(7)
+  tab = review_of(7, 1)
   tab.click("1, Ada")
   expect tab.count(css(".missed")) == 1 and drawn_cross(tab) == point(336.0, 205.0)
   tab.click("4, Dev")
@@ -207,13 +197,7 @@ test "a safe place that has no reason gets just the limit, and no line" {
 
 test "the limit in an explanation is that pair's" {
   set_time_limit(120s)
-  tab = first_review(0)
-  for _ in 2..=4 {
-    step(tab, "Next pair")
-    if tab.is_visible("I’m ready") { step(tab, "I’m ready") }
-    for label in ["Glasses off!", "Skip ahead"] { step(tab, label) }
-  }
-
+  tab = review_of(0, 4)
   tab.click("1, Juno")
   expect text_of(tab, ".explanation") == "Juno is safe. No sight line gets here within 2 bounces."
 }
@@ -232,8 +216,7 @@ test "the shop, the clock and the main button fit on the screen together" {
 test "on a phone, no outcome covers a face or a mirror" {
   set_time_limit(120s)
   tab = round_of(40, 8)
-  blindfold(tab, [1, 2, 3, 4])
-  for label in ["Glasses off!", "Skip ahead"] { step(tab, label) }
+  answer(tab, [1, 2, 3, 4])
   (mirrors, faces) = (drawn_shop(tab).mirrors, drawn_shoppers(tab))
   for (width, height) in [(320, 568), (390, 800), (844, 390), (600, 960)] {
     tab.resize(width, height)

@@ -1,5 +1,5 @@
 import test_tabs { css, open_tab, wait }
-import ./player { blindfold, first_round, step, text_of }
+import ./player { blindfold, first_round, review_of, step, steps, text_of }
 
 with test_tabs
 
@@ -38,11 +38,8 @@ test "a pause holds the reveal too" {
 }
 
 test "the player is warned when the limit goes up" {
-  tab = first_round()
-  for _ in 0..3 {
-    for label in ["Glasses off!", "Skip ahead", "Next pair"] { step(tab, label) }
-  }
-
+  tab = review_of(7, 3)
+  step(tab, "Next pair")
   expect tab.is_visible("The gaze is getting stronger")
   expect tab.is_visible("It’s deadly for up to 2 bounces.")
     and tab.count(css(".reach .bounce")) == 2
@@ -53,15 +50,7 @@ test "the player is warned when the limit goes up" {
 test "leaving in the middle of a reveal leaves nothing behind" {
   tab = first_round()
   blindfold(tab, [2, 3])
-  for label in [
-    "Glasses off!",
-    "Pause and see the rules",
-    "Leave the shop",
-    "Open the shop",
-    "I’m ready",
-  ] {
-    step(tab, label)
-  }
-
+  steps(tab, ["Glasses off!", "Pause and see the rules", "Leave the shop"])
+  steps(tab, ["Open the shop", "I’m ready"])
   expect text_of(tab, ".score b") == "0" and tab.count(css(".blindfold, .beam")) == 0
 }

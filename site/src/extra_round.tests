@@ -1,15 +1,12 @@
 import test_tabs { BrowserTab, css, wait }
 import ./picture { drawn_shop, drawn_shoppers, rounded }
-import ./player { answer, blindfold, practicing, round_of, saved_list, shopper, step, text_of }
+import ./player {
+  answer, blindfold, explain, practicing, round_of, saved_list, shopper, step, text_of,
+}
 
 with test_tabs
 
 fn buttons(tab: BrowserTab) -> Text { text_of(tab, ".steps button") }
-
-fn explain(tab: BrowserTab, number: Int) -> Text {
-  tab.click(shopper(number))
-  text_of(tab, ".explanation")
-}
 
 fn names(tab: BrowserTab) -> List<Text> {
   List.filled_by(tab.count(css(".shopper")), i => tab.name_of(shopper(i + 1)))
@@ -158,8 +155,7 @@ test "however an extra round ends, it leaves the best score and another tab's li
   tab.store(:local, "best-score", "-5")
 
   // The other tab misses this very shop, and then another.
-  other = round_of(3, 2)
-  for label in ["Glasses off!", "Skip ahead", "Next pair", "Glasses off!"] { step(other, label) }
+  step(round_of(3, 3), "Glasses off!")
   listed = saved_list([(3, 1), (3, 2), (3, 3)])
   expect tab.stored(:local, "practice-list") == listed
 

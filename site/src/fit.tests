@@ -1,6 +1,6 @@
 // What's in view in small windows.
 import test_tabs { BoundingBox, BrowserTab, css, open_blank_tab, wait }
-import ./player { answer, sample_link, saved_list, shopper, step, text_of }
+import ./player { answer, mute, sample_link, saved_list, shopper, step, text_of }
 
 with test_tabs
 
@@ -10,7 +10,7 @@ fn phone_of(size: (Int, Int), to_practice: [(Int, Int)] = []) -> Phone {
   tab = open_blank_tab()
   tab.add_touch_screen()
   tab.resize(size.0, size.1)
-  tab.store(:local, "is-muted", "true")
+  mute(tab)
   tab.store(:local, "practice-list", saved_list(to_practice))
   tab.visit(sample_link)
   tab.set_frame_rate(4)

@@ -1,27 +1,19 @@
 // No claim says what a view draws, so these read back the two rules that session.stet proves.
 import test_tabs { BrowserTab, css, wait }
-import ./player { blindfold, first_round, point_at_floor, shopper, step, text_of }
+import ./picture { markup }
+import ./player {
+  answer, blindfold, first_round, mute, point_at_floor, review_of, shopper, step, steps, text_of,
+}
 
 with test_tabs
 
 const answers = ".beam, .sight-line, .evidence, .probe, .outcome, .stone, .review, .waves, .staring"
 
-// The marks on an element and on all that's inside it. This leaves out a figure's skin and haircut.
-fn marks(tab: BrowserTab, selector: Str) -> Text {
-  var text = ""
-  for name in ["class", "title", "aria-pressed", "disabled", "tabindex"] {
-    text.add(" {tab.attribute(css(selector), name) else "-"}")
-  }
-
-  for child in 1..=tab.count(css("{selector} > *")) {
-    text.add(" ({marks(tab, "{selector} > :nth-child({child})")})")
-  }
-
-  text
-}
+// This leaves out a figure's skin and haircut.
+const marks: List<Text> = ["class", "title", "aria-pressed", "disabled", "tabindex"]
 
 fn shopper_marks(tab: BrowserTab, number: Int) -> Text {
-  marks(tab, ".shopper:nth-of-type({number})")
+  markup(tab, ".shopper:nth-of-type({number})", marks)
 }
 
 // Ada and Dev are safe, Bo is in the direct gaze, and Cleo is one bounce away.
@@ -32,7 +24,7 @@ test "exposed and safe shoppers look alike until the reveal, with a blindfold or
   blindfold(tab, [1, 2, 3])
   expect Set.of([1, 2, 3].map(number => shopper_marks(tab, number))).size == 1
 
-  for label in ["Glasses off!", "Skip ahead"] { step(tab, label) }
+  answer(tab, [])
   expect shopper_marks(tab, 1) != shopper_marks(tab, 2)
 }
 
@@ -43,7 +35,7 @@ fn surroundings(numbers: [Int], is_revealed: Bool) -> List<Text> {
   if is_revealed { tab.click("Glasses off!") }
   wait(4s)
   parts = ["header", ".brief", ".stage > svg", ".details", ".advance"]
-  seen = parts.map(part => text_of(tab, part) + marks(tab, part))
+  seen = parts.map(part => text_of(tab, part) + markup(tab, part, marks))
   tab.close()
   seen
 }
@@ -57,8 +49,8 @@ test "the rest of the page tells right blindfolds from wrong ones only after the
 test "nothing of one pair's review is left to give the next pair away" {
   set_time_limit(120s)
   last_press = each("3, Cleo", "Direct")
-  tab = first_round()
-  for label in ["Glasses off!", "Skip ahead", last_press] { step(tab, label) }
+  tab = review_of(7, 1)
+  step(tab, last_press)
   expect tab.count(css(answers)) > 0
 
   step(tab, "Next pair")
@@ -93,7 +85,7 @@ test "a finished round stays as it is, whatever is pressed and however long it's
   point_at_floor(tab, 400.0, 220.0)
   tab.pointer_down()
   tab.pointer_up()
-  for label in ["Direct", "Pause and see the rules", "Carry on"] { step(tab, label) }
+  steps(tab, ["Direct", "Pause and see the rules", "Carry on"])
   wait(1m)
   expect outcome(tab) == expected
 }
@@ -104,7 +96,7 @@ test "a statue or a wasted blindfold lists the shop as the glasses come off, or 
   set_time_limit(120s)
   (numbers, is_missed) = each(([2, 3][..], false), ([2][..], true), ([2, 3, 4][..], true))
   tab = first_round()
-  tab.store(:local, "is-muted", "true")
+  mute(tab)
   blindfold(tab, numbers)
   wait(19s)
   expect tab.stored(:local, "practice-list") is none

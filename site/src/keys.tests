@@ -1,7 +1,7 @@
-import test_tabs { BrowserTab, css, open_tab, wait }
+import test_tabs { BrowserTab, css, wait }
 import ./player {
-  answer, blindfold, first_round, point_at_floor, practicing, quiet_tab, sample_link, saved_list,
-  shopper, step, text_of,
+  blindfold, first_round, point_at_floor, practicing, quiet_tab, review_of, sample_link, saved_list,
+  shopper, step, steps, text_of,
 }
 
 with test_tabs
@@ -25,9 +25,7 @@ test "Enter doesn't take back the blindfold that was just clicked on" {
 }
 
 test "Enter still presses the other buttons" {
-  tab = first_round()
-  step(tab, "Glasses off!")
-  step(tab, "Skip ahead")
+  tab = review_of(7, 1)
   tab.press_in("Direct", "enter")
   expect tab.count(css(".beam")) == 1
   tab.press_in("Pause and see the rules", "enter")
@@ -56,7 +54,7 @@ test "Enter takes the main step after a click on the sound or a wave, but not af
   tab.click("Turn sound off")
   press_enter(tab)
   expect tab.is_visible("Turn sound on") and tab.is_visible("Skip ahead")
-  for label in ["Skip ahead", "Direct"] { step(tab, label) }
+  steps(tab, ["Skip ahead", "Direct"])
   press_enter(tab)
   expect text_of(tab, ".brief h2") == "The aviators"
   tab.press("tab")
@@ -80,7 +78,7 @@ test "whatever was clicked or tapped in a round, Enter takes the glasses off" {
 
 test "whatever was clicked or tapped in a review, Enter moves on" {
   set_time_limit(120s)
-  tab = first_review()
+  tab = review_of(7, 1)
   tab.focus("Direct")
   click_or_tap(tab, each("Turn sound off", "Direct", shopper(1), css(".stage")))
   press_enter(tab)
@@ -166,12 +164,7 @@ fn press_twice(tab: BrowserTab, key: Str) {
 
 test "a double press of Enter doesn't skip the warning that the limit has gone up" {
   set_time_limit(120s)
-  tab = first_round()
-  for _ in 1..=2 {
-    for label in ["Glasses off!", "Skip ahead", "Next pair"] { step(tab, label) }
-  }
-
-  for label in ["Glasses off!", "Skip ahead"] { step(tab, label) }
+  tab = review_of(7, 3)
   press_twice(tab, "enter")
   expect tab.is_visible("The gaze is getting stronger")
 }
@@ -180,9 +173,7 @@ test "a double press of Enter doesn't skip the warning that the limit has gone u
 test "a double press takes one step, from the first screen to the receipt and back" {
   set_time_limit(120s)
   key = each("enter", "space")
-  tab = open_tab(sample_link)
-  tab.set_frame_rate(4)
-  tab.store(:local, "is-muted", "true")
+  tab = quiet_tab(link: sample_link)
   for pair in 1..=8 {
     if pair is 1 | 4 | 7 {
       press_twice(tab, key)
@@ -208,14 +199,8 @@ test "a double press takes one step, from the first screen to the receipt and ba
   }
 }
 
-fn first_review() -> BrowserTab {
-  tab = first_round()
-  for label in ["Glasses off!", "Skip ahead"] { step(tab, label) }
-  tab
-}
-
 test "a spot on the floor can be tried by keys alone" {
-  tab = first_review()
+  tab = review_of(7, 1)
   tab.press("up")
   expect text_of(tab, ".explanation").starts_with("Someone standing here")
 }
@@ -235,7 +220,7 @@ fn walk(tab: BrowserTab, centimeters: Int, back: Str, forward: Str) {
 test "the arrows reach any spot that a pointer does, and explain it alike" {
   set_time_limit(120s)
   (x, y) = each((403, 218), (38, 101), (655, 472), (-10, 610), (810, -10))
-  tab = first_review()
+  tab = review_of(7, 1)
   walk(tab, x - 400, "left", "right")
   walk(tab, y - 300, "up", "down")
   by_keys = explained(tab)
@@ -248,7 +233,7 @@ test "the arrows reach any spot that a pointer does, and explain it alike" {
 }
 
 test "an arrow walks on from the shopper who's being explained, for as long as it's held" {
-  tab = first_review()
+  tab = review_of(7, 1)
   tab.press("2")
   tab.key_down("left")
   tab.key_repeat("left")

@@ -1,4 +1,5 @@
-// Reads the shop off the page, as it's shown.
+// Reads the shop off the page as it's shown, for the page tests to share. It has no tests of its
+// own.
 import test_tabs { BrowserTab, css }
 import ./player { shopper }
 import ./rules/geometry { Point, Segment, direction, point, segment }
@@ -70,6 +71,17 @@ pub fn drawn_discs(tab: BrowserTab, selector: Str) -> List<(Point, F64)> {
     middle = point(box.x + box.width / 2.0 - frame.x, box.y + box.height / 2.0 - frame.y)
     (middle * scale - point(14.0, 14.0), max(box.width, box.height) / 2.0 * scale)
   })
+}
+
+// These attributes of an element and of all that's inside it, to compare with another's.
+pub fn markup(tab: BrowserTab, selector: Str, attributes: [Text]) -> Text {
+  var text = ""
+  for name in attributes { text.add(" {tab.attribute(css(selector), name) else "-"}") }
+  for child in 1..=tab.count(css("{selector} > *")) {
+    text.add(" ({markup(tab, "{selector} > :nth-child({child})", attributes)})")
+  }
+
+  text
 }
 
 pub fn rounded(spot: Point) -> (Int, Int) {

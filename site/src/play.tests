@@ -1,5 +1,5 @@
 import test_tabs { css, wait }
-import ./player { blindfold, first_round, step, text_of }
+import ./player { blindfold, first_round, review_of, text_of }
 
 with test_tabs
 
@@ -49,9 +49,7 @@ test "the clock doesn't run while the tab is hidden" {
 }
 
 test "a double click on Next pair doesn't throw that pair away" {
-  tab = first_round()
-  step(tab, "Glasses off!")
-  step(tab, "Skip ahead")
+  tab = review_of(7, 1)
   tab.double_click(css(".advance"))
   expect text_of(tab, ".brief h2") == "The aviators" and text_of(tab, ".advance") == "Glasses off!"
   expect text_of(tab, ".clock") == "16 s" and text_of(tab, ".score b") == "−200"

@@ -1,23 +1,15 @@
 import test_tabs { BrowserTab, css, wait }
 import ./picture { drawn_discs, drawn_shop, drawn_shoppers, rounded }
 import ./player {
-  point_at_floor, shopper, answer, blindfold, practicing, quiet_tab, round_of, saved_list, step,
-  text_of,
+  answer, blindfold, explain, play_shift, point_at_floor, practicing, quiet_tab, round_of,
+  saved_list, shopper, step, steps, text_of,
 }
 
 with test_tabs
 
 fn open_shift(tab: BrowserTab, shift: Int) {
   tab.visit("/?shift={shift}")
-  for label in ["Open the shop", "I’m ready"] { step(tab, label) }
-}
-
-fn miss_every_pair(tab: BrowserTab) {
-  for pair in 1..=8 {
-    if tab.is_visible("I’m ready") { step(tab, "I’m ready") }
-    answer(tab, [])
-    step(tab, if pair == 8 { "Close up" } else { "Next pair" })
-  }
+  steps(tab, ["Open the shop", "I’m ready"])
 }
 
 fn offer(tab: BrowserTab) -> Text { text_of(tab, "button.practice") }
@@ -51,9 +43,7 @@ test "a missed shop is offered once, and no shift takes it off the list" {
 
 test "a shift with no clock lists its misses too" {
   tab = quiet_tab()
-  for label in ["Against the clock", "Open the shop", "I’m ready", "Glasses off!"] {
-    step(tab, label)
-  }
+  steps(tab, ["Against the clock", "Open the shop", "I’m ready", "Glasses off!"])
 
   tab.reload()
   expect offer(tab) == "Practice (1)"
@@ -64,7 +54,7 @@ test "the list holds 24, and a missed try goes to the back" {
   tab = quiet_tab()
   for shift in 0..=2 {
     open_shift(tab, shift)
-    miss_every_pair(tab)
+    play_shift(tab, [])
     expect offer(tab) == "Practice ({8 * (shift + 1)})"
   }
 
@@ -89,11 +79,6 @@ test "a flawless try takes the shop off the list, and the last one is all done" 
 }
 
 fn eye(tab: BrowserTab) -> (Int, Int) { rounded(drawn_shop(tab).basilisk.eye) }
-
-fn explain(tab: BrowserTab, number: Int) -> Text {
-  tab.click(shopper(number))
-  text_of(tab, ".explanation")
-}
 
 test "the first try is flipped left to right, and numbered from the left" {
   tab = practicing([(40, 1)])
@@ -170,7 +155,7 @@ test "practice from the receipt leaves the best score alone, through all eight p
   set_time_limit(120s)
   tab = quiet_tab()
   open_shift(tab, 40)
-  miss_every_pair(tab)
+  play_shift(tab, [])
   best = tab.stored(:local, "best-score")
   expect best == "-2900"
   step(tab, "Practice (8)")
@@ -181,14 +166,14 @@ test "practice from the receipt leaves the best score alone, through all eight p
   }
 
   expect dealt(tab) == "shift 40, pair 8" and tab.stored(:local, "best-score") == best
-  for label in ["Pause and see the rules", "Leave the shop", "Open the shop"] { step(tab, label) }
+  steps(tab, ["Pause and see the rules", "Leave the shop", "Open the shop"])
   expect text_of(tab, ".score b") == "0"
 }
 
 test "leaving before the glasses come off changes nothing" {
   tab = practicing([(40, 1), (40, 2)])
   blindfold(tab, [1])
-  for label in ["Pause and see the rules", "Leave the shop", "Practice (2)"] { step(tab, label) }
+  steps(tab, ["Pause and see the rules", "Leave the shop", "Practice (2)"])
   expect tab.count(css(".stage .blindfold")) == 0
   tab.reload()
   expect tab.stored(:local, "practice-list") == saved_list([(40, 1), (40, 2)])
@@ -250,7 +235,7 @@ test "practice goes on in a browser that can't save" {
   tab.set_storage_full(true)
   open_shift(tab, 40)
   answer(tab, [])
-  for label in ["Pause and see the rules", "Leave the shop", "Practice (1)"] { step(tab, label) }
+  steps(tab, ["Pause and see the rules", "Leave the shop", "Practice (1)"])
   clear_first_pair(tab)
   step(tab, "All done")
   expect offer(tab) == ""

@@ -1,23 +1,10 @@
-import test_tabs { BrowserTab, css, open_tab, wait }
-import ./player { blindfold, first_round, sample_link, step, text_of }
+import test_tabs { css, wait }
+import ./player {
+  answer, blindfold, first_round, mute, play_pairs, play_shift, quiet_tab, sample_link, step, steps,
+  text_of,
+}
 
 with test_tabs
-
-// Blindfolds the same shoppers in every shop. Sound is off, since it makes a long test slow.
-fn mark_every_shop(tab: BrowserTab, numbers: [Int]) {
-  tab.store(:local, "is-muted", "true")
-  for pair in 1..=8 {
-    if tab.is_visible("I’m ready") { step(tab, "I’m ready") }
-    blindfold(tab, numbers)
-    if pair == 8 { return }
-    for label in ["Glasses off!", "Skip ahead", "Next pair"] { step(tab, label) }
-  }
-}
-
-fn play_shift(tab: BrowserTab, numbers: [Int]) {
-  mark_every_shop(tab, numbers)
-  for label in ["Glasses off!", "Skip ahead", "Close up"] { step(tab, label) }
-}
 
 // These answers were counted from pictures of the eight shops.
 test "the receipt adds up the shift" {
@@ -58,8 +45,9 @@ test "only a better score replaces the best, and another shift starts from nothi
 test "a best score is kept for a player who goes without closing up" {
   set_time_limit(120s)
   tab = first_round()
-  mark_every_shop(tab, [1, 2])
-  for label in ["Glasses off!", "Skip ahead"] { step(tab, label) }
+  mute(tab)
+  play_pairs(tab, 7, [1, 2])
+  answer(tab, [1, 2])
   expect text_of(tab, ".score b") == "−1,500"
   tab.reload()
   expect tab.stored(:local, "best-score") == "-1500"
@@ -73,10 +61,12 @@ test "a score counts once the last pair is over, however that ends and whatever 
     each((false, 20s, false), (false, 29s, true), (true, 0s, true), (true, 10s, true))
   tab = first_round()
   tab.set_frame_rate(4)
-  mark_every_shop(tab, [1, 2])
+  mute(tab)
+  play_pairs(tab, 7, [1, 2])
+  blindfold(tab, [1, 2])
   if is_hurried { step(tab, "Glasses off!") }
   wait(idle)
-  for label in ["Pause and see the rules", "Leave the shop", "Open the shop"] { step(tab, label) }
+  steps(tab, ["Pause and see the rules", "Leave the shop", "Open the shop"])
   expect tab.stored(:local, "best-score") == if is_over { some("-1500") } else { none }
 }
 
@@ -91,10 +81,8 @@ test "a better score from another tab is kept, even if this one hasn't heard of 
 
 test "a shift with no clock sets no record" {
   set_time_limit(120s)
-  tab = open_tab(sample_link)
-  tab.set_frame_rate(4)
-  tab.click("Against the clock")
-  step(tab, "Open the shop")
+  tab = quiet_tab(link: sample_link)
+  steps(tab, ["Against the clock", "Open the shop", "I’m ready"])
   play_shift(tab, [])
   expect tab.is_visible("Shift 7, no clock") and tab.stored(:local, "best-score") is none
 }

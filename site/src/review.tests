@@ -1,6 +1,7 @@
 import test_tabs { BrowserTab, css, open_blank_tab, wait }
 import ./player {
-  blindfold, first_round, point_at_floor, review_of, sample_link, shopper, step, text_of,
+  answer, blindfold, first_round, next_pair, point_at_floor, review_of, sample_link, shopper, step,
+  steps, text_of,
 }
 
 with test_tabs
@@ -9,8 +10,7 @@ fn after_blindfolding(numbers: [Int]) -> BrowserTab {
   tab = first_round()
   blindfold(tab, numbers)
   wait(4s)
-  step(tab, "Glasses off!")
-  step(tab, "Skip ahead")
+  answer(tab, [])
   tab
 }
 
@@ -43,7 +43,8 @@ test "the gaze can be wound back, which changes neither the score nor the next r
   expect text_of(tab, ".waves [aria-pressed=true]") == "Direct"
     and text_of(tab, ".score b") == "−200"
 
-  for label in ["Next pair", "Glasses off!", "Skip ahead"] { step(tab, label) }
+  next_pair(tab)
+  answer(tab, [])
   expect text_of(tab, ".waves [aria-pressed=true]") == "Direct | 1 bounce"
 }
 
@@ -110,7 +111,8 @@ fn review_on_phone() -> BrowserTab {
   tab.resize(360, 640)
   tab.visit(sample_link)
   tab.set_frame_rate(10)
-  for label in ["Open the shop", "I’m ready", "Glasses off!", "Skip ahead"] { step(tab, label) }
+  steps(tab, ["Open the shop", "I’m ready"])
+  answer(tab, [])
   tab
 }
 

@@ -1,5 +1,5 @@
 import test_tabs { css, wait }
-import ./player { blindfold, first_round, step, text_of }
+import ./player { answer, blindfold, first_round, review_of, step, text_of }
 
 with test_tabs
 
@@ -31,9 +31,7 @@ test "it's too late for a blindfold once the glasses are off" {
 }
 
 test "the statues are gone by the next pair" {
-  tab = first_round()
-  step(tab, "Glasses off!")
-  step(tab, "Skip ahead")
+  tab = review_of(7, 1)
   expect tab.count(css(".stage .stone")) == 2
   step(tab, "Next pair")
   expect tab.count(css(".shopper")) == 5 and tab.count(css(".stone, .beam, .leg, .outcome")) == 0
@@ -45,8 +43,7 @@ test "the statues' lines are bold and drawn last, and the rest fades only if the
   (saved, bold_legs, faint_legs) =
     each(([2, 4], 2, 1), ([3, 4], 1, 2), ([1, 4], 3, 0), ([2, 3], 0, 0))
   tab = first_round()
-  blindfold(tab, saved)
-  for label in ["Glasses off!", "Skip ahead"] { step(tab, label) }
+  answer(tab, saved)
   expect tab.count(css(".bold .leg")) == bold_legs and tab.count(css(".leg")) == 3
   expect tab.count(css(".behind-statues .leg")) == faint_legs
   expect (tab.count(css(".behind-statues .beam")) > 0) == (bold_legs > 0)

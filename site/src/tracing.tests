@@ -1,8 +1,8 @@
 import test_tabs { BrowserTab, css, open_blank_tab, wait }
 import ./picture {
-  as_shown, drawn_discs, drawn_shop, drawn_shoppers, numbers_in, points_in, rounded,
+  as_shown, drawn_discs, drawn_shop, drawn_shoppers, markup, numbers_in, points_in, rounded,
 }
-import ./player { answer, blindfold, practicing, saved_list, step, text_of }
+import ./player { answer, blindfold, mute, practicing, saved_list, step, steps, text_of }
 import ./rules/fan { covers }
 import ./rules/fittings { Fitting }
 import ./rules/geometry { Point, direction, point }
@@ -42,19 +42,7 @@ fn ghost(tab: BrowserTab) -> Point {
   as_shown(tab, point(x, y))
 }
 
-// The class and the shape of everything that's inside.
-fn drawing(tab: BrowserTab, selector: Str = ".trace") -> Text {
-  var text = ""
-  for name in ["class", "points", "transform"] {
-    text.add(" {tab.attribute(css(selector), name) else "-"}")
-  }
-
-  for child in 1..=tab.count(css("{selector} > *")) {
-    text.add(" ({drawing(tab, selector: "{selector} > :nth-child({child})")})")
-  }
-
-  text
-}
+const shapes: List<Text> = ["class", "points", "transform"]
 
 fn traced(tab: BrowserTab) -> Text { text_of(tab, ".letter[aria-pressed=true]") }
 
@@ -92,14 +80,14 @@ test "a second mirror carries the trace on, and another tap takes that back" {
 
   // The image is at x = 570.49, and is drawn to the nearest millimeter.
   expect ghost(tab).x == 570.5 and rounded(ghost(tab)).1 == 468 and covered(tab, 1) == [2]
-  after_first = drawing(tab)
+  after_first = markup(tab, ".trace", shapes)
 
   tap_at(tab, 271.0, 151.0)
   expect covered(tab, 2) == [3] and back_lines(tab, 2).all(line => line[1] == (288, -285))
   expect tab.count(css(".earlier.wave-1")) == 1 and tab.count(css(".earlier")) == 1
 
   tap_at(tab, 271.0, 151.0)
-  expect drawing(tab) == after_first
+  expect markup(tab, ".trace", shapes) == after_first
 }
 
 test "in an extra round, a trace goes one bounce further" {
@@ -160,14 +148,14 @@ test "a trace is the same whoever is blindfolded, outlasts a pause, and goes wit
   set_time_limit(120s)
   tab = practicing([(40, 1)])
   tab.press("a")
-  before = drawing(tab)
+  before = markup(tab, ".trace", shapes)
   expect tab.count(css(".beam, .sight-line, .outcome, .ring, .stone, .faded")) == 0
   blindfold(tab, [2, 3])
   for key in ["p", "b"] { tab.press(key) }
 
   wait(500ms)
   step(tab, "Carry on")
-  expect drawing(tab) == before
+  expect markup(tab, ".trace", shapes) == before
 
   for label in ["Glasses off!", "Skip ahead"] {
     step(tab, label)
@@ -189,19 +177,17 @@ test "a shift has no tracing, even just after a traced practice round" {
   tab = practicing([(40, 1)])
   tab.press("a")
   if each(false, true) { answer(tab, []) }
-  for label in ["Pause and see the rules", "Leave the shop", "Against the clock", "Open the shop"] {
-    step(tab, label)
-  }
+  steps(tab, ["Pause and see the rules", "Leave the shop", "Against the clock", "Open the shop"])
 
   step(tab, "I’m ready")
-  before = (tab.screen(), drawing(tab, selector: ".room"))
+  before = (tab.screen(), markup(tab, ".room", shapes))
   for mirror in drawn_shop(tab).mirrors {
     tap_at(tab, mirror.glass.middle().x, mirror.glass.middle().y)
   }
 
   for letter in "abcdefghijklmnoqrstuvwxyz".chars { tab.press("{letter}") }
 
-  expect (tab.screen(), drawing(tab, selector: ".room")) == before
+  expect (tab.screen(), markup(tab, ".room", shapes)) == before
   expect tab.count(css(".trace, .letter, .band, .tracing")) == 0
 }
 
@@ -222,7 +208,7 @@ fn on_phone(pair: Int) -> BrowserTab {
   tab.resize(360, 640)
   tab.visit("/")
   tab.set_frame_rate(4)
-  tab.store(:local, "is-muted", "true")
+  mute(tab)
   tab.store(:local, "practice-list", saved_list([(40, pair)]))
   step(tab, "Practice (1)")
   tab

@@ -1,5 +1,5 @@
 import test_tabs { BrowserTab, css, open_blank_tab, open_tab, wait }
-import ./player { quiet_tab, saved_list, step, text_of }
+import ./player { quiet_tab, saved_list, step, steps, text_of }
 
 with test_tabs
 
@@ -88,7 +88,7 @@ test "a link that can be read deals the shift that it announces" {
     each(("42", 42), ("007", 7), ("4294967295", 4294967295), ("%2B42", 42), ("-0", 0))
   tab = quiet_tab(link: "/?shift={written}")
   expect text_of(tab, ".choices p") == invitation(shift)
-  for label in ["Open the shop", "I’m ready", "Glasses off!"] { step(tab, label) }
+  steps(tab, ["Open the shop", "I’m ready", "Glasses off!"])
   expect tab.stored(:local, "practice-list") == saved_list([(shift, 1)])
 }
 
