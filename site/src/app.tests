@@ -202,17 +202,6 @@ test "the limit in an explanation is that pair's" {
   expect text_of(tab, ".explanation") == "Juno is safe. No sight line gets here within 2 bounces."
 }
 
-test "the shop, the clock and the main button fit on the screen together" {
-  (width, height) = each((360, 640), (844, 390), (820, 1180), (1280, 640))
-  tab = first_round()
-  tab.resize(width, height)
-  expect not tab.overflows_horizontally(css("html"))
-  for part in [".stage", ".clock", ".advance"] {
-    box = tab.bounding_box(css(part))
-    expect 0.0 <= box.y and box.y + box.height <= F64(height)
-  }
-}
-
 test "on a phone, no outcome covers a face or a mirror" {
   set_time_limit(120s)
   tab = round_of(40, 8)

@@ -189,25 +189,6 @@ test "a double press neither deals an extra round nor spends it" {
   expect text_of(tab, ".limit b") == "2 bounces" and buttons(tab) == "Glasses off!"
 }
 
-fn is_on_screen(tab: BrowserTab, part: Str, height: Int) -> Bool {
-  tab.bounding_boxes(css(part)).all(box => 0.0 <= box.y and box.y + box.height <= F64(height))
-}
-
-test "on a phone, both buttons fit, and so does an extra round that has a long name" {
-  set_time_limit(120s)
-  (width, height) = each((360, 640), (844, 390))
-  tab = practicing([(20270108, 5)])
-  tab.resize(width, height)
-  answer(tab, [2, 3, 4, 6])
-  expect tab.count(css(".steps button")) == 2 and is_on_screen(tab, ".steps button", height)
-  expect not tab.overflows_horizontally(css("html"))
-  step(tab, "One more bounce")
-  expect is_on_screen(tab, ".stage, .advance, .tracing, .pile h3", height)
-  expect not tab.overflows_horizontally(css("html"))
-  (pile, panel) = (tab.bounding_box(css(".pile h3")), tab.bounding_box(css(".details")))
-  expect pile.y + pile.height <= panel.y + panel.height
-}
-
 test "random clicks and keys break nothing in an extra round" {
   set_time_limit(120s)
   extra_round().run_random_steps(40)

@@ -1,76 +1,12 @@
-// What's in view in small windows.
-import test_tabs { BoundingBox, BrowserTab, css, open_blank_tab, wait }
-import ./player { answer, mute, sample_link, saved_list, shopper, step, text_of }
+// What's in view in each size of window. play.css has the layouts.
+import test_tabs { css, wait }
+import ./device { Device, phone_of, resized }
+import ./player { answer, first_round, practicing, shopper, step, text_of }
 
 with test_tabs
 
-data Phone { tab: BrowserTab, width: Int, height: Int }
-
-fn phone_of(size: (Int, Int), to_practice: [(Int, Int)] = []) -> Phone {
-  tab = open_blank_tab()
-  tab.add_touch_screen()
-  tab.resize(size.0, size.1)
-  mute(tab)
-  tab.store(:local, "practice-list", saved_list(to_practice))
-  tab.visit(sample_link)
-  tab.set_frame_rate(4)
-  Phone { tab, width: size.0, height: size.1 }
-}
-
-fn Phone.tap(self, targets: [Text]) {
-  for target in targets {
-    @tab.tap(target)
-    wait(500ms)
-  }
-}
-
-// The finger starts just inside what shows of the part, and stops at the window's edge.
-fn Phone.swipe(self, part: Str, down: F64) {
-  (box, height) = (@tab.bounding_box(css(part)), F64(@height))
-  start = if down > 0.0 { max(box.y, 0.0) + 20.0 } else { min(box.y + box.height, height) - 20.0 }
-
-  // A step that named the part itself would first scroll it into view.
-  top = @tab.bounding_box(css("main")).y
-  @tab.finger_down(css("main"), box.x + 20.0, start - top)
-  @tab.finger_move(css("main"), box.x + 20.0, (start + down).clamp(1.0, height - 1.0) - top)
-  @tab.finger_up()
-}
-
-// A browser scrolls by whole pixels.
-fn is_inside(box: BoundingBox, frame: BoundingBox) -> Bool {
-  frame.x - 1.0 < box.x
-    and frame.y - 1.0 < box.y
-    and box.x + box.width < frame.x + frame.width + 1.0
-    and box.y + box.height < frame.y + frame.height + 1.0
-}
-
-// The panel of details cuts off what it has no room for.
-fn Phone.shows(self, part: Str) -> Bool {
-  window = BoundingBox { x: 0.0, y: 0.0, width: F64(@width), height: F64(@height) }
-  frame = if @tab.count(css(".details {part}")) > 0 {
-    @tab.bounding_box(css(".details"))
-  } else {
-    window
-  }
-
-  @tab.bounding_boxes(css(part)).all(box => is_inside(box, window) and is_inside(box, frame))
-}
-
-// Says which of these parts are cut off, or cover each other.
-fn Phone.faults(self, parts: [Text]) -> List<Text> {
-  var faults = List<Text>()
-  boxes = parts.map(part => @tab.bounding_box(css(part)))
-  for i, part in parts {
-    if not @shows(part) { faults.push("{part} is cut off at {@width} × {@height}") }
-    for earlier in 0..i {
-      if boxes[i].overlaps(boxes[earlier]) { faults.push("{part} covers {parts[earlier]}") }
-    }
-  }
-
-  faults
-}
-
 const of_a_try: List<Text> = [".stage", ".limit", ".advance", ".tools"]
+const of_its_details: List<Text> = [".tracing", ".pile h3"]
 const of_a_pair = of_a_try + [".clock"]
 
 const of_a_review: List<Text> = [
@@ -95,11 +31,32 @@ test "a pair can be played on a short screen with no scrolling, even after a pau
   expect text_of(phone.tab, ".review h3") == "Flawless!"
 }
 
+test "the shop, the clock and the main button fit on the screen together" {
+  size = each((360, 640), (844, 390), (820, 1180), (1280, 640))
+  expect resized(first_round(), size).faults(of_a_pair) == []
+}
+
 test "a try fits a short screen" {
   set_time_limit(120s)
   phone = phone_of(short_screen(), to_practice: [(7, 1)])
   phone.tap(["Practice (1)"])
   expect phone.faults(of_a_try) == []
+}
+
+test "on a phone, the shop, the main button, the pile and the words on tracing show together" {
+  phone = phone_of((360, 640), to_practice: [(40, 8)])
+  phone.tap(["Practice (1)"])
+  expect resized(phone.tab, each((360, 640), (844, 390))).faults(of_a_try + of_its_details) == []
+}
+
+test "on a phone, both buttons fit, and so does an extra round that has a long name" {
+  set_time_limit(120s)
+  window = resized(practicing([(20270108, 5)]), each((360, 640), (844, 390)))
+  answer(window.tab, [2, 3, 4, 6])
+  expect window.tab.count(css(".steps button")) == 2
+  expect window.faults([".advance", ".advance + button"]) == []
+  step(window.tab, "One more bounce")
+  expect window.faults(of_a_try + of_its_details) == []
 }
 
 test "on a phone that's on its side, a review is all in view when the time runs out" {
@@ -108,7 +65,8 @@ test "on a phone that's on its side, a review is all in view when the time runs 
   phone.tap(["Open the shop", "I’m ready"])
   phone.swipe(".stage", 245.0)
   wait(25s)
-  expect text_of(phone.tab, ".score b, .advance") == "−200 | Next pair" and phone.shows(".advance")
+  expect text_of(phone.tab, ".score b, .advance") == "−200 | Next pair"
+  expect phone.faults([".advance"]) == []
   phone.tap([shopper(1)])
   expect text_of(phone.tab, ".review h3") == "2 statues. It wears off."
   expect text_of(phone.tab, ".explanation").ends_with("A mirror is in the way.")
@@ -117,11 +75,6 @@ test "on a phone that's on its side, a review is all in view when the time runs 
   phone.swipe(".stage", 200.0)
   expect text_of(phone.tab, ".explanation").starts_with("Someone standing here")
   expect phone.faults(of_a_review) == []
-}
-
-fn Phone.resized(self, size: (Int, Int)) -> Phone {
-  @tab.resize(size.0, size.1)
-  Phone { tab: @tab, width: size.0, height: size.1 }
 }
 
 // These are the smallest sizes, some common ones, and those on each side of a change of layout.
@@ -133,7 +86,7 @@ fn windows() -> List<(Int, Int)> {
 }
 
 // This shop has a long name, two bounces and an extra round.
-fn cleared_try(size: (Int, Int)) -> Phone {
+fn cleared_try(size: (Int, Int)) -> Device {
   phone = phone_of(size, to_practice: [(20270108, 5)])
   step(phone.tab, "Practice (1)")
   answer(phone.tab, [2, 3, 4, 6])
@@ -146,7 +99,8 @@ test "a pair and an extra round fit each window that they're turned to, and leav
   phone = if is_extra { cleared_try((320, 454)) } else { phone_of((320, 454)) }
   phone.tap(if is_extra { ["One more bounce"] } else { ["Open the shop", "I’m ready"] })
   for size in windows() {
-    expect phone.resized(size).faults((if is_extra { of_a_try } else { of_a_pair }) + [".details"])
+    expect resized(phone.tab, size)
+        .faults((if is_extra { of_a_try } else { of_a_pair }) + [".details"])
       == []
     expect (size, phone.tab.bounding_box(css("main")).height) == (size, F64(size.1))
   }
@@ -161,7 +115,7 @@ test "the longest review fits each window that's on its side, from 640 × 360 up
 
   expect phone.tab.has_text(css(".explanation"), "here is safe. From this angle, the reflection")
   for size in windows().filter(((width, height)) => width >= 640 and 360 <= height < width) {
-    expect phone.resized(size).faults(of_a_review) == []
+    expect resized(phone.tab, size).faults(of_a_review) == []
   }
 }
 
@@ -176,19 +130,6 @@ test "no swipe hides the shop while the clock runs, nor does one in the review b
     phone.swipe(part, -200.0)
     expect phone.faults(of_a_pair) == []
   }
-}
-
-// The finger swipes the lowest thing in view but the shop, where a drag may be trying spots.
-fn Phone.can_reach(self, part: Str) -> Bool {
-  for _ in 0..30 {
-    if @shows(part) { return true }
-    handle = [".details", ".steps", ".brief"].first_where(
-      it => @tab.bounding_box(css(it)).y < F64(@height) - 22.0
-    ) else return false
-    @swipe(handle, -35.0)
-  }
-
-  false
 }
 
 test "one finger can reach whatever doesn't fit, even in a window that's too small" {
@@ -209,6 +150,6 @@ test "the shop is no smaller than this, where there's room for it" {
     ((820, 1180), 800.0), ((667, 331), 243.0), ((844, 390), 387.0), ((932, 340), 352.0),
     ((1280, 570), 624.0), ((1280, 760), 856.0),
   ] {
-    expect phone.resized(size).tab.bounding_box(css(".stage")).width >= least
+    expect resized(phone.tab, size).tab.bounding_box(css(".stage")).width >= least
   }
 }

@@ -1,7 +1,8 @@
-import test_tabs { BrowserTab, css, open_blank_tab, wait }
+import test_tabs { BrowserTab, css, wait }
+import ./device { phone_of }
 import ./player {
-  answer, blindfold, first_round, next_pair, point_at_floor, review_of, sample_link, shopper, step,
-  steps, text_of,
+  answer, blindfold, first_round, next_pair, point_at_floor, review_of, shopper, step, steps,
+  text_of,
 }
 
 with test_tabs
@@ -105,17 +106,6 @@ test "dragging across the floor explains each spot, until it's let go" {
   expect text_of(tab, ".explanation") == "Someone standing here is safe. A shelf is in the way."
 }
 
-fn review_on_phone() -> BrowserTab {
-  tab = open_blank_tab()
-  tab.add_touch_screen()
-  tab.resize(360, 640)
-  tab.visit(sample_link)
-  tab.set_frame_rate(10)
-  steps(tab, ["Open the shop", "I’m ready"])
-  answer(tab, [])
-  tab
-}
-
 fn drag_finger(tab: BrowserTab, x: F64, y: F64) {
   tab.finger_down(css(".stage > svg"), 450.0, 300.0)
   tab.finger_move(css(".stage > svg"), x, y)
@@ -123,14 +113,18 @@ fn drag_finger(tab: BrowserTab, x: F64, y: F64) {
 }
 
 test "a finger that's dragged down the floor takes the spot with it" {
-  tab = review_on_phone()
+  tab = phone_of((360, 640)).tab
+  steps(tab, ["Open the shop", "I’m ready"])
+  answer(tab, [])
   drag_finger(tab, 450.0, 550.0)
   expect tab.attribute(css(".probe"), "transform") == "translate(450.0,550.0) rotate(0.00)"
 }
 
 test "the spot follows a finger in any direction, and the shop stays where it is" {
   set_time_limit(120s)
-  tab = review_on_phone()
+  tab = phone_of((360, 640)).tab
+  steps(tab, ["Open the shop", "I’m ready"])
+  answer(tab, [])
   shop = tab.bounding_box(css(".stage"))
   for x in [250, 450, 650] {
     for y in [100, 300, 500] {
@@ -142,7 +136,9 @@ test "the spot follows a finger in any direction, and the shop stays where it is
 }
 
 test "a finger on the floor scrolls a page that doesn't fit, while there's nothing to explain" {
-  tab = review_on_phone()
+  tab = phone_of((360, 640)).tab
+  steps(tab, ["Open the shop", "I’m ready"])
+  answer(tab, [])
   step(tab, "Next pair")
   tab.resize(360, 400)
   top = tab.bounding_box(css(".stage")).y

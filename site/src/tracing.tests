@@ -1,8 +1,9 @@
-import test_tabs { BrowserTab, css, open_blank_tab, wait }
+import test_tabs { BrowserTab, css, wait }
+import ./device { phone_of }
 import ./picture {
   as_shown, drawn_discs, drawn_shop, drawn_shoppers, markup, numbers_in, points_in, rounded,
 }
-import ./player { answer, blindfold, mute, practicing, saved_list, step, steps, text_of }
+import ./player { answer, blindfold, practicing, step, steps, text_of }
 import ./rules/fan { covers }
 import ./rules/fittings { Fitting }
 import ./rules/geometry { Point, direction, point }
@@ -202,18 +203,6 @@ test "the second half of a double press doesn't trace a mirror that appears unde
   expect traced(tab) == "A"
 }
 
-fn on_phone(pair: Int) -> BrowserTab {
-  tab = open_blank_tab()
-  tab.add_touch_screen()
-  tab.resize(360, 640)
-  tab.visit("/")
-  tab.set_frame_rate(4)
-  mute(tab)
-  tab.store(:local, "practice-list", saved_list([(40, pair)]))
-  step(tab, "Practice (1)")
-  tab
-}
-
 fn touch(tab: BrowserTab, place: Point) {
   pixel = on_stage(tab, place)
   tab.finger_down(css(".stage"), pixel.x, pixel.y)
@@ -224,7 +213,8 @@ fn touch(tab: BrowserTab, place: Point) {
 // On this phone, 48 cm is 20 pixels.
 test "a finger that's 20 pixels off the glass still traces it" {
   set_time_limit(120s)
-  tab = on_phone(1)
+  tab = phone_of((360, 640), to_practice: [(40, 1)]).tab
+  step(tab, "Practice (1)")
   glass = drawn_shop(tab).mirrors.map(it => it.glass).min_by(it => it.middle().x) else panic("none")
   aside = glass.step().quarter_turn() * (48.0 / glass.length())
   for place in [glass.from + aside, glass.middle() - aside, glass.to + aside] {
@@ -238,14 +228,16 @@ test "a finger that's 20 pixels off the glass still traces it" {
 test "where two mirrors are close, a finger gets the nearer one" {
   // Both places are in both mirrors' bands.
   (place, letter) = each((point(280.0, 336.0), "C"), (point(260.0, 326.0), "D"))
-  tab = on_phone(6)
+  tab = phone_of((360, 640), to_practice: [(40, 6)]).tab
+  step(tab, "Practice (1)")
   touch(tab, place)
   expect traced(tab) == letter
 }
 
 test "a finger anywhere on a shopper gives them a blindfold, however near a mirror is" {
   set_time_limit(300s)
-  tab = on_phone(8)
+  tab = phone_of((360, 640), to_practice: [(40, 8)]).tab
+  step(tab, "Practice (1)")
   for i, place in drawn_shoppers(tab) {
     for turn in 0..8 {
       touch(tab, place + direction(45.0 * F64(turn)) * 40.0)
@@ -307,17 +299,4 @@ test "in the most crowded shops, all of a letter does what its key does, and so 
     expect text_of(tab, ".stage [aria-pressed=true]") == "{i + 1}"
     tab.press("{i + 1}")
   }
-}
-
-test "on a phone, the shop, the main button, the pile and the words on tracing show together" {
-  tab = on_phone(8)
-  (width, height) = each((360, 640), (844, 390))
-  tab.resize(width, height)
-  for part in [".stage", ".advance", ".tracing", ".pile h3"] {
-    box = tab.bounding_box(css(part))
-    expect 0.0 <= box.y and box.y + box.height <= F64(height)
-  }
-
-  (pile, panel) = (tab.bounding_box(css(".pile h3")), tab.bounding_box(css(".details")))
-  expect pile.y + pile.height <= panel.y + panel.height
 }
