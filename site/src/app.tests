@@ -1,14 +1,9 @@
-// Plays whole shifts as a careful person would: from the picture alone, with a ruler.
-import test_tabs { BrowserTab, css, wait }
-import ./picture {
-  as_shown, drawn_discs, drawn_piece, drawn_shop, drawn_shoppers, numbers_in, points_in,
-}
-import ./player {
-  answer, first_round, next_pair, point_at_floor, practicing, quiet_tab, review_of, round_of, step,
-  steps, text_of,
-}
-import ./rules/geometry { Point, Segment, direction, outline, point, segment }
-import ./rules/light { Beam }
+// Plays the whole game, both as a careful person would, from the picture alone with a ruler, and at
+// random. A test of one part of the page goes in the file that's named for that part.
+import test_tabs { BrowserTab, css }
+import ./picture { as_shown, drawn_shop, drawn_shoppers, lit_places, numbers_in }
+import ./player { answer, first_round, next_pair, practicing, quiet_tab, step, steps, text_of }
+import ./rules/geometry { Point, Segment, point, segment }
 import ./rules/rays { fire_ray }
 import ./rules/shop { Shop }
 
@@ -47,18 +42,6 @@ fn check_lines(tab: BrowserTab, shop: Shop, targets: [Point]) {
 
     expect legs[legs.size - 1].to.distance_to(target) < 0.1
   }
-}
-
-fn drawn_beams(tab: BrowserTab) -> List<Beam> {
-  List.filled_by(tab.count(css(".beam")), i => {
-    corners = points_in(tab, css(":nth-child({i + 1} of .beam)"))
-    Beam { source: corners[0], window: segment(corners[1], corners[0]), bounces: 0, corners }
-  })
-}
-
-fn lit_places(tab: BrowserTab, places: [Point]) -> List<Point> {
-  beams = drawn_beams(tab)
-  places.filter(place => beams.any(beam => beam.covers(place)))
 }
 
 test "what's drawn is enough to play a flawless shift, and the sight lines agree with it" {
@@ -121,108 +104,6 @@ test "an extra round can be flawless from the picture alone, in each flip" {
   targets = numbers.map(number => places[number - 1])
   expect lit_places(tab, places) == targets
   check_lines(tab, shop, if misses == 1 { targets } else { targets.reversed() })
-}
-
-test "the light spreads out from the eye, and a shopper is stone only once it's on them" {
-  tab = first_round()
-  places = drawn_shoppers(tab)
-  tab.click("Glasses off!")
-  wait(1s)
-  expect tab.count(css(".beam")) == 1
-  expect lit_places(tab, places).is_empty() and tab.count(css(".stone")) == 0
-  wait(700ms)
-  expect lit_places(tab, places) == [places[1]] and tab.count(css(".stone")) == 1
-}
-
-test "the cross is drawn on the mirror that's in the way" {
-  tab = review_of(7, 1)
-  tab.click("1, Ada")
-  [x, y, _] = numbers_in(tab, css(".stop"), "transform") else panic("it isn't placed")
-  expect drawn_shop(tab).mirrors.any(mirror => mirror.glass.distance_to(point(x, y)) < 0.5)
-}
-
-fn drawn_back(tab: BrowserTab, index: Int) -> List<Segment> {
-  back = drawn_piece(tab, ".mirror", index, ".backing")
-  part = css(":nth-child({index + 1} of .mirror) .backing")
-  across = back.step().quarter_turn() * (1.0 / back.length())
-  near = across * numbers_in(tab, part, "y")[0]
-  far = near + across * numbers_in(tab, part, "height")[0]
-  outline([back.from + near, back.to + near, back.to + far, back.from + far])
-}
-
-// Dev's line runs close behind a mirror, and almost parallel to it.
-test "a sight line that passes behind a mirror isn't drawn through its wooden back" {
-  tab = review_of(7461, 1)
-  tab.click("4, Dev")
-  [a, b, c, d] = numbers_in(tab, css(".leg"), "points") else panic("there's no line")
-  for index in 0..tab.count(css(".mirror")) {
-    expect not drawn_back(tab, index).any(side => side.touches(segment(point(a, b), point(c, d))))
-  }
-}
-
-// The two ends of each leg, in whole centimeters.
-fn dashed_legs(tab: BrowserTab) -> List<List<F64>> {
-  List.filled_by(tab.count(css(".missed")), i => {
-    numbers_in(tab, css(":nth-child({i + 1} of .missed)"), "points").map(number => number.round())
-  })
-}
-
-fn drawn_cross(tab: BrowserTab) -> Point {
-  [x, y, _] = numbers_in(tab, css(".stop"), "transform") else panic("it isn't placed")
-  point(x.round(), y.round())
-}
-
-test "a reflection that a mirror stops is drawn, for a shopper or a spot on the floor" {
-  tab = review_of(40, 1)
-  tab.click("3, Cleo")
-  expect text_of(tab, ".explanation") == "Cleo is safe. A mirror is in the way."
-  expect dashed_legs(tab) == [[533.0, 418.0, 700.0, 209.0], [700.0, 209.0, 322.0, 247.0]]
-  expect drawn_cross(tab) == point(465.0, 233.0)
-
-  point_at_floor(tab, 200.0, 280.0)
-  tab.pointer_down()
-  expect text_of(tab, ".explanation") == "Someone standing here is safe. A mirror is in the way."
-  expect dashed_legs(tab) == [[533.0, 418.0, 704.0, 216.0], [704.0, 216.0, 200.0, 280.0]]
-  expect drawn_cross(tab) == point(463.0, 247.0)
-}
-
-test "a safe place that has no reason gets just the limit, and no line" {
-  tab = review_of(7, 1)
-  tab.click("1, Ada")
-  expect tab.count(css(".missed")) == 1 and drawn_cross(tab) == point(336.0, 205.0)
-  tab.click("4, Dev")
-  expect text_of(tab, ".explanation") == "Dev is safe. No sight line gets here within 1 bounce."
-  expect tab.count(css(".missed, .stop, .leg")) == 0
-}
-
-test "the limit in an explanation is that pair's" {
-  set_time_limit(120s)
-  tab = review_of(0, 4)
-  tab.click("1, Juno")
-  expect text_of(tab, ".explanation") == "Juno is safe. No sight line gets here within 2 bounces."
-}
-
-test "on a phone, no outcome covers a face or a mirror" {
-  set_time_limit(120s)
-  tab = round_of(40, 8)
-  answer(tab, [1, 2, 3, 4])
-  (mirrors, faces) = (drawn_shop(tab).mirrors, drawn_shoppers(tab))
-  for (width, height) in [(320, 568), (390, 800), (844, 390), (600, 960)] {
-    tab.resize(width, height)
-    (marks, rings) = (drawn_discs(tab, ".outcome"), drawn_discs(tab, ".ring"))
-    expect marks.size == 7 and rings.size == 7
-    for (middle, radius) in marks {
-      expect radius > 12.0 and faces.all(face => face.distance_to(middle) > radius + 18.0)
-    }
-
-    // The designer leaves this much room round everyone, so other shops are clear too.
-    for (middle, radius) in marks + rings {
-      expect faces.any(face => face.distance_to(middle) + radius < 44.0)
-      expect mirrors.all(mirror => mirror.glass.distance_to(middle) > radius + 3.0)
-    }
-  }
-
-  expect text_of(tab, "dt:has(.key.wasted)") == "Wasted blindfolds × 1"
 }
 
 test "random clicks and keys break nothing" {

@@ -1,3 +1,4 @@
+// "One more bounce": when it's offered, and how its round differs from a try.
 import test_tabs { BrowserTab, css, wait }
 import ./picture { drawn_shop, drawn_shoppers, rounded }
 import ./player {

@@ -3,6 +3,7 @@
 import test_tabs { BrowserTab, css }
 import ./player { shopper }
 import ./rules/geometry { Point, Segment, direction, point, segment }
+import ./rules/light { Beam }
 import ./rules/shop { Basilisk, Mirror, Shelf, Shop }
 
 pub fn numbers_in(tab: BrowserTab, target: Str, attribute: Str) -> List<F64> {
@@ -61,6 +62,18 @@ pub fn drawn_shoppers(tab: BrowserTab) -> List<Point> {
     (x, y) = (percent_in(style, "left"), percent_in(style, "top"))
     point(left + width * x / 100.0, top + height * y / 100.0)
   })
+}
+
+fn drawn_beams(tab: BrowserTab) -> List<Beam> {
+  List.filled_by(tab.count(css(".beam")), i => {
+    corners = points_in(tab, css(":nth-child({i + 1} of .beam)"))
+    Beam { source: corners[0], window: segment(corners[1], corners[0]), bounces: 0, corners }
+  })
+}
+
+pub fn lit_places(tab: BrowserTab, places: [Point]) -> List<Point> {
+  beams = drawn_beams(tab)
+  places.filter(place => beams.any(beam => beam.covers(place)))
 }
 
 // The discs that these round parts cover, as their middles and radii in the shop's centimeters.

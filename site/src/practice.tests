@@ -1,3 +1,4 @@
+// The practice list and its tries, as the page shows them.
 import test_tabs { BrowserTab, css, wait }
 import ./picture { drawn_discs, drawn_shop, drawn_shoppers, rounded }
 import ./player {

@@ -1,9 +1,11 @@
 import test_tabs { BrowserTab, css, wait }
 import ./device { phone_of }
+import ./picture { drawn_shop, numbers_in }
 import ./player {
   answer, blindfold, first_round, next_pair, point_at_floor, review_of, shopper, step, steps,
   text_of,
 }
+import ./rules/geometry { Point, point }
 
 with test_tabs
 
@@ -61,6 +63,55 @@ test "tapping a shopper explains them alone, and tapping again brings back the r
   expect tab.count(css(".leg")) == 0 and tab.count(css(".missed")) == 1
   tab.click("1, Ada")
   expect tab.count(css(".leg")) == 3 and tab.count(css(".missed, .probe")) == 0
+}
+
+test "the cross is drawn on the mirror that's in the way" {
+  tab = review_of(7, 1)
+  tab.click("1, Ada")
+  [x, y, _] = numbers_in(tab, css(".stop"), "transform") else panic("it isn't placed")
+  expect drawn_shop(tab).mirrors.any(mirror => mirror.glass.distance_to(point(x, y)) < 0.5)
+}
+
+// The two ends of each leg, in whole centimeters.
+fn dashed_legs(tab: BrowserTab) -> List<List<F64>> {
+  List.filled_by(tab.count(css(".missed")), i => {
+    numbers_in(tab, css(":nth-child({i + 1} of .missed)"), "points").map(number => number.round())
+  })
+}
+
+fn drawn_cross(tab: BrowserTab) -> Point {
+  [x, y, _] = numbers_in(tab, css(".stop"), "transform") else panic("it isn't placed")
+  point(x.round(), y.round())
+}
+
+test "a reflection that a mirror stops is drawn, for a shopper or a spot on the floor" {
+  tab = review_of(40, 1)
+  tab.click("3, Cleo")
+  expect text_of(tab, ".explanation") == "Cleo is safe. A mirror is in the way."
+  expect dashed_legs(tab) == [[533.0, 418.0, 700.0, 209.0], [700.0, 209.0, 322.0, 247.0]]
+  expect drawn_cross(tab) == point(465.0, 233.0)
+
+  point_at_floor(tab, 200.0, 280.0)
+  tab.pointer_down()
+  expect text_of(tab, ".explanation") == "Someone standing here is safe. A mirror is in the way."
+  expect dashed_legs(tab) == [[533.0, 418.0, 704.0, 216.0], [704.0, 216.0, 200.0, 280.0]]
+  expect drawn_cross(tab) == point(463.0, 247.0)
+}
+
+test "a safe place that has no reason gets just the limit, and no line" {
+  tab = review_of(7, 1)
+  tab.click("1, Ada")
+  expect tab.count(css(".missed")) == 1 and drawn_cross(tab) == point(336.0, 205.0)
+  tab.click("4, Dev")
+  expect text_of(tab, ".explanation") == "Dev is safe. No sight line gets here within 1 bounce."
+  expect tab.count(css(".missed, .stop, .leg")) == 0
+}
+
+test "the limit in an explanation is that pair's" {
+  set_time_limit(120s)
+  tab = review_of(0, 4)
+  tab.click("1, Juno")
+  expect text_of(tab, ".explanation") == "Juno is safe. No sight line gets here within 2 bounces."
 }
 
 test "a shelf that comes before a mirror gets the cross, for a shopper or a spot on the floor" {

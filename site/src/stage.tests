@@ -1,5 +1,7 @@
-import test_tabs { css, wait }
-import ./player { answer, blindfold, first_round, review_of, step, text_of }
+import test_tabs { BrowserTab, css, wait }
+import ./picture { drawn_discs, drawn_piece, drawn_shop, drawn_shoppers, lit_places, numbers_in }
+import ./player { answer, blindfold, first_round, review_of, round_of, step, text_of }
+import ./rules/geometry { Segment, outline, point, segment }
 
 with test_tabs
 
@@ -48,4 +50,57 @@ test "the statues' lines are bold and drawn last, and the rest fades only if the
   expect tab.count(css(".behind-statues .leg")) == faint_legs
   expect (tab.count(css(".behind-statues .beam")) > 0) == (bold_legs > 0)
   expect tab.count(css(".behind-statues .bold, .bold ~ .behind-statues")) == 0
+}
+
+test "the light spreads out from the eye, and a shopper is stone only once it's on them" {
+  tab = first_round()
+  places = drawn_shoppers(tab)
+  tab.click("Glasses off!")
+  wait(1s)
+  expect tab.count(css(".beam")) == 1
+  expect lit_places(tab, places).is_empty() and tab.count(css(".stone")) == 0
+  wait(700ms)
+  expect lit_places(tab, places) == [places[1]] and tab.count(css(".stone")) == 1
+}
+
+fn drawn_back(tab: BrowserTab, index: Int) -> List<Segment> {
+  back = drawn_piece(tab, ".mirror", index, ".backing")
+  part = css(":nth-child({index + 1} of .mirror) .backing")
+  across = back.step().quarter_turn() * (1.0 / back.length())
+  near = across * numbers_in(tab, part, "y")[0]
+  far = near + across * numbers_in(tab, part, "height")[0]
+  outline([back.from + near, back.to + near, back.to + far, back.from + far])
+}
+
+// Dev's line runs close behind a mirror, and almost parallel to it.
+test "a sight line that passes behind a mirror isn't drawn through its wooden back" {
+  tab = review_of(7461, 1)
+  tab.click("4, Dev")
+  [a, b, c, d] = numbers_in(tab, css(".leg"), "points") else panic("there's no line")
+  for index in 0..tab.count(css(".mirror")) {
+    expect not drawn_back(tab, index).any(side => side.touches(segment(point(a, b), point(c, d))))
+  }
+}
+
+test "on a phone, no outcome covers a face or a mirror" {
+  set_time_limit(120s)
+  tab = round_of(40, 8)
+  answer(tab, [1, 2, 3, 4])
+  (mirrors, faces) = (drawn_shop(tab).mirrors, drawn_shoppers(tab))
+  for (width, height) in [(320, 568), (390, 800), (844, 390), (600, 960)] {
+    tab.resize(width, height)
+    (marks, rings) = (drawn_discs(tab, ".outcome"), drawn_discs(tab, ".ring"))
+    expect marks.size == 7 and rings.size == 7
+    for (middle, radius) in marks {
+      expect radius > 12.0 and faces.all(face => face.distance_to(middle) > radius + 18.0)
+    }
+
+    // The designer leaves this much room round everyone, so other shops are clear too.
+    for (middle, radius) in marks + rings {
+      expect faces.any(face => face.distance_to(middle) + radius < 44.0)
+      expect mirrors.all(mirror => mirror.glass.distance_to(middle) > radius + 3.0)
+    }
+  }
+
+  expect text_of(tab, "dt:has(.key.wasted)") == "Wasted blindfolds × 1"
 }

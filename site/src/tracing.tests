@@ -1,3 +1,4 @@
+// Tracing the light in a try or an extra round, by mouse, finger and key.
 import test_tabs { BrowserTab, css, wait }
 import ./device { phone_of }
 import ./picture {
