@@ -153,3 +153,10 @@ test "the shop is no smaller than this, where there's room for it" {
     expect resized(phone.tab, size).tab.bounding_box(css(".stage")).width >= least
   }
 }
+
+test "the portrait is left out only on a narrow phone that's on its side" {
+  tab = first_round()
+  for (size, is_shown) in [((703, 360), false), ((704, 360), true), ((320, 454), true)] {
+    expect (size, resized(tab, size).tab.is_visible(css(".face svg"))) == (size, is_shown)
+  }
+}

@@ -155,6 +155,16 @@ test "nobody gets a blindfold during a pause" {
   expect text_of(tab, ".shopper[aria-pressed=true]") == "3"
 }
 
+test "it's never too soon to pause, or to carry on by Escape" {
+  tab = review_of(7, 1)
+  for key in ["enter", "p"] { tab.press(key) }
+  expect tab.is_visible("Paused") and tab.count(css(".stage")) == 0
+  expect text_of(tab, ".brief h2, .clock") == "The aviators | 16 s"
+  tab.press("escape")
+  expect tab.count(css(".stage")) == 1 and tab.count(css("dialog")) == 0
+  expect text_of(tab, ".advance") == "Glasses off!"
+}
+
 fn press_twice(tab: BrowserTab, key: Str) {
   tab.press(key)
   wait(150ms)

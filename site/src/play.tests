@@ -1,5 +1,5 @@
-import test_tabs { css, wait }
-import ./player { blindfold, first_round, review_of, text_of }
+import test_tabs { BrowserTab, css, wait }
+import ./player { blindfold, first_round, mute, practicing, review_of, step, steps, text_of }
 
 with test_tabs
 
@@ -21,6 +21,36 @@ test "an empty pile says so, until a blindfold is taken back" {
   expect tab.has_text(css(".pile"), "The pile is empty.")
   blindfold(tab, [1])
   expect not tab.has_text(css(".pile"), "The pile is empty.")
+}
+
+fn empty_the_pile(tab: BrowserTab) {
+  for key in ["1", "2", "3", "4"] { tab.press(key) }
+  expect text_of(tab, ".pile p").starts_with("The pile is empty.")
+}
+
+const usual_words = "Tap everyone who could meet its gaze."
+
+test "the clock is urgent from 5 seconds, and an empty pile's message goes with its pair" {
+  set_time_limit(120s)
+  tab = first_round()
+  mute(tab)
+  empty_the_pile(tab)
+  wait(14s)
+  expect text_of(tab, ".clock") == "6 s" and tab.count(css(".urgent")) == 0
+  wait(1s)
+  expect text_of(tab, ".clock.urgent") == "5 s"
+  wait(10s)
+  step(tab, "Next pair")
+  expect text_of(tab, ".pile h3") == "4 blindfolds left"
+  expect text_of(tab, ".pile p").starts_with(usual_words)
+}
+
+test "an empty pile's message goes with a try that's left" {
+  tab = practicing([(7, 1)])
+  empty_the_pile(tab)
+  steps(tab, ["Pause and see the rules", "Leave the shop", "Practice (1)"])
+  expect text_of(tab, ".pile h3") == "3 blindfolds left"
+  expect text_of(tab, ".pile p").starts_with(usual_words)
 }
 
 test "the glasses come off by themselves when the clock runs out" {

@@ -1,7 +1,7 @@
-import test_tabs { css, wait }
+import test_tabs { BrowserTab, css, wait }
 import ./player {
-  answer, blindfold, first_round, mute, play_pairs, play_shift, quiet_tab, sample_link, step, steps,
-  text_of,
+  answer, blindfold, first_round, mute, next_pair, play_pairs, play_shift, quiet_tab, sample_link,
+  step, steps, text_of,
 }
 
 with test_tabs
@@ -85,4 +85,35 @@ test "a shift with no clock sets no record" {
   steps(tab, ["Against the clock", "Open the shop", "I’m ready"])
   play_shift(tab, [])
   expect tab.is_visible("Shift 7, no clock") and tab.stored(:local, "best-score") is none
+}
+
+// Who's exposed in the sample shift's pairs 2 to 8.
+const later_answers: List<List<Int>> = [
+  [2, 4],
+  [1, 6],
+  [3, 4, 5, 6],
+  [1, 3, 5, 6, 7],
+  [1, 2, 4],
+  [1, 2, 4, 6, 7],
+  [3, 4, 5, 8],
+]
+
+test "a receipt with no clock has no step for Enter, and another shift has no clock either" {
+  set_time_limit(120s)
+  tab = quiet_tab(link: sample_link)
+  steps(tab, ["Against the clock", "Open the shop", "I’m ready"])
+  answer(tab, [2, 3, 4])
+  for numbers in later_answers {
+    next_pair(tab)
+    answer(tab, numbers)
+  }
+
+  step(tab, "Close up")
+  expect text_of(tab, ".receipt h1") == "Master Optician"
+  expect text_of(tab, ".receipt dd") == "27 | 0 | 1 | 7 | 0 | 3,350"
+  tab.press("enter")
+  wait(500ms)
+  expect tab.is_visible("Shift 7, no clock")
+  steps(tab, ["Another shift", "I’m ready"])
+  expect text_of(tab, ".eyebrow").lower_ascii() == "pair 1 of 8" and tab.count(css(".clock")) == 0
 }

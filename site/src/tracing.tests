@@ -132,6 +132,27 @@ test "a refused tap keeps the trace, and its message goes with the next tap or s
   expect not tab.is_visible(no_light)
 }
 
+fn hint(tab: BrowserTab) -> Text { text_of(tab, ".tracing [role=status]") }
+
+test "the hint says what tracing costs, and then that the try counts as traced" {
+  tab = practicing([(40, 1)])
+  expect hint(tab)
+    == "Stuck? Tap a mirror to trace its light. The shop will then stay on your list."
+  tab.press("a")
+  expect hint(tab).starts_with("That’s the limit.")
+  tab.press("a")
+  expect hint(tab) == "Tap a mirror to trace its light. This try already counts as traced."
+}
+
+test "an unlit mirror and an empty pile each keep their own message" {
+  tab = practicing([(40, 2)])
+  tap_at(tab, 60.0, 430.0)
+  for key in ["1", "2", "3", "4", "5"] { tab.press(key) }
+  expect hint(tab) == no_light and tab.has_text(css(".pile"), "The pile is empty.")
+  tap_at(tab, 60.0, 430.0)
+  expect hint(tab) == no_light and tab.has_text(css(".pile"), "The pile is empty.")
+}
+
 test "the letters run from the left in each flip, and are the mirrors' keys" {
   set_time_limit(120s)
   tab = practicing([(40, 1)])
@@ -201,6 +222,14 @@ test "the second half of a double press doesn't trace a mirror that appears unde
   expect traced(tab) == ""
   wait(500ms)
   tab.click("Mirror A")
+  expect traced(tab) == "A"
+}
+
+test "a mirror's key traces it as soon as the shop appears" {
+  tab = practicing([(40, 1)])
+  answer(tab, [])
+  tab.click("Next shop")
+  tab.press("a")
   expect traced(tab) == "A"
 }
 

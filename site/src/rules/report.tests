@@ -10,3 +10,17 @@ test "a shift's tallies add up its rounds" {
     == [(2, 3), (1, 3), (0, 3), (0, 0)]
   expect rank(rounds) == "Floor Manager"
 }
+
+test title_for {
+  0, 0  => "Perseus of Retail"
+  0, 1  => "Master Optician"
+  2, 3  => "Master Optician"
+  3, 0  => "Floor Manager"
+  0, 4  => "Floor Manager"
+  6, 6  => "Floor Manager"
+  0, 7  => "Health and Safety Officer"
+  6, 7  => "Health and Safety Officer"
+  7, 0  => "Saturday Help"
+  14, 9 => "Saturday Help"
+  15, 0 => "Curator of Sculpture"
+}
