@@ -4,8 +4,10 @@ import ./keys
 import ./play { Play }
 import ./presses
 import ./receipt { Closing }
+import ./rules/extra_round { ExtraRound }
 import ./rules/practice { Practice }
 import ./rules/practice_list { PracticeList }
+import ./rules/practice_try { PracticeTry }
 import ./rules/session { Session }
 import ./welcome { Welcome }
 
@@ -14,9 +16,10 @@ import ./welcome { Welcome }
 claim never uses Session.new except [game.start, game.session]
 claim never uses Session.practicing except [game.deal_front_shop]
 claim never uses Session.extra except [game.deal_extra_round]
+claim never uses Practice.new except [PracticeTry.new, ExtraRound.after]
 
 // No handler goes round the rule that an extra round isn't counted as a try.
-claim never uses PracticeList.count_try except [Practice.count_on]
+claim never uses PracticeList.count_try except [PracticeTry.count_on]
 
 // A tap moves the focus only after its pointerup, and a finger's drag has no mouseup.
 view Page() {

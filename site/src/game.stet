@@ -2,6 +2,7 @@
 import storage
 import ./frames { Frames }
 import ./presses
+import ./rules/extra_round { ExtraRound }
 import ./rules/geometry { Point }
 import ./rules/practice_list { PracticeList }
 import ./rules/session { Session, Subject }
@@ -58,7 +59,8 @@ pub live to_practice = @saved_list.value.shops
 fn update_practice_list() {
   match copy @mode {
     :shift(shift) => if shift.missed() is some(missed) { @saved_list.change(it => it.add(missed)) }
-    :practice(tried) => if not tried.is_extra { @saved_list.change(it => tried.count_on(edit it)) }
+    :practice_try(tried) => @saved_list.change(it => tried.count_on(edit it))
+    :extra_round(_) => {}
   }
 }
 
@@ -92,8 +94,8 @@ fn deal_front_shop() {
 
 // This waits for the review, since it shows that the try was flawless. It follows the mode and not
 // the session, so that dragging across the floor doesn't check the layout again.
-live extra_round = if @phase == :reviewing and @mode is :practice(tried) {
-  tried.extra_round()
+live extra_round = if @phase == :reviewing and @mode is :practice_try(tried) {
+  ExtraRound.after(tried)
 } else {
   none
 }
@@ -157,7 +159,7 @@ pub fn tap_mirror(mirror: Int) {
 pub fn advance(pressed_at: F64) {
   if not presses.take_step(pressed_at) { return }
   if @phase == :reviewing and @mode.next_fitting() is none {
-    if @mode is :practice(_) { deal_front_shop() } else { @screen = :closing }
+    if @mode is :shift(_) { @screen = :closing } else { deal_front_shop() }
     return
   }
 

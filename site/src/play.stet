@@ -8,7 +8,6 @@ import ./keys
 import ./presses
 import ./review { Review, Waves }
 import ./rules/fittings { Fitting }
-import ./rules/practice { Practice }
 import ./soundtrack { Soundtrack }
 import ./stage { Stage }
 import ./words
@@ -24,7 +23,7 @@ live share_of_time_left = match @round.time_left {
 pub live next_step: Text = match game.phase {
   :marking => "Glasses off!"
   :revealing => "Skip ahead"
-  :reviewing if game.mode is :practice(_) => if game.to_practice.is_empty() {
+  :reviewing if game.mode is not :shift(_) => if game.to_practice.is_empty() {
     "All done"
   } else {
     "Next shop"
@@ -36,7 +35,7 @@ pub view Play() {
   <div class="play">
     <header>
       <h1>"Who Can See the Basilisk"</h1>
-      if game.mode is :practice(_) {
+      if game.mode is not :shift(_) {
         <p class="practicing">"Practice"</p>
       } else {
         <Progress/>
@@ -54,7 +53,7 @@ pub view Play() {
     // With the key, each round and each review starts with its details scrolled to the top.
     <section class="details" key={@round.is_over}>
       if game.phase == :marking {
-        if game.mode is :practice(practice) { <Tracing practice={practice}/> }
+        if game.trace is some(route) { <Tracing route={route}/> }
         <Pile/>
         <keys.Hints/>
       } else {
@@ -115,17 +114,21 @@ view Progress() {
 type Standing = flawless | flawed | current | waiting
 
 view Brief() {
+  live pair = Int(@fitting) + 1
+  live shop_name = "Shift {game.mode.seed()}, pair {@pair}"
+
   <section class="brief">
     <div class="face">
       <Portrait pair={@fitting} slip={1.0 - @share_of_time_left} is_staring={@round.is_over}/>
     </div>
     <hgroup>
       <p class="eyebrow">
-        if game.mode is :practice(practice) {
-          "Shift {practice.missed.seed}, pair {Int(@fitting) + 1}"
-          if practice.is_extra { ", " <span class="unbroken">"one more bounce"</span> }
-        } else {
-          "Pair {Int(@fitting) + 1} of {Fitting.all.size}"
+        match game.mode {
+          :shift(_) => "Pair {@pair} of {Fitting.all.size}"
+          :practice_try(_) => "{@shop_name}"
+          :extra_round(_) => {
+            "{@shop_name}, " <span class="unbroken">"one more bounce"</span>
+          }
         }
       </p>
       <h2>{@fitting.title}</h2>
@@ -147,21 +150,15 @@ view Brief() {
   </section>
 }
 
-view Tracing(practice: Practice) {
+view Tracing(route: [Int]) {
   <div class="tracing">
     <p role="status" class.unlit={game.is_unlit}>
       if game.is_unlit {
         "No light from there reaches this glass."
-      } else if practice.is_extra and practice.route.is_empty() {
-        "Stuck? Tap a mirror to trace its light."
-      } else if not practice.was_traced {
-        "Stuck? Tap a mirror to trace its light. The shop will then stay on your list."
-      } else if practice.route.is_empty() {
-        "Tap a mirror to trace its light. This try already counts as traced."
-      } else if practice.route.size < game.limit {
-        "Tap another mirror to carry the trace on, or the last one to take it back."
+      } else if route.is_empty() {
+        {words.offer_to_trace(game.mode)}
       } else {
-        "That’s the limit. Tap another mirror to start again, or the last one to take it back."
+        {words.next_in_trace(route.size, game.limit)}
       }
     </p>
     <p class="caveat">

@@ -11,8 +11,8 @@ live has_points = game.mode is :shift(_)
 pub view Review() {
   <div class="review">
     <h3 role="status">{words.headline(game.round)}</h3>
-    if game.mode is :practice(practice) and not practice.is_extra {
-      <p class="standing" role="status">{words.standing(practice)}</p>
+    if game.mode is :practice_try(tried) {
+      <p class="standing" role="status">{words.standing(tried)}</p>
     }
     <Explanation/>
     <Ledger round={game.round}/>

@@ -1,6 +1,7 @@
 // What the page says about a round.
+import ./rules/mode { Mode }
 import ./rules/near_miss { Cause, Verdict }
-import ./rules/practice { Practice }
+import ./rules/practice_try { PracticeTry }
 import ./rules/round { Round }
 
 pub fn bounces(count: Int) -> Text { count.with_noun("bounce", "bounces") }
@@ -25,13 +26,31 @@ pub fn headline(round: Round) -> Text {
 }
 
 // What a try did to the practice list, and why.
-pub fn standing(practice: Practice) -> Str {
-  if practice.is_cleared() {
+pub fn standing(tried: PracticeTry) -> Str {
+  if tried.is_cleared() {
     "No mistakes and no tracing, so this shop is off your list."
-  } else if practice.round.is_flawless() {
+  } else if tried.practice.round.is_flawless() {
     "You traced, so this shop goes to the back of your list. Get it right without tracing to clear it."
   } else {
     "You made a mistake, so this shop goes to the back of your list."
+  }
+}
+
+// Until there's a fan, the hint says what tracing would cost, which is nothing outside a try.
+pub fn offer_to_trace(mode: Mode) -> Str {
+  :practice_try(tried) = mode else return "Stuck? Tap a mirror to trace its light."
+  if tried.practice.was_traced {
+    "Tap a mirror to trace its light. This try already counts as traced."
+  } else {
+    "Stuck? Tap a mirror to trace its light. The shop will then stay on your list."
+  }
+}
+
+pub fn next_in_trace(fans: Int, limit: Int) -> Str {
+  if fans < limit {
+    "Tap another mirror to carry the trace on, or the last one to take it back."
+  } else {
+    "That’s the limit. Tap another mirror to start again, or the last one to take it back."
   }
 }
 

@@ -1,37 +1,52 @@
-// What's being played: a shift, or a try at one shop from the practice list.
+// What's being played: a shift, a try at one shop from the practice list, or the extra round that
+// can follow a try. extra_round.stet says how those last two differ.
+import ./extra_round { ExtraRound }
 import ./fittings { Fitting }
 import ./flip { Flip }
 import ./practice { Practice }
+import ./practice_try { PracticeTry }
 import ./round { Round }
 import ./shift { Shift }
 
-pub type Mode = shift(Shift) | practice(Practice)
+pub type Mode = shift(Shift) | practice_try(PracticeTry) | extra_round(ExtraRound)
+
+// This is none in a shift.
+pub fn Mode.practice(self) -> read Practice? {
+  match self {
+    :shift(_) => none
+    :practice_try(tried) => tried.practice
+    :extra_round(extra) => extra.practice
+  }
+}
 
 pub fn Mode.round(self) -> read Round {
   match self {
     :shift(shift) => shift.round
-    :practice(practice) => practice.round
+    :practice_try(tried) => tried.practice.round
+    :extra_round(extra) => extra.practice.round
   }
 }
 
 pub fn Mode.seed(self) -> u32 {
   match self {
     :shift(shift) => shift.seed
-    :practice(practice) => practice.missed.seed
+    :practice_try(tried) => tried.practice.missed.seed
+    :extra_round(extra) => extra.practice.missed.seed
   }
 }
 
 pub fn Mode.fitting(self) -> Fitting {
   match self {
     :shift(shift) => shift.fitting()
-    :practice(practice) => practice.missed.fitting
+    :practice_try(tried) => tried.practice.missed.fitting
+    :extra_round(extra) => extra.practice.missed.fitting
   }
 }
 
 pub fn Mode.flip(self) -> Flip {
   claim (result == :unflipped) == (self is :shift(_))
 
-  if self is :practice(practice) { practice.missed.flip } else { :unflipped }
+  if @practice() is some(practice) { practice.missed.flip } else { :unflipped }
 }
 
 pub fn Mode.next_fitting(self) -> Fitting? {
@@ -54,6 +69,7 @@ pub spec fn Mode.earlier(self) -> [Round] {
 pub spec fn Mode.continues(self, before: Mode) -> Bool {
   match self {
     :shift(shift) => before is :shift(was) and shift.continues(was)
-    :practice(practice) => before is :practice(was) and practice.continues(was)
+    :practice_try(tried) => before is :practice_try(was) and tried.practice.continues(was.practice)
+    :extra_round(extra) => before is :extra_round(was) and extra.practice.continues(was.practice)
   }
 }

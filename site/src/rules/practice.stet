@@ -1,43 +1,36 @@
-// One try at a shop that was missed, or the extra round that can follow once it's cleared.
-import ./layout { suits }
-import ./practice_list { Missed, PracticeList }
+// What a try and an extra round have in common: a round in a shop that was missed, with no clock,
+// in which the light can be traced.
+import ./practice_list { Missed }
 import ./puzzle { Puzzle }
 import ./round { Round }
 import ./trace { after_tap, is_lit }
 
-const highest_limit = 3
-
-// A try has the shift's own puzzle, and an extra round has that with one more bounce. Either is
-// flipped only as it's drawn. `route` is the mirrors of the trace, in order.
+// The puzzle is flipped only as it's drawn. `route` is the mirrors of the trace, in order.
 pub type Practice {
   pub readonly missed: Missed,
   pub readonly round: Round,
   pub readonly route: List<Int> = [],
   pub readonly was_traced: Bool = false,
-  pub readonly is_extra: Bool = false,
 }
-  claim if @is_extra {
-    @round.puzzle.is_one_bounce_past(layout.design(@missed.fitting, @missed.seed))
-  } else {
-    identical(@round.puzzle, layout.design(@missed.fitting, @missed.seed))
-  }
-
-  claim (@is_extra or suits(@round.puzzle, @missed.fitting)) and @round.time_left is none
+  claim @round.time_left is none
   claim 1 <= @round.puzzle.sight.limit <= 3
   claim @route.size <= @round.puzzle.sight.limit and is_lit(@round.puzzle.sight.shop, @route)
   claim @was_traced or @route.is_empty()
 
-pub fn Practice.new(missed: Missed) -> Practice {
-  claim result.missed == missed and not result.was_traced and not result.is_extra
-  claim not result.round.is_over and not result.round.blindfolded.has(true)
+pub fn Practice.new(missed: Missed, take puzzle: Puzzle) -> Practice {
+  proved require 1 <= puzzle.sight.limit <= 3
+  claim result.missed == missed and identical(result.round.puzzle, puzzle) and result.is_fresh()
 
-  Practice { missed, round: Round(layout.design(missed.fitting, missed.seed), none) }
+  Practice { missed, round: Round(puzzle, none) }
 }
 
-// It's the same try, no tracing has been forgotten, and if it was over, it's just as it was.
+pub spec fn Practice.is_fresh(self) -> Bool {
+  not @round.is_over and not @round.blindfolded.has(true) and not @was_traced
+}
+
+// It's the same shop, no tracing has been forgotten, and if it was over, it's just as it was.
 pub spec fn Practice.continues(self, before: Practice) -> Bool {
   @missed == before.missed
-    and @is_extra == before.is_extra
     and (@was_traced or not before.was_traced)
     and if before.round.is_over { identical(self, before) }
 }
@@ -76,50 +69,3 @@ pub fn Practice.finish_round(edit self) {
 
   @round.finish()
 }
-
-// Whether the try takes its shop off the list.
-pub fn Practice.is_cleared(self) -> Bool {
-  claim result
-    == (not @is_extra and not @was_traced and every i, shopper in @round.puzzle.shoppers {
-      @round.blindfolded[i] == shopper.is_exposed()
-    })
-
-  @round.is_flawless() and not @was_traced and not @is_extra
-}
-
-// Nothing is at stake in an extra round, so every caller has to prove that this isn't one.
-pub fn Practice.count_on(self, edit list: PracticeList) {
-  proved require not @is_extra
-
-  list.count_try(@missed, @is_cleared())
-}
-
-// The round that "One more bounce" would deal, or none if that isn't offered.
-pub fn Practice.extra_round(self) -> Practice? {
-  spec before = @round.puzzle
-  claim (result is not none)
-    == (@round.is_over
-      and @is_cleared()
-      and before.sight.limit < 3
-      and before.with_one_more_bounce() is some(after)
-      and any i, shopper in after.shoppers {
-        shopper.is_exposed() != before.shoppers[i].is_exposed()
-      })
-
-  claim if result is some(extra) {
-    extra.is_extra
-      and extra.missed == @missed
-      and extra.round.puzzle.is_one_bounce_past(before)
-      and not extra.round.is_over
-      and not extra.round.blindfolded.has(true)
-      and not extra.was_traced
-  }
-
-  puzzle = @round.puzzle
-  if not @round.is_over or not @is_cleared() or puzzle.sight.limit >= highest_limit { return none }
-  harder = try puzzle.with_one_more_bounce()
-  if answers(harder) == answers(puzzle) { return none }
-  Practice { missed: @missed, round: Round(harder, none), is_extra: true }
-}
-
-fn answers(puzzle: Puzzle) -> List<Bool> { puzzle.shoppers.map(shopper => shopper.is_exposed()) }

@@ -1,9 +1,10 @@
-// A shift or a practice round as the player sees it: how far the gaze has unfolded, and what's
+// A shift, a try or an extra round as the player sees it: how far the gaze has unfolded, and what's
 // being explained. This decides when the answers may be shown.
+import ./extra_round { ExtraRound }
 import ./geometry { Point }
 import ./mode { Mode }
-import ./practice { Practice }
 import ./practice_list { Missed }
+import ./practice_try { PracticeTry }
 import ./reveal { Reveal }
 import ./round { Round, wastes_none }
 import ./shift { Shift, is_fresh }
@@ -41,16 +42,17 @@ pub fn Session.new(seed: u32, is_timed: Bool) -> Session {
 }
 
 pub fn Session.practicing(missed: Missed) -> Session {
-  claim result.phase() == :marking and identical(result.mode, Mode.practice(Practice(missed)))
+  claim result.phase() == :marking
+    and identical(result.mode, Mode.practice_try(PracticeTry(missed)))
 
-  Session { mode: :practice(Practice(missed)) }
+  Session { mode: :practice_try(PracticeTry(missed)) }
 }
 
-pub fn Session.extra(take practice: Practice) -> Session {
-  require practice.is_extra, not practice.round.is_over
-  claim result.phase() == :marking and identical(result.mode, Mode.practice(old practice))
+pub fn Session.extra(take extra: ExtraRound) -> Session {
+  require not extra.practice.round.is_over
+  claim result.phase() == :marking and identical(result.mode, Mode.extra_round(old extra))
 
-  Session { mode: :practice(practice) }
+  Session { mode: :extra_round(extra) }
 }
 
 pub fn Session.limit(self) -> Int { @mode.round().puzzle.sight.limit }
@@ -80,13 +82,17 @@ pub fn Session.shown(self) -> Reveal? {
 
 // The mirrors of the trace to draw. It's none where there's no tracing, as in a shift.
 pub fn Session.trace(self) -> List<Int>? {
-  claim if @mode is :practice(practice) and not practice.round.is_over {
+  claim if @mode.practice() is some(practice) and not practice.round.is_over {
     result == some(practice.route)
   } else {
     result is none
   }
 
-  if @mode is :practice(practice) and not practice.round.is_over { practice.route } else { none }
+  if @mode.practice() is some(practice) and not practice.round.is_over {
+    practice.route
+  } else {
+    none
+  }
 }
 
 // The place to explain.
@@ -138,7 +144,8 @@ pub fn Session.toggle(edit self, index: Int) {
 
   match edit @mode {
     :shift(shift) => shift.toggle(index)
-    :practice(practice) => practice.toggle(index)
+    :practice_try(tried) => tried.toggle(index)
+    :extra_round(extra) => extra.toggle(index)
   }
 }
 
@@ -156,7 +163,11 @@ pub fn Session.tap_mirror(edit self, mirror: Int) -> Bool {
   }
 
   if @phase() != :marking { return true }
-  if edit @mode is :practice(practice) { practice.tap_mirror(mirror) } else { true }
+  match edit @mode {
+    :shift(_) => true
+    :practice_try(tried) => tried.tap_mirror(mirror)
+    :extra_round(extra) => extra.tap_mirror(mirror)
+  }
 }
 
 pub fn Session.tick(edit self, elapsed: Duration) {
@@ -190,7 +201,8 @@ pub fn Session.advance(edit self) {
   match @phase() {
     :marking => match edit @mode {
       :shift(shift) => shift.finish_round()
-      :practice(practice) => practice.finish_round()
+      :practice_try(tried) => tried.finish_round()
+      :extra_round(extra) => extra.finish_round()
     }
     :revealing => @unfolded = Reveal.through(@limit())
     :reviewing => if @mode.next_fitting() is not none {
