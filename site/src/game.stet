@@ -20,12 +20,6 @@ live is_watching = @screen == :shop and @notice is none
 // This first shift is never shown, since `start` replaces it.
 var session = Session(0, false)
 
-// This is true after a blindfold has been asked for from an empty pile.
-pub var is_short = false
-
-// This is true after a tap on a mirror that no light reaches.
-pub var is_unlit = false
-
 pub live mode = @session.mode
 pub live round = @session.mode.round()
 pub live fitting = @session.mode.fitting()
@@ -34,6 +28,8 @@ pub live limit = @session.limit()
 pub live phase = @session.phase()
 pub live shown = @session.shown()
 pub live trace = @session.trace()
+pub live is_short = @session.is_short
+pub live is_unlit = @session.is_unlit
 pub live subject = @session.subject
 pub live examined = @session.examined()
 pub live results = @session.results()
@@ -69,7 +65,6 @@ pub fn start(seed: u32, is_timed: Bool, pressed_at: F64) {
   @session = Session(seed, is_timed)
   @screen = :shop
   @notice = :opening
-  @is_short = false
   sound.play(:door_bell)
 }
 
@@ -88,8 +83,6 @@ fn deal_front_shop() {
 
   @session = Session.practicing(missed)
   @screen = :shop
-  @is_short = false
-  @is_unlit = false
 }
 
 // This waits for the review, since it shows that the try was flawless. It follows the mode and not
@@ -106,7 +99,6 @@ pub fn deal_extra_round(pressed_at: F64) {
   extra = copy @extra_round else return
   if not presses.take_step(pressed_at) { return }
   @session = Session.extra(extra)
-  @is_unlit = false
 }
 
 pub fn leave(pressed_at: F64) {
@@ -140,9 +132,7 @@ pub fn pick(index: Int) {
 }
 
 fn toggle_blindfold(index: Int) {
-  @is_short = false
-  @session.toggle(index) catch refusal {
-    @is_short = refusal == :none_left
+  @session.toggle(index) catch _ {
     sound.play(:refusal)
     return
   }
@@ -151,7 +141,7 @@ fn toggle_blindfold(index: Int) {
 }
 
 pub fn tap_mirror(mirror: Int) {
-  @is_unlit = not @session.tap_mirror(mirror)
+  @session.tap_mirror(mirror)
   if @is_unlit { sound.play(:refusal) }
 }
 
@@ -165,7 +155,6 @@ pub fn advance(pressed_at: F64) {
 
   old_limit = @limit
   @session.advance()
-  @is_short = false
   if @phase == :revealing { update_practice_list() }
   if @limit > old_limit { @notice = :stronger_gaze }
 }

@@ -62,6 +62,14 @@ pub fn Mode.final_score(self) -> Int? {
   if self is :shift(shift) { shift.final_score() } else { none }
 }
 
+pub fn Mode.toggle(edit self, index: Int) {
+  match edit self {
+    :shift(shift) => shift.toggle(index)
+    :practice_try(tried) => tried.toggle(index)
+    :extra_round(extra) => extra.toggle(index)
+  }
+}
+
 pub spec fn Mode.earlier(self) -> [Round] {
   if self is :shift(shift) { shift.earlier } else { [] }
 }

@@ -1,5 +1,5 @@
-// A shift, a try or an extra round as the player sees it: how far the gaze has unfolded, and what's
-// being explained. This decides when the answers may be shown.
+// A shift, a try or an extra round as the player sees it: what's been refused, how far the gaze has
+// unfolded, and what's being explained. This decides when the answers may be shown.
 import ./extra_round { ExtraRound }
 import ./geometry { Point }
 import ./mode { Mode }
@@ -15,12 +15,19 @@ pub type Phase = marking | revealing | reviewing
 // What the player has asked to have explained, in a review.
 pub type Subject = shopper(Int) | floor(Point)
 
+// `is_short` says that the last blindfold was asked for from an empty pile, and `is_unlit` that no
+// light reaches the last mirror that was tapped.
 pub type Session {
   pub readonly mode: Mode,
+  pub readonly is_short: Bool = false,
+  pub readonly is_unlit: Bool = false,
   unfolded: Reveal = Reveal.start(),
   wound_back: Reveal? = none,
   pub readonly subject: Subject? = none,
 }
+  // The pile is never said to be empty when it isn't.
+  claim if @is_short { @mode.round().blindfolds_left() == 0 }
+
   // Every reveal begins at its start, and nothing is explained or wound back until it has ended.
   claim @mode.round().is_over or identical(@unfolded, Reveal.start())
   claim if @subject is not none or @wound_back is not none {
@@ -135,38 +142,43 @@ pub fn Session.toggle(edit self, index: Int) {
   claim @continues(old self) and @phase() == old @phase()
   spec before = old @mode.round()
   claim fails == before.refuses(index)
-  claim if fails { identical(self, old self) } else { @mode.round().is_toggled_from(before, index) }
+  claim if fails {
+    identical(self, Session { ..old self, is_short: @is_short })
+  } else {
+    @mode.round().is_toggled_from(before, index)
+  }
+
+  claim @is_short == (fails and not before.is_over) and @is_unlit == old @is_unlit
   claim if not before.is_over
       and wastes_none(before.puzzle.shoppers, before.blindfolded)
       and before.puzzle.shoppers[index].is_exposed() {
     succeeds and @mode.round().blindfolded[index] != before.blindfolded[index]
   }
 
-  match edit @mode {
-    :shift(shift) => shift.toggle(index)
-    :practice_try(tried) => tried.toggle(index)
-    :extra_round(extra) => extra.toggle(index)
+  @is_short = false
+  @mode.toggle(index) catch refusal {
+    @is_short = refusal == :none_left
+    fail refusal
   }
 }
 
-// Returns false if the tap was refused for want of light.
-pub fn Session.tap_mirror(edit self, mirror: Int) -> Bool {
+pub fn Session.tap_mirror(edit self, mirror: Int) {
   claim @continues(old self) and identical(@mode.round(), old @mode.round())
-  claim if old @trace() is none { result and identical(self, old self) }
+  claim if old @trace() is none { identical(self, old self) }
   spec sight = old @mode.round().puzzle.sight
   claim if old @trace() is some(route) {
     if after_tap(sight.shop, sight.limit, route, mirror) is some(traced) {
-      result and @trace() == some(traced)
+      not @is_unlit and @trace() == some(traced) and @is_short == old @is_short
     } else {
-      not result and identical(self, old self)
+      identical(self, Session { ..old self, is_unlit: true })
     }
   }
 
-  if @phase() != :marking { return true }
+  if @phase() != :marking { return }
   match edit @mode {
-    :shift(_) => true
-    :practice_try(tried) => tried.tap_mirror(mirror)
-    :extra_round(extra) => extra.tap_mirror(mirror)
+    :shift(_) => {}
+    :practice_try(tried) => @is_unlit = not tried.tap_mirror(mirror)
+    :extra_round(extra) => @is_unlit = not extra.tap_mirror(mirror)
   }
 }
 
@@ -206,6 +218,7 @@ pub fn Session.advance(edit self) {
     }
     :revealing => @unfolded = Reveal.through(@limit())
     :reviewing => if @mode.next_fitting() is not none {
+      @is_short = false
       @unfolded = Reveal.start()
       @wound_back = none
       @subject = none
