@@ -1,12 +1,11 @@
 // The game in progress, and everything that the player can do to it.
-import storage
 import ./frames { Frames }
 import ./presses
 import ./rules/extra_round { ExtraRound }
 import ./rules/geometry { Point }
-import ./rules/practice_list { PracticeList }
 import ./rules/session { Session, Subject }
 import ./rules/shop { middle_of_floor, nearest_on_floor }
+import ./saved
 import ./sound
 
 pub type Screen = welcome | shop | closing
@@ -35,31 +34,6 @@ pub live examined = @session.examined()
 pub live results = @session.results()
 pub live score = @results.sum(round => round.score())
 
-live saved_best = storage.slot<Int?>("best-score", none)
-pub live best_score = @saved_best.value
-live final_score = @mode.final_score()
-
-// This doesn't wait for the receipt, since the player may leave without asking for it.
-task keep_best_score {
-  restart on @final_score
-
-  if @final_score is some(score) {
-    @saved_best.change(best => best = max(score, best else score))
-  }
-}
-
-live saved_list = storage.slot("practice-list", PracticeList())
-pub live to_practice = @saved_list.value.shops
-
-// This is called as the glasses come off, since the player may leave during the reveal.
-fn update_practice_list() {
-  match copy @mode {
-    :shift(shift) => if shift.missed() is some(missed) { @saved_list.change(it => it.add(missed)) }
-    :practice_try(tried) => @saved_list.change(it => tried.count_on(edit it))
-    :extra_round(_) => {}
-  }
-}
-
 pub fn start(seed: u32, is_timed: Bool, pressed_at: F64) {
   if not presses.take_step(pressed_at) { return }
   @session = Session(seed, is_timed)
@@ -74,9 +48,7 @@ pub fn practice(pressed_at: F64) {
 }
 
 fn deal_front_shop() {
-  // A tab that was frozen hasn't heard what the others saved.
-  @saved_list.read_again()
-  missed = @to_practice.first() else {
+  missed = saved.front_shop() else {
     @screen = :welcome
     return
   }
@@ -155,7 +127,6 @@ pub fn advance(pressed_at: F64) {
 
   old_limit = @limit
   @session.advance()
-  if @phase == :revealing { update_practice_list() }
   if @limit > old_limit { @notice = :stronger_gaze }
 }
 
@@ -177,8 +148,14 @@ task run_clock {
     @session.tick(elapsed)
   }
 
-  update_practice_list()
   presses.settle()
+}
+
+// This doesn't wait for the review or the receipt, since the player may leave during the reveal.
+task record_round {
+  run while @round.is_over
+
+  saved.record(@mode)
 }
 
 task unfold {

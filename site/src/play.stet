@@ -8,6 +8,7 @@ import ./keys
 import ./presses
 import ./review { Review, Waves }
 import ./rules/fittings { Fitting }
+import ./saved
 import ./soundtrack { Soundtrack }
 import ./stage { Stage }
 import ./words
@@ -23,7 +24,7 @@ live share_of_time_left = match @round.time_left {
 pub live next_step: Text = match game.phase {
   :marking => "Glasses off!"
   :revealing => "Skip ahead"
-  :reviewing if game.mode is not :shift(_) => if game.to_practice.is_empty() {
+  :reviewing if game.mode is not :shift(_) => if saved.to_practice.is_empty() {
     "All done"
   } else {
     "Next shop"

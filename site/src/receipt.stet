@@ -5,6 +5,7 @@ import ./rules/fittings { Fitting }
 import ./rules/report
 import ./rules/reveal { Reveal }
 import ./rules/round { Round }
+import ./saved
 import ./seeds
 import ./stage { Stage }
 import ./welcome { PracticeButton }
@@ -41,7 +42,7 @@ view Receipt() {
       <div><dt>"Sunglasses sold"</dt><dd>"0"</dd></div>
       <div class="total"><dt>"Score"</dt><dd>{words.points(game.score)}</dd></div>
     </dl>
-    if game.best_score is some(best) and game.mode.is_timed() {
+    if saved.best_score is some(best) and game.mode.is_timed() {
       <p class="best">"Your best: {words.points(best)}"</p>
     }
     <p>"“Jussst browsing, thanks.”"</p>

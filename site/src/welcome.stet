@@ -7,6 +7,7 @@ import ./rules/fittings { Fitting }
 import ./rules/layout
 import ./rules/reveal { Reveal }
 import ./rules/round { Round }
+import ./saved
 import ./seeds
 import ./stage { Stage }
 
@@ -59,9 +60,9 @@ pub view Welcome() {
 }
 
 pub view PracticeButton() {
-  if not game.to_practice.is_empty() {
+  if not saved.to_practice.is_empty() {
     <button class="practice" on.click={game.practice(event.time_stamp)}>
-      "Practice ({game.to_practice.size})"
+      "Practice ({saved.to_practice.size})"
     </button>
   }
 }
