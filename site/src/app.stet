@@ -21,22 +21,12 @@ claim never uses Practice.new except [PracticeTry.new, ExtraRound.after]
 // No handler goes round the rule that an extra round isn't counted as a try.
 claim never uses PracticeList.count_try except [PracticeTry.count_on]
 
-// A tap moves the focus only after its pointerup, and a finger's drag has no mouseup.
 view Page() {
-  <main
-    class="dark"
-    on.mount={presses.drop_second_taps()}
-    on.keydown={keys.press(event)}
-    on.pointerup={
-      presses.note_tap(event)
-      keys.note_click()
-    }
-    on.mouseup={keys.note_click()}
-  >
+  <presses.WatchedMain class="dark" on.keydown={keys.press(event)}>
     match game.screen {
       :welcome => <Welcome/>
       :shop => <Play/>
       :closing => <Closing/>
     }
-  </main>
+  </presses.WatchedMain>
 }

@@ -2,7 +2,7 @@
 import widgets/dialog
 import ./art/lessons { Example, Zigzag }
 import ./game { Notice }
-import ./keys
+import ./presses
 import ./words
 
 pub view Briefing(notice: Notice) {
@@ -16,7 +16,7 @@ pub view Briefing(notice: Notice) {
     class="briefing"
     aria-label={@title}
     on.close={game.dismiss_notice()}
-    on.keydown={if keys.take_enter(event) { game.carry_on(event.time_stamp) }}
+    on.keydown={if presses.take_enter(event) { game.carry_on(event.time_stamp) }}
   >
     <h2>{@title}</h2>
     <div class="lessons">
@@ -48,7 +48,12 @@ pub view Briefing(notice: Notice) {
       if notice != :stronger_gaze {
         <button class="ghost" on.click={game.leave(event.time_stamp)}>"Leave the shop"</button>
       }
-      <button class="primary" autofocus on.click={game.carry_on(event.time_stamp)}>
+      <button
+        class="primary"
+        data-main-step=""
+        autofocus
+        on.click={game.carry_on(event.time_stamp)}
+      >
         if notice == :paused { "Carry on" } else { "I’m ready" }
       </button>
     </footer>

@@ -1,4 +1,5 @@
-// The game in progress, and everything that the player can do to it.
+// The game in progress, and everything that the player can do to it. Only this file asks
+// presses.stet whether a press is too soon, so a view just passes on the press's time.
 import ./frames { Frames }
 import ./presses
 import ./rules/extra_round { ExtraRound }
@@ -35,7 +36,7 @@ pub live results = @session.results()
 pub live score = @results.sum(round => round.score())
 
 pub fn start(seed: u32, is_timed: Bool, pressed_at: F64) {
-  if not presses.take_step(pressed_at) { return }
+  if not presses.accept_step(pressed_at) { return }
   @session = Session(seed, is_timed)
   @screen = :shop
   @notice = :opening
@@ -43,7 +44,7 @@ pub fn start(seed: u32, is_timed: Bool, pressed_at: F64) {
 }
 
 pub fn practice(pressed_at: F64) {
-  if not presses.take_step(pressed_at) { return }
+  if not presses.accept_step(pressed_at) { return }
   deal_front_shop()
 }
 
@@ -69,12 +70,12 @@ pub live has_extra_round = @extra_round is not none
 
 pub fn deal_extra_round(pressed_at: F64) {
   extra = copy @extra_round else return
-  if not presses.take_step(pressed_at) { return }
+  if not presses.accept_step(pressed_at) { return }
   @session = Session.extra(extra)
 }
 
 pub fn leave(pressed_at: F64) {
-  if not presses.take_step(pressed_at) { return }
+  if not presses.accept_step(pressed_at) { return }
   @screen = :welcome
   @notice = none
 }
@@ -82,17 +83,17 @@ pub fn leave(pressed_at: F64) {
 // It's never too soon to stop the clock.
 pub fn pause() {
   @notice = :paused
-  presses.note_step()
+  presses.accept_step_at_once()
 }
 
 // What a notice's main button does.
 pub fn carry_on(pressed_at: F64) {
-  if presses.take_step(pressed_at) { @notice = none }
+  if presses.accept_step(pressed_at) { @notice = none }
 }
 
 pub fn dismiss_notice() {
   @notice = none
-  presses.note_step()
+  presses.accept_step_at_once()
 }
 
 pub fn pick(index: Int) {
@@ -112,14 +113,20 @@ fn toggle_blindfold(index: Int) {
   sound.play(if @round.blindfolded[index] { :tie } else { :untie })
 }
 
-pub fn tap_mirror(mirror: Int) {
+// A mirror may appear under a finger that's pressing twice, and that mustn't spoil the try. That
+// can't happen to its key, which goes straight to `trace_mirror`.
+pub fn tap_mirror(mirror: Int, pressed_at: F64) {
+  if not presses.is_too_soon(pressed_at) { trace_mirror(mirror) }
+}
+
+pub fn trace_mirror(mirror: Int) {
   @session.tap_mirror(mirror)
   if @is_unlit { sound.play(:refusal) }
 }
 
 // What the main button does.
 pub fn advance(pressed_at: F64) {
-  if not presses.take_step(pressed_at) { return }
+  if not presses.accept_step(pressed_at) { return }
   if @phase == :reviewing and @mode.next_fitting() is none {
     if @mode is :shift(_) { @screen = :closing } else { deal_front_shop() }
     return
@@ -148,7 +155,7 @@ task run_clock {
     @session.tick(elapsed)
   }
 
-  presses.settle()
+  presses.hold_off_steps()
 }
 
 // This doesn't wait for the review or the receipt, since the player may leave during the reveal.
@@ -167,5 +174,5 @@ task unfold {
     @session.unfold(elapsed)
   }
 
-  presses.settle()
+  presses.hold_off_steps()
 }

@@ -1,11 +1,11 @@
 // Playing by keyboard. A shopper's key is the number that they wear, and a mirror's is its letter.
-import browser
 import widgets/shortcuts { Command }
 import ./game
+import ./presses
 import ./rules/geometry { Point, point }
 import ./rules/trace { lettered }
 
-type Move = pick(index: Int) | tap(mirror: Int) | walk(step: Point) | pause
+type Move = pick(index: Int) | trace(mirror: Int) | walk(step: Point) | pause
 
 table Arrow | x: F64 | y: F64 {
   left      | -1.0   | 0.0
@@ -39,7 +39,7 @@ live commands: List<Command<Move>> = List.filled_by(@crowd, position => {
 })
   + [Command { id: Move.pause, label: "Pause", keys: "p" }]
   + @mirrors.map(it => Command {
-    id: Move.tap(it.mirror),
+    id: Move.trace(it.mirror),
     label: "Mirror {it.letter}",
     keys: it.letter.lower_ascii(),
   })
@@ -47,36 +47,17 @@ live commands: List<Command<Move>> = List.filled_by(@crowd, position => {
 
 pub fn press(key: KeyEvent) {
   if game.screen != :shop or game.notice is not none { return }
-  if take_enter(key) { return game.advance(key.time_stamp) }
+  if presses.take_enter(key) { return game.advance(key.time_stamp) }
   move = @listener.press(key, @commands) else return
 
   // A held key would flicker a blindfold or a trace.
   if key.repeat and move is not :walk(_) { return }
   match move {
     :pick(index) => game.pick(index)
-    :tap(mirror) => game.tap_mirror(mirror)
+    :trace(mirror) => game.trace_mirror(mirror)
     :walk(step) => game.walk(step)
     :pause => game.pause()
   }
-}
-
-// What the last click or tap left with the focus, unless Tab has been pressed since.
-var clicked: Element? = none
-
-pub fn note_click() { @clicked = document.active_element }
-
-// A screen that has a main step passes each key to this, and takes that step if it returns true.
-// Enter is left to another button only if the player moved the focus there without a pointer.
-pub fn take_enter(key: KeyEvent) -> Bool {
-  if key.key == "Tab" { @clicked = none }
-  if shortcuts.keys_of(key) != "enter" or is_on_tabbed_button() { return false }
-  key.prevent_default()
-  not key.repeat
-}
-
-fn is_on_tabbed_button() -> Bool {
-  focused = document.active_element else return false
-  focused.matches("button:not(.primary)") and not focused.is_same_node(@clicked)
 }
 
 pub view Hints() {

@@ -5,7 +5,6 @@ import ./art/sunglasses { Sunglasses }
 import ./briefing { Briefing }
 import ./game
 import ./keys
-import ./presses
 import ./review { Review, Waves }
 import ./rules/fittings { Fitting }
 import ./saved
@@ -65,6 +64,7 @@ pub view Play() {
     <div class="steps">
       <button
         class="primary advance"
+        data-main-step=""
         autofocus={game.notice is none}
         on.click={game.advance(event.time_stamp)}
       >
@@ -78,8 +78,7 @@ pub view Play() {
   if game.notice is some(notice) { <Briefing notice={notice}/> }
 }
 
-// The shutter is down during a pause, so that it can't be used to study the mirrors. A mirror may
-// appear under a finger that's pressing twice, and that mustn't spoil the try.
+// The shutter is down during a pause, so that it can't be used to study the mirrors.
 view Shop() {
   if game.notice is not none and game.phase == :marking {
     <div class="shutter"></div>
@@ -92,7 +91,7 @@ view Shop() {
       examined={game.examined}
       trace={game.trace}
       on.pick={game.pick(value)}
-      on.tap_mirror={if presses.had_settled(value.pressed_at) { game.tap_mirror(value.mirror) }}
+      on.tap_mirror={game.tap_mirror(value.mirror, value.pressed_at)}
       on.probe={game.examine(:floor(value))}
     />
   }

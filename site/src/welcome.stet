@@ -2,7 +2,7 @@
 import ./art/basilisk { Portrait }
 import ./frames { Frames }
 import ./game
-import ./keys
+import ./presses
 import ./rules/fittings { Fitting }
 import ./rules/layout
 import ./rules/reveal { Reveal }
@@ -21,7 +21,7 @@ pub view Welcome() {
   <div
     class="welcome"
     tabindex="-1"
-    on.keydown={if keys.take_enter(event) { open_shop(event.time_stamp) }}
+    on.keydown={if presses.take_enter(event) { open_shop(event.time_stamp) }}
   >
     <div class="pitch">
       <div class="mascot"><Portrait pair={:hearts} slip={0.0} is_staring={false}/></div>
@@ -43,7 +43,7 @@ pub view Welcome() {
         </p>
       }
       <div class="row">
-        <button class="primary" autofocus on.click={open_shop(event.time_stamp)}>
+        <button class="primary" data-main-step="" autofocus on.click={open_shop(event.time_stamp)}>
           "Open the shop"
         </button>
         <button on.click={game.start(seeds.today(), @is_timed, event.time_stamp)}>
