@@ -1,6 +1,6 @@
 // The shop's regulars. Seen from above, they all look up, so that their blindfolds show.
 import ../rules/fittings { Fitting }
-import ../rules/puzzle { tiny_shift }
+import ../rules/steadiness { tiny_shift }
 
 // Each haircut is a shape behind the head, and a fringe in front of it.
 table Haircut | back: Str                             | fringe: Str {

@@ -6,9 +6,10 @@ import ./floor_plan { anywhere, basilisk_room, furnish }
 import ./geometry { Point }
 import ./light { Beam, beams }
 import ./near_miss { Decoy, WhatIf }
-import ./puzzle { Puzzle, Shopper, Spot, tiny_shift }
-import ./shop { Shop, shelf_thickness }
+import ./puzzle { Puzzle, Shopper }
+import ./shop { Shop, Spot, shelf_thickness }
 import ./sight { Sight }
+import ./steadiness { tiny_shift }
 
 const elbow_room = 36.0
 const gap_between_shoppers = 88.0

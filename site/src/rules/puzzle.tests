@@ -1,5 +1,5 @@
 import ./fittings { Fitting }
-import ./geometry { direction, segment }
+import ./geometry { direction, point, segment }
 import ./layout { design }
 import ./samples { periscope, periscope_puzzle }
 import ./shop { Basilisk, Shelf, Shop }
@@ -128,7 +128,7 @@ fn one_higher(puzzle: Puzzle) -> Sight { Sight(puzzle.sight.shop, puzzle.sight.l
 
 test "one more bounce may light a head with two beams, neither of which covers it" {
   (puzzle, spot) = (design(:aviators, 424), Spot { x: 133, y: 247 })
-  expect not is_surely_steady(one_higher(puzzle), spot)
+  expect not is_steady_by_one_beam(one_higher(puzzle), spot)
   expect puzzle.with_one_more_bounce()?.shoppers[0].is_exposed() == true
 }
 

@@ -9,8 +9,8 @@ import random
 import ./fittings { Fitting }
 import ./floor_plan
 import ./geometry { point, segment }
-import ./puzzle { Puzzle, Spot }
-import ./shop { Basilisk, Mirror, Shelf, Shop }
+import ./puzzle { Puzzle }
+import ./shop { Basilisk, Mirror, Shelf, Shop, Spot }
 import ./sight { Sight }
 
 pub fn periscope() -> Shop {

@@ -70,3 +70,8 @@ pub fn Shelf.sides(self) -> [Segment; 4] {
 pub fn Shelf.blocks(self, path: Segment) -> Bool { @sides().any(side => path.touches(side)) }
 
 pub data Shop { basilisk: Basilisk, mirrors: List<Mirror> = [], shelves: List<Shelf> = [] }
+
+// A place on the floor, in whole centimeters.
+pub data Spot { x: u16, y: u16 }
+
+pub fn Spot.point(self) -> Point { point(F64(@x), F64(@y)) }
