@@ -1,8 +1,9 @@
 // How a round went, and the controls for finding out why.
 import ./art/people { person_at }
 import ./game
-import ./rules/near_miss { WhatIf }
+import ./rules/near_miss { verdict_at }
 import ./rules/round { Fate, Round, flawless_points, points_per_second }
+import ./rules/what_if { WhatIf }
 import ./stage { Mark }
 import ./words
 
@@ -28,7 +29,7 @@ view Explanation() {
 
   <p class="explanation" class.asked={game.subject is not none} role="status">
     if game.examined is some(place) {
-      {words.explanation(@who, @what_if.verdict(place), game.limit)}
+      {words.explanation(@who, verdict_at(@what_if, place), game.limit)}
     } else {
       "Surprised? Tap a shopper to see why. Drag, or use the arrow keys, to try any spot."
     }

@@ -9,12 +9,13 @@ import ./art/svg
 import ./rules/fittings { Fitting }
 import ./rules/flip { Flip }
 import ./rules/geometry { Point }
-import ./rules/near_miss { WhatIf }
+import ./rules/near_miss { verdict_at }
 import ./rules/reveal { Reveal }
 import ./rules/round { Fate, Round }
 import ./rules/shop { Shop }
 import ./rules/sight { Sight }
 import ./rules/trace { lettered, nearest_mirror }
+import ./rules/what_if { WhatIf }
 
 const full_width = shop.width + 2.0 * wall
 const full_depth = shop.depth + 2.0 * wall
@@ -157,7 +158,7 @@ view Lines(round: Round, fate: Fate, shown: Reveal) {
 view Examination(sight: Sight, place: Point) {
   live what_if = WhatIf(sight)
 
-  <gaze.Evidence verdict={@what_if.verdict(place)}/>
+  <gaze.Evidence verdict={verdict_at(@what_if, place)}/>
   <g class="probe" transform={svg.placed(place)}><circle r="34"/><circle r="4"/></g>
 }
 

@@ -1,15 +1,16 @@
 // Designs a puzzle for a fitting. It looks for shoppers who'd be easy to misjudge: some at the end
 // of every length of sight line, and some whom the gaze only just misses.
 import random { Rng }
+import ./decoy { Decoy, decoy_at }
 import ./fittings { Fitting }
 import ./floor_plan { anywhere, basilisk_room, furnish }
 import ./geometry { Point }
 import ./light { Beam, beams }
-import ./near_miss { Decoy, WhatIf }
 import ./puzzle { Puzzle, Shopper }
 import ./shop { Shop, Spot, shelf_thickness }
 import ./sight { Sight }
 import ./steadiness { tiny_shift }
+import ./what_if { WhatIf }
 
 const elbow_room = 36.0
 const gap_between_shoppers = 88.0
@@ -133,7 +134,7 @@ fn random_spot(edit rng: Rng) -> Spot {
 fn role_of(shopper: Shopper, what_if: WhatIf) -> Role {
   match shopper.line {
     some(line) => :exposed(line.bounces())
-    none => :safe(what_if.decoy(shopper.spot.point()))
+    none => :safe(decoy_at(what_if, shopper.spot.point()))
   }
 }
 

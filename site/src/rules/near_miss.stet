@@ -3,6 +3,7 @@ import ./geometry { Point, Segment, segment }
 import ./put_back { lacks_mirror, still_exposes }
 import ./shop { Shop, is_on_floor }
 import ./sight { Leg, Sight, SightLine, is_clear, is_unobstructed, reaches, turns_only_on_mirrors }
+import ./what_if { Overshoot, WhatIf, glasses, is_behind_mirror, touches_any, without_shelves }
 
 pub type Cause =
   | one_bounce_too_many
@@ -17,68 +18,6 @@ pub data NearMiss { cause: Cause, line: SightLine, stop: Point, missing_glass: S
 
 // A safe place may have no near miss, as when it would take two changes to expose it.
 pub type Verdict = exposed(SightLine) | safe(NearMiss?)
-
-// What might make a safe place look exposed. The designer chooses its safe shoppers by these, and
-// not by their reasons, so that a better explanation doesn't change what a link deals.
-pub type Decoy = past_the_limit | behind_shelf | behind_mirror | past_the_glass
-
-// A bounce that falls this far past the end of a mirror still counts as near.
-const near_the_glass = 90.0
-
-// A shop, and the versions of it that each have one thing changed.
-pub type WhatIf {
-  pub readonly real: Sight,
-  extra_bounce: Sight,
-  no_shelves: Sight,
-  wider_mirrors: List<Sight>,
-}
-  claim identical(@extra_bounce.shop, @real.shop) and @extra_bounce.limit == @real.limit + 1
-  claim identical(@no_shelves.shop, without_shelves(@real.shop))
-    and @no_shelves.limit == @real.limit
-  claim @wider_mirrors.size == @real.shop.mirrors.size
-  claim every index, wider in @wider_mirrors {
-    has_longer_mirror(wider.shop, @real.shop, index) and wider.limit == @real.limit
-  }
-
-pub fn WhatIf.new(real: Sight) -> WhatIf {
-  claim identical(result.real, real)
-
-  (shop, limit) = (real.shop, real.limit)
-  WhatIf {
-    real,
-    extra_bounce: Sight(shop, limit + 1),
-    no_shelves: Sight(without_shelves(shop), limit),
-    wider_mirrors: List.filled_by(shop.mirrors.size, i => Sight(with_wider_mirror(shop, i), limit)),
-  }
-}
-
-fn without_shelves(shop: Shop) -> Shop { Shop { ..shop, shelves: [] } }
-
-fn lengthened(glass: Segment) -> Segment {
-  extra = near_the_glass / glass.length()
-  segment(glass.at(-extra), glass.at(1.0 + extra))
-}
-
-spec fn has_longer_mirror(changed: Shop, real: Shop, index: Int) -> Bool {
-  identical(changed.basilisk, real.basilisk)
-    and identical(changed.shelves, real.shelves)
-    and changed.mirrors.size == real.mirrors.size
-    and every i, mirror in real.mirrors {
-      identical(
-        changed.mirrors[i].glass,
-        if i == index { lengthened(mirror.glass) } else { mirror.glass },
-      )
-    }
-}
-
-fn with_wider_mirror(take shop: Shop, index: Int) -> Shop {
-  require 0 <= index < shop.mirrors.size
-  claim has_longer_mirror(result, old shop, index)
-
-  edit glass = shop.mirrors[index].glass
-  glass = lengthened(glass)
-  shop
-}
 
 fn without_mirror(shop: Shop, index: Int) -> Shop {
   require 0 <= index < shop.mirrors.size
@@ -98,9 +37,9 @@ spec fn is_within_limit(shop: Shop, limit: u8, line: SightLine, spot: Point) -> 
 }
 
 // The line is one that the gaze would take if what's blamed were changed, and the cross is on that.
-spec fn WhatIf.is_true_reason(self, miss: NearMiss, spot: Point) -> Bool {
+spec fn is_true_reason(what_if: WhatIf, miss: NearMiss, spot: Point) -> Bool {
   opaque
-  (shop, limit, line) = (@real.shop, @real.limit, miss.line)
+  (shop, limit, line) = (what_if.real.shop, what_if.real.limit, miss.line)
   stops_at_first_thing(shop, miss) and match miss.cause {
     :shelf_in_the_way => is_within_limit(without_shelves(shop), limit, line, spot)
       and stops_on(line, shelf_sides(shop), miss.stop)
@@ -115,8 +54,8 @@ spec fn WhatIf.is_true_reason(self, miss: NearMiss, spot: Point) -> Bool {
     :one_bounce_too_many => is_unobstructed(shop, line, spot, none)
       and line.bounces() == limit + 1
       and identical(miss.stop, line.legs[line.bounces()].path.from)
-    :misses_the_glass => any index, wider in @wider_mirrors {
-      is_within_limit(wider.shop, limit, line, spot)
+    :misses_the_glass => any index, changed in what_if.longer_mirrors {
+      is_within_limit(changed.shop, limit, line, spot)
         and bounces_off_the_end(line, shop, index, miss.stop)
     }
   }
@@ -180,46 +119,47 @@ spec fn has_mirrors_inside(shop: Shop) -> Bool {
   }
 }
 
-pub fn WhatIf.verdict(self, spot: Point) -> Verdict {
+pub fn verdict_at(what_if: WhatIf, spot: Point) -> Verdict {
   claim never panics except ["deep recursion"]
-  claim (result is :exposed(_)) == @real.exposes(spot)
+  claim (result is :exposed(_)) == what_if.real.exposes(spot)
 
   // The line that's shown is a true one.
   claim if result is :exposed(line) {
-    is_within_limit(@real.shop, @real.limit, line, spot) and every route: List<Int> {
-      if reaches(@real.shop, route, spot, none) { line.bounces() <= route.size }
+    is_within_limit(what_if.real.shop, what_if.real.limit, line, spot) and every route: List<Int> {
+      if reaches(what_if.real.shop, route, spot, none) { line.bounces() <= route.size }
     }
   }
 
-  claim if result is :safe(some(miss)) { @is_true_reason(miss, spot) }
+  claim if result is :safe(some(miss)) { is_true_reason(what_if, miss, spot) }
 
   // A direct line gets past no furniture on its way to the cross, whatever is blamed.
-  claim if result is :safe(some(miss)) { stops_at_first_thing(@real.shop, miss) }
+  claim if result is :safe(some(miss)) { stops_at_first_thing(what_if.real.shop, miss) }
 
   // No line bounces outside the shop, unless a real mirror reaches out there.
-  claim if result is :safe(some(miss)) and has_mirrors_inside(@real.shop) {
+  claim if result is :safe(some(miss)) and has_mirrors_inside(what_if.real.shop) {
     every i in 1..miss.line.legs.size { is_on_floor(miss.line.legs[i].path.from, 0.0) }
   }
 
   // Shelves are blamed whenever they alone keep a place safe.
   claim if result is :safe(reason) {
     (reason?.cause == :shelf_in_the_way)
-      == would_expose(without_shelves(@real.shop), @real.limit, spot)
+      == would_expose(without_shelves(what_if.real.shop), what_if.real.limit, spot)
   }
 
   // A place that one more bounce would reach is never left with no reason.
-  claim if result is :safe(none) { not @extra_bounce.exposes(spot) }
+  claim if result is :safe(none) { not what_if.extra_bounce.exposes(spot) }
 
   // Nor is a place that one mirror alone keeps safe.
   claim if result is :safe(none) {
-    every index in 0..@real.shop.mirrors.size {
-      not would_expose(without_mirror(@real.shop, index), @real.limit, spot)
+    every index in 0..what_if.real.shop.mirrors.size {
+      not would_expose(without_mirror(what_if.real.shop, index), what_if.real.limit, spot)
     }
   }
 
-  if @real.line_to(spot) is some(line) { return :exposed(line) }
-  miss = @simple_miss(spot) else (@stopped_by_one_mirror(spot) else return :safe(none))
-  proof if has_mirrors_inside(@real.shop) { reason_stays_inside(self, miss, spot) }
+  if what_if.real.line_to(spot) is some(line) { return :exposed(line) }
+  miss =
+    first_four_reasons(what_if, spot) else (blame_any_mirror(what_if, spot) else return :safe(none))
+  proof if has_mirrors_inside(what_if.real.shop) { reason_stays_inside(what_if, miss, spot) }
   :safe(miss)
 }
 
@@ -227,7 +167,7 @@ proof fn reason_stays_inside(what_if: WhatIf, miss: NearMiss, spot: Point) {
   spec shop = what_if.real.shop
   spec line = miss.line
 
-  require what_if.is_true_reason(miss, spot), has_mirrors_inside(shop)
+  require is_true_reason(what_if, miss, spot), has_mirrors_inside(shop)
   require if miss.cause == :misses_the_glass { bounces_inside(line) }
 
   claim every i in 1..line.legs.size { is_on_floor(line.legs[i].path.from, 0.0) }
@@ -266,55 +206,45 @@ proof fn line_stays_inside(shop: Shop, line: SightLine, spot: Point) {
   }
 }
 
-// A change to this or to what it calls can change what links deal.
-pub fn WhatIf.decoy(self, spot: Point) -> Decoy? {
-  if @no_shelves.line_to(spot) is not none { return :behind_shelf }
-  if is_behind_mirror(@real.shop, spot) { return :behind_mirror }
-  if @extra_bounce.line_to(spot) is not none { return :past_the_limit }
-  for index in 0..@wider_mirrors.size {
-    if @past_the_end_of(index, spot) is not none { return :past_the_glass }
-  }
-
-  none
-}
-
-fn WhatIf.simple_miss(self, spot: Point) -> NearMiss? {
-  proved require not @real.exposes(spot)
-  claim if result is some(miss) { @is_true_reason(miss, spot) }
+fn first_four_reasons(what_if: WhatIf, spot: Point) -> NearMiss? {
+  proved require not what_if.real.exposes(spot)
+  claim if result is some(miss) { is_true_reason(what_if, miss, spot) }
   claim if result is some(miss) and miss.cause == :misses_the_glass { bounces_inside(miss.line) }
-  claim (result?.cause == :shelf_in_the_way) == @no_shelves.exposes(spot)
+  claim (result?.cause == :shelf_in_the_way) == what_if.no_shelves.exposes(spot)
   claim if result is none {
-    not @extra_bounce.exposes(spot) and not is_behind_mirror(@real.shop, spot)
+    not what_if.extra_bounce.exposes(spot) and not is_behind_mirror(what_if.real.shop, spot)
   }
 
-  if @behind_shelf(spot) is some(miss) { return miss }
-  if @behind_mirror(spot) is some(miss) { return miss }
-  if @past_the_limit(spot) is some(miss) { return miss }
-  @past_the_glass(spot)
+  if blame_shelf(what_if, spot) is some(miss) { return miss }
+  if blame_direct_mirror(what_if, spot) is some(miss) { return miss }
+  if blame_limit(what_if, spot) is some(miss) { return miss }
+  blame_short_mirror(what_if, spot)
 }
 
-fn WhatIf.past_the_limit(self, spot: Point) -> NearMiss? {
-  proved require not @real.exposes(spot)
-  claim (result is not none) == @extra_bounce.exposes(spot)
+fn blame_limit(what_if: WhatIf, spot: Point) -> NearMiss? {
+  proved require not what_if.real.exposes(spot)
+  claim (result is not none) == what_if.extra_bounce.exposes(spot)
   claim if result is some(miss) {
-    miss.cause == :one_bounce_too_many and @is_true_reason(miss, spot)
+    miss.cause == :one_bounce_too_many and is_true_reason(what_if, miss, spot)
   }
 
-  line = try @extra_bounce.line_to(spot)
+  line = try what_if.extra_bounce.line_to(spot)
   NearMiss { cause: :one_bounce_too_many, stop: line.legs[line.bounces()].path.from, line }
 }
 
-fn WhatIf.behind_shelf(self, spot: Point) -> NearMiss? {
-  proved require not @real.exposes(spot)
-  claim (result is not none) == @no_shelves.exposes(spot)
+fn blame_shelf(what_if: WhatIf, spot: Point) -> NearMiss? {
+  proved require not what_if.real.exposes(spot)
+  claim (result is not none) == what_if.no_shelves.exposes(spot)
   claim if result is some(miss) {
-    miss.cause == :shelf_in_the_way and @is_true_reason(miss, spot)
+    miss.cause == :shelf_in_the_way and is_true_reason(what_if, miss, spot)
   }
 
-  line = try @no_shelves.line_to(spot)
-  proof still_exposes(@real, @no_shelves.shop, @real.shop.mirrors.size, line, spot)
-  stop = stop_at(shelf_sides(@real.shop), line)
-  proof if line.legs.size == 1 { stops_on_first_shelf(@real.shop, line, stop) }
+  line = try what_if.no_shelves.line_to(spot)
+  proof still_exposes(
+    what_if.real, what_if.no_shelves.shop, what_if.real.shop.mirrors.size, line, spot,
+  )
+  stop = stop_at(shelf_sides(what_if.real.shop), line)
+  proof if line.legs.size == 1 { stops_on_first_shelf(what_if.real.shop, line, stop) }
   NearMiss { cause: :shelf_in_the_way, stop, line }
 }
 
@@ -334,19 +264,13 @@ proof fn stops_on_first_shelf(shop: Shop, line: SightLine, stop: Point) {
 
 fn shelf_sides(shop: Shop) -> List<Segment> { shop.shelves.flat_map(shelf => shelf.sides()) }
 
-fn glasses(shop: Shop) -> List<Segment> { shop.mirrors.map(mirror => mirror.glass) }
-
-fn is_behind_mirror(shop: Shop, spot: Point) -> Bool {
-  shop.basilisk.faces(spot) and touches_any(segment(shop.basilisk.eye, spot), glasses(shop))
-}
-
-fn WhatIf.behind_mirror(self, spot: Point) -> NearMiss? {
-  claim (result is not none) == is_behind_mirror(@real.shop, spot)
+fn blame_direct_mirror(what_if: WhatIf, spot: Point) -> NearMiss? {
+  claim (result is not none) == is_behind_mirror(what_if.real.shop, spot)
   claim if result is some(miss) {
-    miss.cause is :mirror_in_the_way | :shelf_and_mirror and @is_true_reason(miss, spot)
+    miss.cause is :mirror_in_the_way | :shelf_and_mirror and is_true_reason(what_if, miss, spot)
   }
 
-  shop = @real.shop
+  shop = what_if.real.shop
   if not is_behind_mirror(shop, spot) { return none }
   path = segment(shop.basilisk.eye, spot)
   line = SightLine { legs: [Leg { path, leaves: none, meets: none }] }
@@ -366,14 +290,18 @@ fn WhatIf.behind_mirror(self, spot: Point) -> NearMiss? {
   NearMiss { cause: :mirror_in_the_way, line, stop: on_mirror }
 }
 
-fn WhatIf.past_the_glass(self, spot: Point) -> NearMiss? {
+fn blame_short_mirror(what_if: WhatIf, spot: Point) -> NearMiss? {
   claim if result is some(miss) {
-    miss.cause == :misses_the_glass and @is_true_reason(miss, spot) and bounces_inside(miss.line)
+    miss.cause == :misses_the_glass
+      and is_true_reason(what_if, miss, spot)
+      and bounces_inside(miss.line)
   }
 
-  for index in 0..@wider_mirrors.size {
-    miss = @past_the_end_of(index, spot) else continue
-    if bounces_inside(miss.line) { return miss }
+  for index in 0..what_if.longer_mirrors.size {
+    Overshoot { line, bounce } = what_if.overshoot(index, spot) else continue
+    if not bounces_inside(line) { continue }
+    missing_glass = segment(what_if.real.shop.mirrors[index].glass.nearest_to(bounce), bounce)
+    return NearMiss { cause: :misses_the_glass, line, stop: bounce, missing_glass }
   }
 
   none
@@ -383,60 +311,41 @@ fn bounces_inside(line: SightLine) -> Bool {
   line.legs.all(leg => leg.leaves is none or is_on_floor(leg.path.from, 0.0))
 }
 
-// This may give a line that has a later bounce outside the shop. That's no good as a reason, but
-// it still counts as a decoy.
-fn WhatIf.past_the_end_of(self, index: Int, spot: Point) -> NearMiss? {
-  require 0 <= index < @wider_mirrors.size
-  claim if result is some(miss) {
-    miss.cause == :misses_the_glass and @is_true_reason(miss, spot)
-  }
-
-  line = try @wider_mirrors[index].line_to(spot)
-  glass = @real.shop.mirrors[index].glass
-  wide = line.legs.first_where(leg => leg.meets == index and glass.distance_to(leg.path.to) > 0.01)
-  stop = (try wide).path.to
-  if not is_on_floor(stop, 0.0) { return none }
-  missing_glass = segment(glass.nearest_to(stop), stop)
-  NearMiss { cause: :misses_the_glass, line, stop, missing_glass }
-}
-
 // These shops are made on demand, since the designer makes many WhatIfs and never needs them.
-fn WhatIf.stopped_by_one_mirror(self, spot: Point) -> NearMiss? {
-  proved require not @real.exposes(spot) and not is_behind_mirror(@real.shop, spot)
+fn blame_any_mirror(what_if: WhatIf, spot: Point) -> NearMiss? {
+  proved require not what_if.real.exposes(spot) and not is_behind_mirror(what_if.real.shop, spot)
   claim if result is none {
-    every index in 0..@real.shop.mirrors.size {
-      not would_expose(without_mirror(@real.shop, index), @real.limit, spot)
+    every index in 0..what_if.real.shop.mirrors.size {
+      not would_expose(without_mirror(what_if.real.shop, index), what_if.real.limit, spot)
     }
   }
 
   claim if result is some(miss) {
-    miss.cause == :mirror_in_the_way and @is_true_reason(miss, spot)
+    miss.cause == :mirror_in_the_way and is_true_reason(what_if, miss, spot)
   }
 
   var misses = List<NearMiss>()
-  for index, mirror in @real.shop.mirrors {
+  for index, mirror in what_if.real.shop.mirrors {
     invariant if misses.is_empty() {
       every tried in 0..index {
-        not would_expose(without_mirror(@real.shop, tried), @real.limit, spot)
+        not would_expose(without_mirror(what_if.real.shop, tried), what_if.real.limit, spot)
       }
     }
 
     invariant every miss in misses {
-      miss.cause == :mirror_in_the_way and @is_true_reason(miss, spot)
+      miss.cause == :mirror_in_the_way and is_true_reason(what_if, miss, spot)
     }
 
-    opened = Sight(without_mirror(@real.shop, index), @real.limit)
+    opened = Sight(without_mirror(what_if.real.shop, index), what_if.real.limit)
     line = opened.line_to(spot) else continue
-    proof still_exposes(@real, opened.shop, index, line, spot)
-    prove identical(glasses(@real.shop)[index], mirror.glass)
+    proof still_exposes(what_if.real, opened.shop, index, line, spot)
+    prove identical(glasses(what_if.real.shop)[index], mirror.glass)
     prove line.bounces() > 0
     misses.push(NearMiss { cause: :mirror_in_the_way, stop: stop_at([mirror.glass], line), line })
   }
 
   misses.min_by(miss => miss.line.bounces())
 }
-
-fn touches_any(path: Segment, edges: [Segment]) -> Bool { edges.any(edge => path.touches(edge)) }
 
 // Where the line first touches one of the edges.
 fn stop_at(edges: [Segment], line: SightLine) -> Point {

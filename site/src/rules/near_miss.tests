@@ -8,7 +8,7 @@ import ./samples { periscope, random_shop }
 import ./shop { Mirror, Shelf }
 
 fn miss_at(x: F64, y: F64) -> (Cause, Point)? {
-  :safe(some(miss)) = WhatIf(Sight(periscope(), 2)).verdict(point(x, y)) else return none
+  :safe(some(miss)) = verdict_at(WhatIf(Sight(periscope(), 2)), point(x, y)) else return none
   (miss.cause, point(miss.stop.x.round(), miss.stop.y.round()))
 }
 
@@ -29,7 +29,7 @@ test "the gaze stops at the nearer end of a mirror or a shelf that it only graze
   shelf = Shelf { spine: segment(point(500.0, 118.0), point(400.0, 118.0)) }
   shop =
     each(Shop { basilisk, mirrors: [Mirror { glass: edge }] }, Shop { basilisk, shelves: [shelf] })
-  verdict = WhatIf(Sight(shop, 1)).verdict(point(700.0, 100.0))
+  verdict = verdict_at(WhatIf(Sight(shop, 1)), point(700.0, 100.0))
   expect verdict is :safe(some(miss)) and miss.stop == point(400.0, 100.0)
 }
 
@@ -42,7 +42,7 @@ test "a mirror that's met end-on gets the cross, though the line goes on to cros
     ],
   }
 
-  verdict = WhatIf(Sight(shop, 1)).verdict(point(700.0, 100.0))
+  verdict = verdict_at(WhatIf(Sight(shop, 1)), point(700.0, 100.0))
   expect verdict is :safe(some(miss)) and miss.stop == point(400.0, 100.0)
 }
 
@@ -62,7 +62,7 @@ fn rounded(place: Point) -> Text { "({place.x.to_fixed(0)}, {place.y.to_fixed(0)
 fn dealt_miss(shift: u32, pair: Int, shopper: Int) -> (Cause, Text, Text)? {
   puzzle = design(Fitting.all[pair - 1], shift)
   spot = puzzle.shoppers[shopper - 1].spot.point()
-  :safe(some(miss)) = WhatIf(puzzle.sight).verdict(spot) else return none
+  :safe(some(miss)) = verdict_at(WhatIf(puzzle.sight), spot) else return none
   corners = [miss.line.legs[0].path.from] + miss.line.legs.map(leg => leg.path.to)
   (miss.cause, corners.map(rounded).join(" "), rounded(miss.stop))
 }
@@ -90,7 +90,7 @@ test "a mirror stops a line after three bounces" {
 // Each of these shoppers has one line of one bounce and one of three, found in opposite orders.
 test "of the lines that mirrors stop, the one with the fewest bounces is shown" {
   (puzzle, index) = each((design(:goggles, 15), 6), (design(:cinema, 45), 1))
-  verdict = WhatIf(puzzle.sight).verdict(puzzle.shoppers[index].spot.point())
+  verdict = verdict_at(WhatIf(puzzle.sight), puzzle.shoppers[index].spot.point())
   expect verdict is :safe(some(miss))
     and miss.cause == :mirror_in_the_way
     and miss.line.bounces() == 1
@@ -181,7 +181,7 @@ test "every reason is true of its line, anywhere on the floor" (fitting: Fitting
   var rng = random.stream(seed, 1)
   for _ in 0..100 {
     place = anywhere(0.0, edit rng)
-    if what_if.verdict(place) is :safe(some(miss)) { check_reason(sight, place, miss) }
+    if verdict_at(what_if, place) is :safe(some(miss)) { check_reason(sight, place, miss) }
   }
 }
 
@@ -192,7 +192,7 @@ test "every reason is true of its line, all over a shop where lines can leave it
   for x in 0..=800 by 10 {
     for y in 0..=600 by 10 {
       place = point(F64(x), F64(y))
-      if what_if.verdict(place) is :safe(some(miss)) { check_reason(sight, place, miss) }
+      if verdict_at(what_if, place) is :safe(some(miss)) { check_reason(sight, place, miss) }
     }
   }
 }
@@ -215,7 +215,7 @@ test "a place that one mirror alone keeps safe has a true reason" (fitting: Fitt
   for gone in sight.shop.mirrors {
     opened = Shop { ..sight.shop, mirrors: sight.shop.mirrors.filter(mirror => mirror != gone) }
     for (place, bounces) in places_on_rays(opened, sight.limit, seed) {
-      :safe(reason) = what_if.verdict(place) else continue
+      :safe(reason) = verdict_at(what_if, place) else continue
       miss = reason else panic("{rounded(place)} has no reason")
       check_reason(sight, place, miss)
       if miss.cause == :mirror_in_the_way { expect miss.line.bounces() <= bounces }
@@ -229,7 +229,7 @@ test "a place that one shelf alone keeps safe has a true reason" (fitting: Fitti
   for gone in sight.shop.shelves {
     opened = Shop { ..sight.shop, shelves: sight.shop.shelves.filter(shelf => shelf != gone) }
     for (place, _) in places_on_rays(opened, sight.limit, seed) {
-      :safe(reason) = what_if.verdict(place) else continue
+      :safe(reason) = verdict_at(what_if, place) else continue
       miss = reason else panic("{rounded(place)} has no reason")
       check_reason(sight, place, miss)
       expect miss.cause == :shelf_in_the_way
