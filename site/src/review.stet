@@ -1,8 +1,8 @@
 // How a round went, and the controls for finding out why.
 import ./art/people { person_at }
 import ./game
-import ./rules/near_miss { verdict_at }
 import ./rules/round { Fate, Round, flawless_points, points_per_second }
+import ./rules/verdict { verdict_at }
 import ./rules/what_if { WhatIf }
 import ./stage { Mark }
 import ./words

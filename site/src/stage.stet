@@ -9,12 +9,12 @@ import ./art/svg
 import ./rules/fittings { Fitting }
 import ./rules/flip { Flip }
 import ./rules/geometry { Point }
-import ./rules/near_miss { verdict_at }
 import ./rules/reveal { Reveal }
 import ./rules/round { Fate, Round }
 import ./rules/shop { Shop }
 import ./rules/sight { Sight }
 import ./rules/trace { lettered, nearest_mirror }
+import ./rules/verdict { verdict_at }
 import ./rules/what_if { WhatIf }
 
 const full_width = shop.width + 2.0 * wall

@@ -1,8 +1,9 @@
 // What the page says about a round.
 import ./rules/mode { Mode }
-import ./rules/near_miss { Cause, Verdict }
+import ./rules/near_miss { Cause }
 import ./rules/practice_try { PracticeTry }
 import ./rules/round { Round }
+import ./rules/verdict { Verdict }
 
 pub fn bounces(count: Int) -> Text { count.with_noun("bounce", "bounces") }
 

@@ -1,9 +1,10 @@
 // The gaze, in a different color after each bounce.
 import ../rules/geometry { Point }
 import ../rules/light { beams }
-import ../rules/near_miss { NearMiss, Verdict }
+import ../rules/near_miss { NearMiss }
 import ../rules/reveal { Reveal }
 import ../rules/sight { Leg, Sight, SightLine }
+import ../rules/verdict { Verdict }
 import ./svg
 
 pub view Beams(sight: Sight, shown: Reveal) {

@@ -3,9 +3,10 @@ import ./fittings { Fitting }
 import ./floor_plan { anywhere }
 import ./geometry { point }
 import ./layout { design }
+import ./near_miss { Cause }
 import ./rays { fire_ray }
 import ./samples { periscope, random_shop }
-import ./shop { Mirror, Shelf }
+import ./shop { Mirror, Shelf, Shop }
 
 fn miss_at(x: F64, y: F64) -> (Cause, Point)? {
   :safe(some(miss)) = verdict_at(WhatIf(Sight(periscope(), 2)), point(x, y)) else return none
