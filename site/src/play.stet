@@ -114,21 +114,17 @@ view Progress() {
 type Standing = flawless | flawed | current | waiting
 
 view Brief() {
-  live pair = Int(@fitting) + 1
-  live shop_name = "Shift {game.mode.seed()}, pair {@pair}"
-
   <section class="brief">
     <div class="face">
       <Portrait pair={@fitting} slip={1.0 - @share_of_time_left} is_staring={@round.is_over}/>
     </div>
     <hgroup>
       <p class="eyebrow">
-        match game.mode {
-          :shift(_) => "Pair {@pair} of {Fitting.all.size}"
-          :practice_try(_) => "{@shop_name}"
-          :extra_round(_) => {
-            "{@shop_name}, " <span class="unbroken">"one more bounce"</span>
-          }
+        if game.mode is :shift(_) {
+          "Pair {Int(@fitting) + 1} of {Fitting.all.size}"
+        } else {
+          "Shift {game.mode.seed()}, pair {Int(@fitting) + 1}"
+          if game.mode is :extra_round(_) { ", " <span class="unbroken">"one more bounce"</span> }
         }
       </p>
       <h2>{@fitting.title}</h2>
