@@ -1,20 +1,28 @@
 /* The shop is as large as the window allows, and the details scroll in what's left. So the page
-   can't scroll during a round, in any window of at least 568 × 270 or 320 × 454. */
+   can't scroll during a round, in any window of at least 568 × 270 or 320 × 454.
+
+   There are four layouts, since a window is either side by side or stacked, and either roomy or
+   tight:
+
+                   Roomy                                 Tight
+     Side by side  A laptop, 1280 × 760                  A phone on its side, 844 × 390
+     Stacked       A tall phone or a tablet, 390 × 800   A short phone, 375 × 553
+
+   The look comes first, and is the roomy one. The queries that choose a layout follow it, and then
+   three trims. The order of the queries doesn't matter. A rem is usually 16 pixels. */
 .play {
-  --shop-width: calc((100dvh - 6rem) * 828 / 628);
+  /* The width and height of the drawing in stage.stet, which is the floor of 800 × 600 cm with a
+     wall of 14 cm all round. */
+  --shop-shape: 828 / 628;
+
+  /* When they're side by side, the shop has the height that the header and the margins leave. */
+  --shop-width: calc((100dvh - 6rem) * var(--shop-shape));
   --panel-width: 22rem;
 
   display: grid;
-  grid-template:
-    "header header" auto
-    "shop brief" auto
-    "shop details" 1fr
-    "shop advance" auto
-    / minmax(0, var(--shop-width)) var(--panel-width);
-  gap: 0.75rem 1.5rem;
+  gap: var(--roomy-gap);
   justify-content: center;
-  min-height: min(100dvh, 36rem);
-  padding: 0.75rem 1.5rem 1.25rem;
+  padding: var(--roomy-padding);
 }
 
 header { grid-area: header; display: flex; align-items: center; gap: 0.25rem 1.25rem; min-height: 2.75rem }
@@ -39,7 +47,7 @@ h1 { margin: 0; font-size: 1.3rem; color: var(--brass); white-space: nowrap }
 .shop.in-review { touch-action: pinch-zoom }
 
 .shutter {
-  aspect-ratio: 828 / 628;
+  aspect-ratio: var(--shop-shape);
   border-radius: 14px;
   background: repeating-linear-gradient(#35564f 0, #29453f 26px, #152926 28px, #152926 30px);
 }
@@ -50,7 +58,7 @@ h1 { margin: 0; font-size: 1.3rem; color: var(--brass); white-space: nowrap }
   grid-template-columns: 5.5rem 1fr;
   gap: 0.4rem 0.8rem;
   align-items: center;
-  padding: 0.8rem 0.9rem;
+  padding: var(--roomy-brief-padding);
   border: 1px solid var(--border);
   border-radius: 14px;
   background: var(--card);
@@ -94,44 +102,86 @@ h2 { font-size: 1.3rem }
   75% { translate: 6px 0 }
 }
 
-@media (max-width: 62rem) {
-  h1 { position: absolute; clip-path: inset(50%) }
-}
-
-/* On a short screen, this leaves room for the pile under the words about tracing. */
-@media (max-height: 30rem) {
-  .play:has(.practicing) { --rest-height: 11.5rem }
-  .play:has(.practicing) h2 { position: absolute; clip-path: inset(50%) }
-}
-
-@media (width < 35.5rem), (orientation: portrait) {
+/* SIDE BY SIDE, in a window that's wider than it's tall. 35.5rem is 568 pixels, the width of the
+   smallest phone that's on its side. */
+@media (orientation: landscape) and (width >= 35.5rem) {
   .play {
+    --roomy-gap: 0.75rem 1.5rem;
+    --roomy-padding: 0.75rem 1.5rem 1.25rem;
+    --roomy-brief-padding: 0.8rem 0.9rem;
+
+    grid-template:
+      "header header" auto
+      "shop brief" auto
+      "shop details" 1fr
+      "shop advance" auto
+      / minmax(0, var(--shop-width)) var(--panel-width);
+
+    /* This is the height that a roomy panel needs, even beside a small shop. */
+    min-height: min(100dvh, 36rem);
+  }
+
+  /* The narrowest panels, of under 20rem, have room for the limit and the clock, but not for the
+     portrait too. */
+  @media (width < 44rem) {
+    .face { display: none }
+  }
+}
+
+/* STACKED, in any other window. */
+@media (orientation: portrait), (width < 35.5rem) {
+  .play {
+    --roomy-gap: 0.6rem;
+    --roomy-padding: 0.25rem 0.5rem 0;
+    --roomy-brief-padding: 0.5rem 0.9rem;
+
+    /* What the shop leaves for the rest. When they're tight, the header, the brief and the main
+       button take nearly 11rem, and the remainder is about two lines of details. */
     --rest-height: 13.5rem;
 
+    /* Where even that doesn't fit, the shop keeps this much. It never fills the window, since a
+       finger on it can't scroll a review. */
+    --least-shop-height: min(14rem, 60dvh);
+
     grid-template: "header" "brief" "shop" "advance" "details" 1fr / minmax(0, 50rem);
-    gap: 0.6rem;
     min-height: 100dvh;
-    padding: 0.25rem 0.5rem 0;
   }
 
   header { gap: 0.6rem }
   .progress { gap: 0.2rem }
-  .brief { grid-template-columns: 4.2rem 1fr; padding-block: 0.5rem }
+  .brief { grid-template-columns: 4.2rem 1fr }
   .details { min-height: 1rem }
 
-  /* The shop never fills the window, since a finger on it can't scroll a review. */
-  .shop { justify-self: center; width: min(100%, max(100dvh - var(--rest-height), min(14rem, 60dvh)) * 828 / 628) }
+  .shop {
+    justify-self: center;
+    width: min(100%, max(100dvh - var(--rest-height), var(--least-shop-height)) * var(--shop-shape));
+  }
 
   /* A review scrolls with the page, which is back at its top as soon as the next round fits it. */
   .in-review + .details { contain: none; padding-bottom: 1rem }
+
+  /* No round fits a window that's narrow and under 448 pixels high, so the whole page scrolls. */
+  @media (width < 35.5rem) and (height < 28rem) {
+    .details { contain: none }
+  }
 }
 
-/* Where room is short, everything else tightens before the shop does. */
+/* TIGHT, where everything else gives up room before the shop does. Each line is a kind of window:
+
+   1. It's no higher than the 36rem that a roomy panel needs.
+   2. It's no higher than the 39rem that a roomy stack needs on a phone. That's 16rem for the header,
+      the brief and the main button, 19rem for the shop and 4rem for details.
+   3. It's higher, but so wide for its height that a stacked shop would crowd out the rest. The
+      largest stacked shop is 38rem high, so past 60rem a roomy stack always fits.
+
+   The last two also cover a window that's side by side, up to 60rem wide. Past that, a roomy panel
+   still leaves the shop over half of the width. */
 @media (height <= 36rem),
   (width <= 60rem) and (height <= 39rem),
   (width <= 60rem) and (height <= 60rem) and (aspect-ratio >= 2 / 3) {
   .play {
-    --shop-width: max(12rem, (100dvh - 3.5rem) * 828 / 628);
+    /* The header and the margins now take only 3.5rem. The 12rem is for a window that's too low. */
+    --shop-width: max(12rem, (100dvh - 3.5rem) * var(--shop-shape));
     --panel-width: clamp(15rem, 44vw, 22rem);
 
     gap: 0.3rem 0.5rem;
@@ -154,12 +204,25 @@ h2 { font-size: 1.3rem }
   .folds { margin-block: 0.2rem }
 }
 
-/* The narrowest panel has room for the limit and the clock, but not for the portrait too. */
-@media (35.5rem <= width < 44rem) and (orientation: landscape) {
-  .face { display: none }
+/* A TRIM of the header. In a narrower window, the title would crowd the eight pairs, the score and
+   the buttons, so it's only for screen readers. */
+@media (width <= 62rem) {
+  h1 { position: absolute; clip-path: inset(50%) }
 }
 
-/* No round fits a window that's this small, so the whole page scrolls. */
-@media (width < 35.5rem) and (height < 28rem) {
-  .details { contain: none }
+/* A TRIM of practice, up to 480 pixels high. The pair's name goes, which leaves room for the pile
+   under the words about tracing. In a stack the shop comes first, and may leave the details just
+   one line. */
+@media (height <= 30rem) {
+  .play:has(.practicing) { --rest-height: 11.5rem }
+  .play:has(.practicing) h2 { position: absolute; clip-path: inset(50%) }
+}
+
+/* A TRIM of the review, on a phone that's on its side. The panel is lower than a roomy one needs,
+   and the explanation has to show with no scrolling. */
+@media (orientation: landscape) and (height <= 36rem) {
+  .details :global(.review) { gap: 0.25rem; margin-top: 0.25rem }
+  .details :global(.review h3) { font-size: 1.05rem }
+  .details :global(.explanation) { padding: 0.25rem 0.6rem; font-size: 0.9rem; line-height: 1.3 }
+  .details :global(.standing), .details :global(.ledger) { order: 1 }
 }

@@ -1,3 +1,4 @@
+/* play.css has the layouts, and tightens a review on a phone that's on its side. */
 .review { display: grid; gap: 0.5rem; margin-top: 0.8rem; animation: appear 0.3s }
 h3 { margin: 0; font-size: 1.3rem }
 .standing { margin: 0; color: var(--brass); font-size: 0.95rem }
@@ -43,14 +44,6 @@ h3 { margin: 0; font-size: 1.3rem }
 }
 
 .waves button[aria-pressed="true"] { opacity: 1 }
-
-/* On a phone that's on its side, the explanation has to show with no scrolling. */
-@media (orientation: landscape) and (height <= 36rem) {
-  .review { gap: 0.25rem; margin-top: 0.25rem }
-  h3 { font-size: 1.05rem }
-  .explanation { padding: 0.25rem 0.6rem; font-size: 0.9rem; line-height: 1.3 }
-  .standing, .ledger { order: 1 }
-}
 
 @keyframes appear {
   from { opacity: 0 }
