@@ -10,8 +10,9 @@ import ./shift { Shift }
 
 pub type Mode = shift(Shift) | practice_try(PracticeTry) | extra_round(ExtraRound)
 
-// This is none in a shift.
 pub fn Mode.practice(self) -> read Practice? {
+  claim (result is none) == (self is :shift(_))
+
   match self {
     :shift(_) => none
     :practice_try(tried) => tried.practice
