@@ -1,8 +1,10 @@
 // Plays the whole game, both as a careful person would, from the picture alone with a ruler, and at
 // random. A test of one part of the page goes in the file that's named for that part.
-import test_tabs { BrowserTab, css }
+import test_tabs { BrowserTab, css, wait }
 import ./picture { as_shown, drawn_shop, drawn_shoppers, lit_places, numbers_in }
-import ./player { answer, first_round, next_pair, practicing, quiet_tab, step, steps, text_of }
+import ./player {
+  answer, explain, first_round, next_pair, practicing, quiet_tab, step, steps, text_of,
+}
 import ./rules/geometry { Point, Segment, point, segment }
 import ./rules/rays { fire_ray }
 import ./rules/shop { Shop }
@@ -104,6 +106,16 @@ test "an extra round can be flawless from the picture alone, in each flip" {
   targets = numbers.map(number => places[number - 1])
   expect lit_places(tab, places) == targets
   check_lines(tab, shop, if misses == 1 { targets } else { targets.reversed() })
+}
+
+test "README.md's example plays as it says" {
+  tab = quiet_tab(link: "/?shift=7")
+  steps(tab, ["Against the clock", "Open the shop", "I’m ready"])
+  expect [".shopper", ".mirror", ".shelf"].map(part => tab.count(css(part))) == [4, 2, 1]
+  steps(tab, ["2, Bo", "3, Cleo", "Glasses off!"])
+  wait(5s)
+  expect text_of(tab, ".score b, .review h3") == "300 | Flawless!"
+  expect explain(tab, 1) == "Ada is safe. A mirror is in the way."
 }
 
 test "random clicks and keys break nothing" {
