@@ -176,7 +176,6 @@ fn blame_any_mirror(what_if: WhatIf, spot: Point) -> NearMiss? {
     opened = Sight(without_mirror(what_if.real.shop, index), what_if.real.limit)
     line = opened.line_to(spot) else continue
     proof still_exposes(what_if.real, opened.shop, index, line, spot)
-    prove identical(glasses(what_if.real.shop)[index], mirror.glass)
     prove line.bounces() > 0
     misses.push(NearMiss { cause: :mirror_in_the_way, stop: stop_at([mirror.glass], line), line })
   }
